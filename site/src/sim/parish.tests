@@ -1,0 +1,24 @@
+test "a seed always gives the same books, and another seed gives others" {
+  expect Parish(1) == Parish(1) and Parish(1) != Parish(2)
+}
+
+test "there are forty years of births and twenty of marriages" {
+  parish = Parish(1)
+  expect parish.lines.size == 720
+  expect [0, 39, 40, 59].map(at => parish.pages[at].title())
+    == ["Births 1811", "Births 1850", "Marriages 1811", "Marriages 1830"]
+}
+
+test "damp pages have more smudges than clear ones" {
+  parish = Parish(1)
+  var smudges = [0, 0, 0], lines = [0, 0, 0]
+  for id, line in parish.lines {
+    condition = Int(parish.pages[page_of(id)].condition)
+    lines[condition] += 1
+    if line.smudged is not none { smudges[condition] += 1 }
+  }
+
+  expect smudges[0] * 4 < lines[0] and smudges[2] * 2 > lines[2]
+}
+
+expect entries_on(2).first() == 24 and entries_on(2).last() == 35 and page_of(35) == 2
