@@ -1,0 +1,59 @@
+// Decides who should see an entry next.
+import ./entry { Entry, Kind, VolunteerId }
+import ./index { EntryId, Index }
+import ./transcript { disputed_fields }
+
+pub type Route = expert_first | by_size | third_reader | more_readers
+
+// `referral` is what the coordinator has asked for this one entry, and outranks the route.
+pub data Options { route: Route, readers: [VolunteerId], referral: Kind? = none }
+
+pub type Need = nothing | reader | expert | nobody_left
+
+// An entry goes where the route sends it, unless nobody there may take it.
+pub fn need_of(index: Index, id: EntryId, options: Options) -> Need {
+  require 0 <= id < index.entries.size
+  spec can_be_read = any reader in options.readers { index.refusal(id, reader, :reading) is none }
+  spec can_be_ruled = any expert in index.experts { index.refusal(id, expert, :ruling) is none }
+  spec is_published = index.entries[id].is_published()
+
+  // An entry never waits for someone who isn't allowed to take it.
+  claim if result == :reader { can_be_read }
+  claim if result == :expert { can_be_ruled }
+
+  // An unpublished entry is never forgotten, or given up on while somebody could take it.
+  claim if result == :nothing { is_published }
+  claim (result == :nobody_left) == (not is_published and not can_be_read and not can_be_ruled)
+
+  entry = index.entries[id]
+  if entry.is_published() {
+    is_referred = options.referral == :ruling and entry.verdict is :agreed(_, _)
+    return if is_referred and has_free_expert(index, id) { :expert } else { :nothing }
+  }
+
+  wanted = options.referral else wanted_by(options.route, entry)
+  if wanted == :ruling and has_free_expert(index, id) { return :expert }
+  if options.readers.any(reader => index.refusal(id, reader, :reading) is none) { return :reader }
+  if has_free_expert(index, id) { :expert } else { :nobody_left }
+}
+
+pub fn has_free_expert(index: Index, id: EntryId) -> Bool {
+  index.experts.any(expert => index.refusal(id, expert, :ruling) is none)
+}
+
+fn wanted_by(route: Route, entry: Entry) -> Kind {
+  most_readings = match route {
+    :expert_first => 2
+    :by_size => if entry.reading_count() == 2 and disputed(entry).size > 1 { 2 } else { 3 }
+    :third_reader => 3
+    :more_readers => 5
+  }
+
+  if entry.reading_count() < most_readings { :reading } else { :ruling }
+}
+
+// The fields on which the answers that still count differ.
+pub fn disputed(entry: Entry) -> List<Int> {
+  texts = entry.answers.filter(answer => not answer.is_withdrawn).map(answer => answer.text)
+  disputed_fields(texts, entry.strictness)
+}

@@ -1,0 +1,60 @@
+import ./samples { Sample }
+import ./transcript { Transcript }
+
+const readers = [0, 1, 2, 3, 4, 5]
+const expert = 9
+
+// One entry, which readers 0, 1, 2 and so on have read.
+fn read_as(texts: [Transcript]) -> Index {
+  var index = Index(1, [expert], :known_variants)
+  for author, text in texts { index.record(0, author, :reading, text) }
+
+  index
+}
+
+fn needs_by_route(index: Index) -> List<Need> {
+  Route.all.map(route => need_of(index, 0, Options { route, readers }))
+}
+
+fn named(child: Str, farm: Str = "Ekeby") -> Transcript { ["3 Maj", child, "Nils", "Anna", farm] }
+
+test "every route starts with two readers, and ends when they agree" {
+  expect needs_by_route(read_as([])) == [:reader, :reader, :reader, :reader]
+  expect needs_by_route(read_as([named("A")])) == [:reader, :reader, :reader, :reader]
+  expect needs_by_route(read_as([named("A"), named("A")])).all(need => need == :nothing)
+}
+
+test "the routes differ in how long a dispute stays with the readers" {
+  one_field = read_as([named("A"), named("B")])
+  expect needs_by_route(one_field) == [:expert, :reader, :reader, :reader]
+  two_fields = read_as([named("A"), named("B", farm: "Hult")])
+  expect needs_by_route(two_fields) == [:expert, :expert, :reader, :reader]
+  three = read_as(["A", "B", "C"].map(child => named(child)))
+  expect needs_by_route(three) == [:expert, :expert, :expert, :reader]
+  five = read_as(["A", "B", "C", "D", "E"].map(child => named(child)))
+  expect needs_by_route(five).all(need => need == :expert)
+}
+
+test "a referral outranks the route, and can have an agreed entry checked" {
+  dispute = read_as([named("A"), named("B")])
+  expect need_of(dispute, 0, Options { route: :expert_first, readers, referral: :reading })
+    == :reader
+  to_expert = Options { route: :more_readers, readers, referral: :ruling }
+  expect need_of(dispute, 0, to_expert) == :expert
+  var agreed = read_as([named("A"), named("A")])
+  expect need_of(agreed, 0, to_expert) == :expert
+  agreed.record(0, expert, :ruling, named("A"))
+  expect need_of(agreed, 0, to_expert) == :nothing
+}
+
+test "a dispute that the only expert has read goes to a reader, while there is one" {
+  var index = read_as([Sample.carl.text()])
+  index.record(0, expert, :reading, Sample.lars.text())
+  expect need_of(index, 0, Options { route: :expert_first, readers }) == :reader
+  expect need_of(index, 0, Options { route: :expert_first, readers: [0] }) == :nobody_left
+}
+
+test "an entry that has run out of readers goes to an expert" {
+  expect need_of(read_as([named("A")]), 0, Options { route: :more_readers, readers: [0] })
+    == :expert
+}
