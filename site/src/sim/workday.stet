@@ -1,0 +1,135 @@
+// One day in the life of the project.
+import random
+
+import ../rules/entry { Kind, VolunteerId }
+import ../rules/index { EntryId }
+import ./parish { entries_on, entry_count, page_count }
+import ./project { Project, Sheet, last_day }
+import ./volunteer { team_size }
+
+// Effort is counted in lines read. A ruling takes longer, since the expert looks things up.
+const ruling_effort = 4
+
+// The project has to be under way.
+pub fn work_a_day(edit project: Project) {
+  project.day += 1
+  for volunteer in 0..team_size {
+    if project.is_recalled(volunteer) { continue }
+    attend(edit project, volunteer)
+    take_back_if_silent(edit project, volunteer)
+  }
+}
+
+// Each day and each answer has a stream of chance to itself. So when the coordinator changes one
+// thing, the forecast moves because of that, and not because all the dice have been rolled again.
+fn chance_of_day(project: Project, volunteer: VolunteerId) -> random.Rng {
+  random.stream(project.luck, (2 * project.day + 1) * team_size + volunteer)
+}
+
+fn chance_of_answer(project: Project, volunteer: VolunteerId, id: EntryId) -> random.Rng {
+  random.stream(project.luck, (2 * id + 2) * team_size + volunteer)
+}
+
+fn attend(edit project: Project, volunteer: VolunteerId) {
+  temperament = project.team[volunteer].temperament
+  var rng = chance_of_day(project, volunteer)
+  if not rng.chance(temperament.turnout) { return }
+  if edit project.desks[volunteer].sheet is some(sheet) {
+    if rng.chance(temperament.flightiness) { sheet.is_abandoned = true }
+    if sheet.is_abandoned { return }
+  }
+
+  var effort = temperament.pace
+  if temperament == :expert { settle_disputes(edit project, volunteer, edit effort) }
+  read_pages(edit project, volunteer, effort)
+}
+
+fn take_back_if_silent(edit project: Project, volunteer: VolunteerId) {
+  sheet = project.desks[volunteer].sheet else return
+  silent_days = project.day - sheet.last_touched
+  if silent_days < project.policy.patience { return }
+  project.note(:taken_back(volunteer, sheet.page, silent_days))
+  project.desks[volunteer].sheet = none
+  project.desks[volunteer].pages_lost += 1
+}
+
+fn read_pages(edit project: Project, reader: VolunteerId, effort: Int) {
+  var effort_left = effort
+  while effort_left > 0 {
+    var sheet = project.desks[reader].sheet.take() else next_sheet(project, reader) else return
+    lines = min(effort_left, sheet.entries.size - sheet.lines_done)
+    effort_left -= lines
+    sheet.lines_done += lines
+    sheet.last_touched = project.day
+    if sheet.lines_done == sheet.entries.size {
+      hand_in(edit project, reader, sheet)
+    } else {
+      project.desks[reader].sheet = sheet
+    }
+  }
+}
+
+// The earliest page that has lines for this reader.
+fn next_sheet(project: Project, reader: VolunteerId) -> Sheet? {
+  if project.team[reader].is_expert() and not project.policy.experts_read { return none }
+  needs = project.needs()
+  for page in 0..page_count {
+    entries = entries_on(page).filter(id => needs[id] == :reader and can_lend(project, id, reader))
+    if not entries.is_empty() { return Sheet { page, entries, last_touched: project.day } }
+  }
+
+  none
+}
+
+// An unread line is lent to two readers at once, and any other to one at a time.
+fn can_lend(project: Project, id: EntryId, reader: VolunteerId) -> Bool {
+  wanted = if project.index.entries[id].reading_count() == 0 { 2 } else { 1 }
+  project.index.refusal(id, reader, :reading) is none
+    and project.desks.count(desk => desk.holds(id)) < wanted
+}
+
+fn hand_in(edit project: Project, reader: VolunteerId, sheet: Sheet) {
+  for id in sheet.entries { answer(edit project, reader, id, :reading) }
+
+  disputes = sheet.entries.count(id => {
+    entry = project.index.entries[id]
+    not entry.is_published() and entry.reading_count() >= 2
+  })
+
+  project.desks[reader].lines_read += sheet.entries.size
+  project.note(:handed_in(reader, sheet.page, sheet.entries.size, disputes))
+}
+
+// The coordinator's referrals come first, and then the rest in the order of the books.
+fn settle_disputes(edit project: Project, expert: VolunteerId, edit effort: Int) {
+  var queue = List<EntryId>()
+  for id, need in project.needs() {
+    if need == :expert and may_rule(project, expert, id) { queue.push(id) }
+  }
+
+  for id in queue.sorted_by(it => project.referrals.get(it) != :ruling) {
+    if effort < ruling_effort { return }
+    effort -= ruling_effort
+    answer(edit project, expert, id, :ruling)
+    project.note(:settled(expert, id))
+  }
+}
+
+// An expert who is partway through reading a line may not rule on it either.
+fn may_rule(project: Project, expert: VolunteerId, id: EntryId) -> Bool {
+  project.index.refusal(id, expert, :ruling) is none and not project.desks[expert].holds(id)
+}
+
+fn answer(edit project: Project, author: VolunteerId, id: EntryId, kind: Kind) {
+  var rng = chance_of_answer(project, author, id)
+  text = project.team[author].eye.read(project.parish.lines[id], edit rng)
+  project.index.record(id, author, kind, text) catch _ {
+    panic("work is only given to someone who may do it")
+  }
+
+  if kind == :ruling or project.referrals.get(id) == kind { _ = project.referrals.swap_remove(id) }
+}
+
+pub fn work_to_the_end(edit project: Project) {
+  while project.outcome() == :under_way { work_a_day(edit project) }
+}

@@ -1,0 +1,65 @@
+import ./policy { Policy }
+
+fn finished_with(policy: Policy, seed: Int = 1) -> Project {
+  var project = Project(seed)
+  project.set_policy(policy)
+  work_to_the_end(edit project)
+  project
+}
+
+fn ruling_count(project: Project) -> Int {
+  project.index.entries.count(entry => entry.verdict is :ruled(_))
+}
+
+test "left alone, the volunteers publish every entry, and get a few wrong" {
+  project = finished_with(Policy {})
+  expect project.outcome() == :finished and project.index.published_count() == 720
+  expect 0 < project.wrong_count() < 72
+}
+
+test "nobody is asked for a reading that isn't needed" {
+  project = finished_with(Policy { route: :expert_first })
+  expect project.index.entries.all(entry => entry.reading_count() == 2)
+}
+
+test "a third reader spares the experts" {
+  expect ruling_count(finished_with(Policy { route: :third_reader })) * 2
+    < ruling_count(finished_with(Policy { route: :expert_first }))
+}
+
+test "experts read pages only when they're asked to" {
+  expect finished_with(Policy {}).desks[12..].all(desk => desk.lines_read == 0)
+  expect finished_with(Policy { experts_read: true }).desks[12..].any(desk => desk.lines_read > 0)
+}
+
+test "an abandoned page is taken back on the day that patience runs out, and none of it counts" {
+  var project = Project(1)
+  project.set_policy(Policy { patience: 5 })
+  sheet = Sheet { page: 59, entries: entries_on(59), last_touched: 0, lines_done: 7 }
+  project.desks[0].sheet = Sheet { ..sheet, is_abandoned: true }
+  for _ in 0..4 { work_a_day(edit project) }
+
+  expect project.desks[0].holds(708)
+  work_a_day(edit project)
+  expect project.desks[0].sheet is none and project.desks[0].pages_lost == 1
+  expect project.index.entries[708].answers.is_empty()
+}
+
+test "a recalled reader does no more, and others make up for their work" {
+  var project = Project(1)
+  for _ in 0..40 { work_a_day(edit project) }
+
+  lines_read = project.desks[3].lines_read
+  project.recall(3)
+  work_to_the_end(edit project)
+  expect lines_read > 0 and project.desks[3].lines_read == lines_read
+  expect project.outcome() == :finished
+}
+
+test "with one reader and no experts, the project is stuck and publishes nothing" {
+  var project = Project(1)
+  for volunteer in 1..team_size { project.recall(volunteer) }
+
+  work_to_the_end(edit project)
+  expect project.outcome() == :stuck and project.index.published_count() == 0
+}
