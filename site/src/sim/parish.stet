@@ -40,6 +40,8 @@ pub data Parish { pages: List<Page>, lines: List<Line> }
 
 pub fn page_of(id: EntryId) -> Int { id / lines_per_page }
 
+pub fn all_entries() -> List<EntryId> { List.filled_by(entry_count, id => id) }
+
 pub fn entries_on(page: Int) -> List<EntryId> {
   List.filled_by(lines_per_page, line => page * lines_per_page + line)
 }

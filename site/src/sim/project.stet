@@ -5,12 +5,15 @@ import ../rules/entry { Kind, VolunteerId }
 import ../rules/index { EntryId, Index }
 import ../rules/routing { Need, Options }
 import ../rules/transcript { Transcript, agree }
-import ./parish { Parish, entry_count }
+import ./parish { Line, Parish, all_entries, entry_count }
 import ./policy { Policy }
 import ./volunteer { Volunteer, invent_team }
 
 // The parish gives up after three years.
 pub const last_day = 1095
+
+// The coordinator plants this many extra tests at a time.
+pub const test_batch = 6
 
 // The lines of one page that a volunteer has been asked to read. None of them reaches the index
 // until the whole sheet is handed in.
@@ -22,13 +25,25 @@ pub data Sheet {
   is_abandoned: Bool = false,
 }
 
+// A test entry is marked against its known answer, and never goes near the index.
+pub data TestResult { line: Line, typed: Transcript, is_passed: Bool }
+
 // What one volunteer has in hand, and has done so far.
-pub data Desk { sheet: Sheet? = none, lines_read: Int = 0, pages_lost: Int = 0 }
+pub data Desk {
+  sheet: Sheet? = none,
+  lines_read: Int = 0,
+  pages_lost: Int = 0,
+  spot_checks: Int = 0,
+  tests_waiting: Int = 0,
+  tests: List<TestResult> = [],
+}
 
 pub type Event =
   | handed_in(by: VolunteerId, page: Int, lines: Int, disputes: Int)
   | taken_back(from: VolunteerId, page: Int, silent_days: Int)
   | settled(by: VolunteerId, entry: EntryId)
+  | spot_checked(by: VolunteerId, entry: EntryId, was_corrected: Bool)
+  | failed_test(by: VolunteerId)
   | recalled(volunteer: VolunteerId, reopened: Int)
 
 pub data Note { day: Int, event: Event }
@@ -74,11 +89,24 @@ pub fn Project.needs(self) -> List<Need> {
 
 pub fn Desk.holds(self, id: EntryId) -> Bool { @sheet is some(sheet) and sheet.entries.has(id) }
 
+// An agreed entry can be checked by any expert who didn't read it.
+pub fn Project.can_be_checked(self, id: EntryId) -> Bool {
+  @index.entries[id].verdict is :agreed(_, _) and routing.has_free_expert(@index, id)
+}
+
+// A recalled expert's checks are withdrawn, so they have to be made again.
+pub fn Project.spot_checks_due(self) -> Int {
+  if @policy.spot_check_percent == 0 { return 0 }
+  made = @team.sum(it => if @is_recalled(it.id) { 0 } else { @desks[it.id].spot_checks })
+  unchecked = all_entries().count(id => @can_be_checked(id))
+  ((made + unchecked) * @policy.spot_check_percent / 100 - made).clamp(0, unchecked)
+}
+
 pub type Outcome = under_way | finished | stuck | out_of_time
 
 pub fn Project.outcome(self) -> Outcome {
   needs = @needs()
-  if needs.any(need => need is :reader | :expert) {
+  if needs.any(need => need is :reader | :expert) or @spot_checks_due() > 0 {
     return if @day < last_day { :under_way } else { :out_of_time }
   }
 
@@ -93,14 +121,7 @@ pub fn Project.is_wrong(self, id: EntryId) -> Bool {
   @index.entries[id].published_texts().any(text => not is_right(text, @parish.lines[id].truth))
 }
 
-pub fn Project.wrong_count(self) -> Int {
-  var wrong = 0
-  for id in 0..entry_count {
-    if @is_wrong(id) { wrong += 1 }
-  }
-
-  wrong
-}
+pub fn Project.wrong_count(self) -> Int { all_entries().count(id => @is_wrong(id)) }
 
 pub fn Project.set_policy(edit self, policy: Policy) {
   if policy.strictness != @index.strictness { @index.set_strictness(policy.strictness) }
@@ -112,4 +133,9 @@ pub fn Project.recall(edit self, volunteer: VolunteerId) {
   @note(:recalled(volunteer, @index.resting_on(volunteer).size))
   @index.recall(volunteer)
   @desks[volunteer].sheet = none
+  @desks[volunteer].tests_waiting = 0
+}
+
+pub fn Project.plant_tests(edit self, volunteer: VolunteerId) {
+  if not @is_recalled(volunteer) { @desks[volunteer].tests_waiting += test_batch }
 }

@@ -3,8 +3,9 @@ import random
 
 import ../rules/entry { Kind, VolunteerId }
 import ../rules/index { EntryId }
-import ./parish { entries_on, entry_count, page_count }
-import ./project { Project, Sheet, last_day }
+import ./evidence
+import ./parish { all_entries, entries_on, entry_count, invent_test, lines_per_page, page_count }
+import ./project { Project, Sheet, TestResult, is_right }
 import ./volunteer { team_size }
 
 // Effort is counted in lines read. A ruling takes longer, since the expert looks things up.
@@ -40,7 +41,12 @@ fn attend(edit project: Project, volunteer: VolunteerId) {
   }
 
   var effort = temperament.pace
-  if temperament == :expert { settle_disputes(edit project, volunteer, edit effort) }
+  take_tests(edit project, volunteer, edit effort)
+  if temperament == :expert {
+    settle_disputes(edit project, volunteer, edit effort)
+    make_spot_checks(edit project, volunteer, edit effort)
+  }
+
   read_pages(edit project, volunteer, effort)
 }
 
@@ -51,6 +57,24 @@ fn take_back_if_silent(edit project: Project, volunteer: VolunteerId) {
   project.note(:taken_back(volunteer, sheet.page, silent_days))
   project.desks[volunteer].sheet = none
   project.desks[volunteer].pages_lost += 1
+}
+
+// Tests are mixed in with the page in hand, so working on them shows that it isn't abandoned.
+fn take_tests(edit project: Project, reader: VolunteerId, edit effort: Int) {
+  while effort > 0 and project.desks[reader].tests_waiting > 0 {
+    var rng = chance_of_answer(project, reader, entry_count + project.desks[reader].tests.size)
+    line = invent_test(edit rng)
+    typed = project.team[reader].eye.read(line, edit rng)
+    is_passed = is_right(typed, line.truth)
+    if not is_passed { project.note(:failed_test(reader)) }
+
+    day = project.day
+    edit desk = project.desks[reader]
+    desk.tests.push(TestResult { line, typed, is_passed })
+    desk.tests_waiting -= 1
+    if edit desk.sheet is some(sheet) { sheet.last_touched = day }
+    effort -= 1
+  }
 }
 
 fn read_pages(edit project: Project, reader: VolunteerId, effort: Int) {
@@ -96,8 +120,13 @@ fn hand_in(edit project: Project, reader: VolunteerId, sheet: Sheet) {
     not entry.is_published() and entry.reading_count() >= 2
   })
 
-  project.desks[reader].lines_read += sheet.entries.size
   project.note(:handed_in(reader, sheet.page, sheet.entries.size, disputes))
+
+  rate = project.policy.tests_per_page
+  edit desk = project.desks[reader]
+  tests_earned_before = desk.lines_read * rate / lines_per_page
+  desk.lines_read += sheet.entries.size
+  desk.tests_waiting += desk.lines_read * rate / lines_per_page - tests_earned_before
 }
 
 // The coordinator's referrals come first, and then the rest in the order of the books.
@@ -113,6 +142,34 @@ fn settle_disputes(edit project: Project, expert: VolunteerId, edit effort: Int)
     answer(edit project, expert, id, :ruling)
     project.note(:settled(expert, id))
   }
+}
+
+fn make_spot_checks(edit project: Project, expert: VolunteerId, edit effort: Int) {
+  count = min(effort / ruling_effort, project.spot_checks_due())
+  if count == 0 { return }
+  for id in spot_check_order(project, expert).first_items(count) {
+    agreed = project.index.entries[id].published_texts()[0]
+    answer(edit project, expert, id, :ruling)
+    ruled = project.index.entries[id].published_texts()[0]
+    project.note(:spot_checked(expert, id, not is_right(agreed, ruled)))
+    project.desks[expert].spot_checks += 1
+    effort -= ruling_effort
+  }
+}
+
+fn spot_check_order(project: Project, expert: VolunteerId) -> List<EntryId> {
+  var order = all_entries().filter(id => {
+    project.index.entries[id].verdict is :agreed(_, _) and may_rule(project, expert, id)
+  })
+
+  if project.policy.checks_riskiest_first {
+    order.sort_by(id => -evidence.risk(project, id))
+  } else {
+    // The quirk is as good as a number drawn from a hat, and says nothing about mistakes.
+    order.sort_by(id => project.parish.lines[id].quirk)
+  }
+
+  order
 }
 
 // An expert who is partway through reading a line may not rule on it either.

@@ -63,3 +63,35 @@ test "with one reader and no experts, the project is stuck and publishes nothing
   work_to_the_end(edit project)
   expect project.outcome() == :stuck and project.index.published_count() == 0
 }
+
+test "readers get the tests that the policy asks for" {
+  for tests_per_page in [0, 3] {
+    for desk in finished_with(Policy { tests_per_page }).desks {
+      expect desk.tests.size + desk.tests_waiting == desk.lines_read * tests_per_page / 12
+    }
+  }
+}
+
+test "planted tests are taken, by that volunteer alone" {
+  var project = Project(1)
+  project.set_policy(Policy { tests_per_page: 0 })
+  project.plant_tests(4)
+  for _ in 0..30 { work_a_day(edit project) }
+
+  expect project.desks[4].tests.size == 6 and project.desks.sum(desk => desk.tests.size) == 6
+}
+
+test "spot checks cover their share of the agreed entries" {
+  project = finished_with(Policy { route: :third_reader, spot_check_percent: 20 })
+  checked = project.desks.sum(desk => desk.spot_checks)
+  unchecked = project.index.entries.count(entry => entry.verdict is :agreed(_, _))
+  expect checked == (checked + unchecked) / 5 and checked > 100
+}
+
+test "checking the riskiest entries leaves fewer errors than checking at random" {
+  at_random = Policy { route: :third_reader, spot_check_percent: 15 }
+  by_risk = Policy { ..at_random, checks_riskiest_first: true }
+  seeds = [1, 2, 3]
+  expect seeds.sum(seed => finished_with(by_risk, seed: seed).wrong_count()) * 3
+    < seeds.sum(seed => finished_with(at_random, seed: seed).wrong_count()) * 2
+}

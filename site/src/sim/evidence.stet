@@ -1,0 +1,51 @@
+// What a real coordinator could know about the readers. Nothing here looks at the books' truth or
+// at a volunteer's hidden skill.
+import ../rules/entry { VolunteerId }
+import ../rules/index { EntryId }
+import ./parish { page_of }
+import ./project { Project, is_right }
+
+pub data Tally { missed: Int = 0, total: Int = 0 }
+
+pub fn Tally.miss_percent(self) -> Int? {
+  if @total == 0 { none } else { (200 * @missed + @total) / (2 * @total) }
+}
+
+pub fn test_tally(project: Project, volunteer: VolunteerId) -> Tally {
+  tests = project.desks[volunteer].tests
+  Tally { missed: tests.count(it => not it.is_passed), total: tests.size }
+}
+
+// The volunteer's readings of published entries, and how many differ from what was published.
+pub fn overruled_tally(project: Project, volunteer: VolunteerId) -> Tally {
+  var tally = Tally {}
+  for entry in project.index.entries {
+    own = entry.answers.first_where(it => it.author == volunteer and it.kind == :reading)
+    reading = own else continue
+    published = entry.published_texts().first() else continue
+    tally.total += 1
+    if not is_right(reading.text, published) { tally.missed += 1 }
+  }
+
+  tally
+}
+
+// A sound reader misses about a fifth of the tests, which are all smudged, and is seldom overruled.
+pub fn is_doubtful(tests: Tally, overruled: Tally) -> Bool {
+  (tests.total >= 5 and tests.missed * 10 >= tests.total * 6)
+    or (overruled.total >= 20 and overruled.missed * 10 >= overruled.total * 4)
+}
+
+// How likely an agreed entry is to be wrong, as a score that's only good for ranking. It goes by
+// the state of the page, the two readers' tests, and whether anybody read it differently.
+pub fn risk(project: Project, id: EntryId) -> F64 {
+  entry = project.index.entries[id]
+  :agreed(first, second) = entry.verdict else return 0.0
+  dissent = if entry.reading_count() > 2 { 4.0 } else { 1.0 }
+  dissent * project.parish.pages[page_of(id)].condition.smudge_chance
+    * likely_miss_rate(test_tally(project, entry.answers[first].author))
+    * likely_miss_rate(test_tally(project, entry.answers[second].author))
+}
+
+// Everyone starts as if they'd missed one test in four, so that a single test doesn't decide.
+fn likely_miss_rate(tests: Tally) -> F64 { F64(tests.missed + 1) / F64(tests.total + 4) }

@@ -1,0 +1,38 @@
+import ./policy { Policy }
+import ./workday { work_to_the_end }
+
+expect Tally {}.miss_percent() is none
+expect Tally { missed: 2, total: 3 }.miss_percent() == 67
+expect not is_doubtful(Tally { missed: 4, total: 4 }, Tally { missed: 19, total: 19 })
+expect is_doubtful(Tally { missed: 3, total: 5 }, Tally {})
+expect is_doubtful(Tally {}, Tally { missed: 8, total: 20 })
+
+test "a reader is overruled only where something else was published" {
+  var project = Project(1)
+  for id in 0..3 {
+    truth = project.parish.lines[id].truth
+    var misread = copy truth
+    misread[1] = "?"
+    project.index.record(id, 0, :reading, if id == 0 { truth } else { misread })
+    project.index.record(id, 1, :reading, truth)
+    if id == 1 { project.index.record(id, 12, :ruling, truth) }
+  }
+
+  expect overruled_tally(project, 0) == Tally { missed: 1, total: 2 }
+  expect overruled_tally(project, 1) == Tally { missed: 0, total: 2 }
+  expect overruled_tally(project, 12) == Tally {}
+}
+
+test "by the end, the evidence points at the unreliable readers and not at the careful" {
+  for seed in 1..=5 {
+    var project = Project(seed)
+    project.set_policy(Policy { tests_per_page: 2 })
+    work_to_the_end(edit project)
+    for volunteer in project.team {
+      doubtful =
+        is_doubtful(test_tally(project, volunteer.id), overruled_tally(project, volunteer.id))
+      if volunteer.temperament == :unreliable { expect doubtful }
+      if volunteer.temperament == :careful { expect not doubtful }
+    }
+  }
+}
