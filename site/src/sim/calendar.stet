@@ -1,0 +1,32 @@
+// The project's days as dates, and what the parish is hoping for.
+import time
+
+import ./parish { entry_count }
+
+const first_date = time.Date { year: 2027, month: 2, day: 1 }
+
+// The parish hopes to finish by Midsummer Eve, with no more than this share of the entries wrong.
+pub const goal_day = 144
+pub const goal_error_percent = 2
+
+pub fn is_accurate_enough(wrong: Int) -> Bool { wrong * 100 <= goal_error_percent * entry_count }
+
+pub fn date_of(day: Int) -> time.Date {
+  first_date.plus_days(day) else panic("a project's days are within a few years of its start")
+}
+
+pub fn month_of(day: Int) -> Text { time.month_names[date_of(day).month - 1] }
+
+// The year is left out while it's the one that the project began in.
+pub fn day_text(day: Int) -> Text {
+  date = date_of(day)
+  if date.year == first_date.year {
+    "{date.day} {month_of(day)}"
+  } else {
+    "{date.day} {month_of(day)} {date.year}"
+  }
+}
+
+expect day_text(0) == "1 February" and day_text(goal_day) == "25 June"
+expect day_text(365) == "1 February 2028"
+expect is_accurate_enough(14) and not is_accurate_enough(15)
