@@ -1,0 +1,94 @@
+// A project and how it got there. The simulation repeats exactly, so a seed and a list of the
+// coordinator's decisions are all that has to be saved.
+import json { Json }
+
+import ../rules/entry { Kind }
+import ./parish { entry_count }
+import ./policy { Policy }
+import ./project { Project, last_day }
+import ./volunteer { team_size }
+import ./workday { work_a_day }
+
+// The coordinator takes over four weeks in, when there's already something to go on.
+pub const takeover_day = 28
+
+pub type Seed = Int where 1 <= it <= 999_999
+pub type Day = Int where 0 <= it <= last_day
+pub type TeamMember = Int where 0 <= it < team_size
+pub type KnownEntry = Int where 0 <= it < entry_count
+
+pub type Decision =
+  | set_policy(policy: Policy)
+  | plant_tests(volunteer: TeamMember)
+  | recall(volunteer: TeamMember)
+  | refer(entry: KnownEntry, to: Kind)
+
+pub data Dated { day: Day, decision: Decision }
+
+pub data Story { seed: Seed = 1, day: Day = takeover_day, decisions: List<Dated> = [] }
+pub Story is Json
+
+pub data Snapshot { published: Int, wrong: Int }
+
+pub fn Snapshot.error_percent(self) -> F64? {
+  if @published == 0 { none } else { 100.0 * F64(@wrong) / F64(@published) }
+}
+
+// The history has a snapshot of the end of each day, and its last is of the present.
+pub type Session {
+  pub readonly story: Story,
+  pub readonly project: Project,
+  pub readonly history: List<Snapshot>,
+}
+
+pub fn Session.new(story: Story) -> Session {
+  project = Project(story.seed)
+  var session = Session {
+    story: Story { seed: story.seed, day: 0 },
+    history: [snapshot_of(project)],
+    project,
+  }
+
+  for dated in story.decisions {
+    session.advance(dated.day - session.project.day)
+    session.decide(dated.decision)
+  }
+
+  session.advance(story.day - session.project.day)
+  session
+}
+
+fn snapshot_of(project: Project) -> Snapshot {
+  Snapshot { published: project.index.published_count(), wrong: project.wrong_count() }
+}
+
+pub fn Session.now(self) -> Snapshot { @history[@history.size - 1] }
+
+// Time stands still once there's nothing more that anyone can do.
+pub fn Session.advance(edit self, days: Int) {
+  for _ in 0..days {
+    if @project.outcome() != :under_way { return }
+    work_a_day(edit @project)
+    @story.day = @project.day
+    @history.push(snapshot_of(@project))
+  }
+}
+
+pub fn Session.decide(edit self, decision: Decision) {
+  match decision {
+    :set_policy(policy) => @project.set_policy(policy)
+    :plant_tests(volunteer) => @project.plant_tests(volunteer)
+    :recall(volunteer) => @project.recall(volunteer)
+    :refer(entry, to) => @project.referrals[entry] = to
+  }
+
+  @history[@history.size - 1] = snapshot_of(@project)
+
+  // Dragging a slider sets many policies in a row, and only the last has any effect.
+  replaces_last = decision is :set_policy(_)
+    and @story.decisions.last() is some(last)
+    and last.day == @story.day
+    and last.decision is :set_policy(_)
+  if replaces_last { @story.decisions.pop() }
+  @story.decisions.push(Dated { day: @story.day, decision })
+}
