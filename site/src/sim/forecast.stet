@@ -14,7 +14,7 @@ pub data Finish { earliest: Int, likeliest: Int, latest: Int, error_percent: F64
 pub type Forecast = finishes(Finish) | never_finishes
 
 pub fn forecast_of(project: Project) -> Forecast {
-  summarize(List.filled_by(rehearsal_count, number => rehearse(project, number)))
+  summarize(List.filled_by(rehearsal_count, number => rehearse(copy project, number)))
 }
 
 fn rehearse(take project: Project, number: Int) -> Ending {

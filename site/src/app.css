@@ -1,0 +1,1 @@
+.console { display: grid; grid-template-columns: minmax(0, 1fr); gap: 0.9rem; max-width: 96rem; margin: 0 auto; padding: 0.9rem 1.25rem 2rem }

@@ -1,0 +1,41 @@
+// The running project. Every change to it goes through this file.
+import storage
+
+import ./sim/session { Decision, Session, Story }
+
+pub table Speed | label: Str | day_length: Duration {
+  slow          | "Slow"     | 600ms
+  fast          | "Fast"     | 120ms
+}
+
+live saved = storage.slot("story", Story {})
+
+pub var session = Session(@saved.value)
+pub var is_running = false
+pub var speed = Speed.slow
+
+pub live outcome = @session.project.outcome()
+
+task run_the_clock {
+  run while @is_running
+
+  loop {
+    await sleep(@speed.day_length)
+    advance(1)
+  }
+}
+
+pub fn set_running(running: Bool) { @is_running = running }
+
+pub fn set_speed(chosen: Speed) { @speed = chosen }
+
+pub fn advance(days: Int) {
+  @session.advance(days)
+  if @outcome != :under_way { @is_running = false }
+  @saved.set(@session.story)
+}
+
+pub fn decide(decision: Decision) {
+  @session.decide(decision)
+  @saved.set(@session.story)
+}

@@ -1,0 +1,39 @@
+// The title, the date and the clock's controls.
+import icons { Icon }
+
+import ../console { Speed }
+import ../sim/calendar { day_text }
+
+pub view Masthead() {
+  live is_over = console.outcome != :under_way
+
+  <header>
+    <hgroup>
+      <h1>"Church Book Indexing Flow"</h1>
+      <p>"Lindåsa parish · births and marriages, 1811–1850"</p>
+    </hgroup>
+    <div class="clock">
+      <p class="today">{day_text(console.session.project.day)}</p>
+      <button
+        class="primary run"
+        disabled={@is_over}
+        on.click={console.set_running(not console.is_running)}
+      >
+        if console.is_running {
+          <Icon name={icons.pause}/>"Pause"
+        } else {
+          <Icon name={icons.play}/>"Run"
+        }
+      </button>
+      <div class="segmented" role="group" aria-label="Speed">
+        for speed in Speed.all {
+          <button aria-pressed={speed == console.speed} on.click={console.set_speed(speed)}>
+            {speed.label}
+          </button>
+        }
+      </div>
+      <button disabled={@is_over} on.click={console.advance(1)}>"+1 day"</button>
+      <button disabled={@is_over} on.click={console.advance(7)}>"+1 week"</button>
+    </div>
+  </header>
+}
