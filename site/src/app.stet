@@ -1,3 +1,4 @@
+import ./views/checking { Checking }
 import ./views/gauges { Gauges }
 import ./views/masthead { Masthead }
 
@@ -5,5 +6,8 @@ view Page() {
   <div class="console">
     <Masthead/>
     <Gauges/>
+    <div class="desk">
+      <Checking/>
+    </div>
   </div>
 }

@@ -2,12 +2,17 @@
 import worker
 
 import ./console
-import ./sim/forecast { Forecast, forecast_of }
+import ./sim/forecast { Finish, Forecast, forecast_of }
 import ./sim/session { Story }
 
 pub data Outlook { story: Story, forecast: Forecast }
 
+pub fn Outlook.finish(self) -> Finish? { @forecast.finish() }
+
 pub var latest: Outlook? = none
+
+// The day's first forecast, against which the day's decisions are measured.
+pub var baseline: Outlook? = none
 
 // While the clock runs, a new forecast each week is enough.
 live week_or_day = if console.is_running {
@@ -32,6 +37,10 @@ action refresh() {
     (story, project) = (console.session.story, console.session.project)
     forecast = await worker.run(() => forecast_of(project)) else forecast_of(project)
     @latest = Outlook { story, forecast }
+    if @baseline?.story.day != story.day or @baseline?.story.seed != story.seed {
+      @baseline = @latest
+    }
+
     if console.is_running and not @is_behind { return }
   }
 }

@@ -12,3 +12,7 @@ pub fn open_story(story: Story = Story {}) -> BrowserTab {
   wait(100ms)
   tab
 }
+
+pub fn saved_story(tab: BrowserTab) -> Story {
+  json.decode<Story>(tab.stored(:local, "story") else panic("the page has saved"))
+}

@@ -13,6 +13,11 @@ pub data Finish { earliest: Int, likeliest: Int, latest: Int, error_percent: F64
 // A forecast has no finish if the project failed to reach one in any of the rehearsals.
 pub type Forecast = finishes(Finish) | never_finishes
 
+pub fn Forecast.finish(self) -> Finish? {
+  :finishes(finish) = self else return none
+  finish
+}
+
 pub fn forecast_of(project: Project) -> Forecast {
   summarize(List.filled_by(rehearsal_count, number => rehearse(copy project, number)))
 }

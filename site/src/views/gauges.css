@@ -4,3 +4,5 @@
 .figure { font: 600 2.1rem/1.15 var(--font-heading) }
 .detail { color: var(--muted-foreground) }
 .stale { opacity: 0.45; transition: opacity 0.2s }
+.shift { color: var(--wrong); font-size: 0.85rem; font-weight: 600; white-space: nowrap }
+.shift.is-better { color: var(--published) }

@@ -6,15 +6,16 @@ import ../sim/forecast { Finish }
 import ../sim/parish { entry_count }
 
 pub view Gauges() {
-  live finish = if outlook.latest?.forecast is some(:finishes(found)) { some(found) } else { none }
+  live finish = outlook.latest?.finish()
+  live before = outlook.baseline?.finish()
 
   <div class="gauges">
-    <FinishGauge finish={@finish}/>
-    <ErrorGauge finish={@finish}/>
+    <FinishGauge finish={@finish} before={@before}/>
+    <ErrorGauge finish={@finish} before={@before}/>
   </div>
 }
 
-view FinishGauge(finish: Finish?) {
+view FinishGauge(finish: Finish?, before: Finish?) {
   <section class="panel gauge" id="finish" aria-labelledby="finish-title">
     <div class="reading">
       <h2 class="eyebrow" id="finish-title">"Finish date"</h2>
@@ -36,12 +37,15 @@ view FinishGauge(finish: Finish?) {
         >
           {against_midsummer(found.likeliest)}
         </p>
+        if before is some(was) and date_shift(found.likeliest - was.likeliest) is some(shift) {
+          <Shift text={shift} is_better={found.likeliest < was.likeliest}/>
+        }
       }
     </div>
   </section>
 }
 
-view ErrorGauge(finish: Finish?) {
+view ErrorGauge(finish: Finish?, before: Finish?) {
   live now = console.session.now()
 
   <section class="panel gauge" id="errors" aria-labelledby="errors-title">
@@ -61,9 +65,27 @@ view ErrorGauge(finish: Finish?) {
         >
           "{percent_text(found.error_percent)} at the finish, goal {goal_error_percent}%"
         </p>
+        if before is some(was)
+            and error_shift(found.error_percent - was.error_percent) is some(shift) {
+          <Shift text={shift} is_better={found.error_percent < was.error_percent}/>
+        }
       }
     </div>
   </section>
+}
+
+view Shift(text: Str, is_better: Bool) {
+  <p class="shift" class.is-better={is_better}>"Today's decisions: {text}"</p>
+}
+
+fn date_shift(days: Int) -> Text? {
+  if days == 0 { return none }
+  "{days.abs().with_noun("day", "days")} {if days < 0 { "sooner" } else { "later" }}"
+}
+
+fn error_shift(points: F64) -> Text? {
+  if points.abs() < 0.05 { return none }
+  "{points.abs().to_fixed(1)} points {if points < 0.0 { "better" } else { "worse" }}"
 }
 
 pub fn percent_text(percent: F64) -> Text { "{percent.to_fixed(1)}%" }
@@ -77,3 +99,9 @@ pub fn against_midsummer(day: Int) -> Text {
 expect against_midsummer(143) == "1 day before Midsummer"
 expect against_midsummer(144) == "On Midsummer Eve"
 expect against_midsummer(150) == "6 days after Midsummer"
+
+expect date_shift(0) is none
+  and date_shift(-1) == "1 day sooner"
+  and date_shift(9) == "9 days later"
+
+expect error_shift(0.04) is none and error_shift(-1.26) == "1.3 points better"
