@@ -16,7 +16,9 @@
 
 body { background: var(--desk) }
 
-h1, h2, h3 { font-family: var(--font-heading); font-weight: 600; letter-spacing: 0 }
+p { margin: 0 }
+
+h1, h2, h3 { margin: 0; font-family: var(--font-heading); font-weight: 600; letter-spacing: 0 }
 
 .panel {
   min-width: 0;

@@ -53,3 +53,29 @@ test "a save that can't be read starts a new project" {
   tab.reload()
   expect tab.texts(css(".today")) == ["1 March"]
 }
+
+// The height of each point of a chart's line, from 0 at the bottom to 100 at the top.
+fn heights(points: Text?) -> List<F64> {
+  (points else "").split(' ')
+    .list()
+    .filter_map(point => 100.0 - try (try point.cut(',').1).to_float())
+}
+
+test "the charts draw the history of their own figures" {
+  story = Story { day: 60 }
+  history = Session(story).history
+  tab = open_story(story: story)
+  progress = heights(tab.attribute(css("#finish .past"), "points"))
+  expect progress.size == 61
+  for day, height in progress {
+    expect (height * 7.2 - F64(history[day].published)).abs() < 0.5
+  }
+
+  top = tab.texts(css("#errors .top"))[0].replace("%", "").to_float() else panic("it's a number")
+  errors = heights(tab.attribute(css("#errors .past"), "points"))
+  charted = history.filter(day => day.published >= 48)
+  expect errors.size == charted.size
+  for i, height in errors {
+    expect (height * top / 10_000.0 * F64(charted[i].published) - F64(charted[i].wrong)).abs() < 0.1
+  }
+}

@@ -64,6 +64,10 @@ fn snapshot_of(project: Project) -> Snapshot {
 
 pub fn Session.now(self) -> Snapshot { @history[@history.size - 1] }
 
+pub fn Session.recall_days(self) -> List<Int> {
+  @story.decisions.filter(dated => dated.decision is :recall(_)).map(dated => dated.day)
+}
+
 // Time stands still once there's nothing more that anyone can do.
 pub fn Session.advance(edit self, days: Int) {
   for _ in 0..days {

@@ -5,7 +5,7 @@ import ../sim/policy { Policy }
 
 table route_words(route: Route) -> (Str, Str) {
   :expert_first => ("An expert, at once", "Surest, but the queue grows")
-  :by_size      => ("It depends on the dispute", "One field to a third reader, more to an expert")
+  :by_size      => ("It depends on the dispute", "One field: a reader. More: an expert")
   :third_reader => ("A third reader", "Then an expert, if no two agree")
   :more_readers => ("Up to five readers", "Spares the experts most")
 }

@@ -4,6 +4,8 @@ import ../outlook
 import ../sim/calendar { day_text, goal_day, goal_error_percent }
 import ../sim/forecast { Finish }
 import ../sim/parish { entry_count }
+import ../sim/session { Session }
+import ./trend { Trend, TrendChart }
 
 pub view Gauges() {
   live finish = outlook.latest?.finish()
@@ -42,6 +44,10 @@ view FinishGauge(finish: Finish?, before: Finish?) {
         }
       }
     </div>
+    <TrendChart
+      trend={progress_trend(console.session, finish)}
+      label="Entries published, day by day"
+    />
   </section>
 }
 
@@ -71,7 +77,46 @@ view ErrorGauge(finish: Finish?, before: Finish?) {
         }
       }
     </div>
+    <TrendChart
+      trend={error_trend(console.session, finish)}
+      label="The hidden error rate, day by day"
+    />
   </section>
+}
+
+fn progress_trend(session: Session, finish: Finish?) -> Trend {
+  Trend {
+    values: session.history.map(day => some(F64(day.published))),
+    top: F64(entry_count),
+    top_label: "{entry_count}",
+    finish,
+    final_value: F64(entry_count),
+    recall_days: session.recall_days(),
+  }
+}
+
+// One mistake among the first few entries would dwarf the rest of the line, so it starts later.
+const fewest_to_chart = 48
+
+fn error_trend(session: Session, finish: Finish?) -> Trend {
+  values = session.history.map(day => if day.published < fewest_to_chart {
+    none
+  } else {
+    day.error_percent()
+  })
+
+  final_value = finish?.error_percent else 0.0
+  highest = max(values.filter_map(it => it).max() else 0.0, final_value)
+  top = max(highest.ceil(), 4.0)
+  Trend {
+    values,
+    top,
+    top_label: "{top.to_fixed(0)}%",
+    finish,
+    final_value,
+    goal: F64(goal_error_percent),
+    recall_days: session.recall_days(),
+  }
 }
 
 view Shift(text: Str, is_better: Bool) {
