@@ -34,3 +34,12 @@ h1, h2, h3 { margin: 0; font-family: var(--font-heading); font-weight: 600; lett
   letter-spacing: 0.07em;
   text-transform: uppercase;
 }
+
+/* Each stage of an entry has one color, wherever it's shown. */
+.stage-unread { --stage: light-dark(#e4dcca, #3d3731) }
+.stage-read_once { --stage: light-dark(#b3a68a, #7d725f) }
+.stage-with_readers { --stage: light-dark(#e5a722, #e8b443) }
+.stage-with_experts { --stage: light-dark(#9657b5, #bd8adb) }
+.stage-agreed { --stage: light-dark(#7cb293, #4f9470) }
+.stage-ruled { --stage: light-dark(#2c5d8f, #6fa6de) }
+.stage-stranded { --stage: var(--foreground) }

@@ -1,3 +1,7 @@
+import widgets/tooltips
+
+import ./lens
+import ./views/books { Books }
 import ./views/checking { Checking }
 import ./views/gauges { Gauges }
 import ./views/masthead { Masthead }
@@ -8,6 +12,21 @@ view Page() {
     <Gauges/>
     <div class="desk">
       <Checking/>
+      <main class="panel">
+        <div class="bar">
+          <label class="truth" data-tip="Reveals what no real coordinator could know">
+            <span>"Show the truth"</span>
+            <input
+              type="checkbox"
+              role="switch"
+              checked={lens.shows_truth}
+              on.change={lens.show_truth(checked)}
+            />
+          </label>
+        </div>
+        <Books/>
+      </main>
     </div>
+    <tooltips.Tooltips/>
   </div>
 }

@@ -2,6 +2,7 @@
 import storage
 
 import ./sim/session { Decision, Session, Story }
+import ./sim/stage { stages_of }
 
 pub table Speed | label: Str | day_length: Duration {
   slow          | "Slow"     | 600ms
@@ -15,6 +16,7 @@ pub var is_running = false
 pub var speed = Speed.slow
 
 pub live outcome = @session.project.outcome()
+pub live stages = stages_of(@session.project)
 
 task run_the_clock {
   run while @is_running

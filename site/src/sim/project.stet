@@ -89,6 +89,10 @@ pub fn Project.needs(self) -> List<Need> {
 
 pub fn Desk.holds(self, id: EntryId) -> Bool { @sheet is some(sheet) and sheet.entries.has(id) }
 
+pub fn Project.holders_of(self, page: Int) -> List<VolunteerId> {
+  @team.map(it => it.id).filter(id => @desks[id].sheet?.page == page)
+}
+
 // An agreed entry can be checked by any expert who didn't read it.
 pub fn Project.can_be_checked(self, id: EntryId) -> Bool {
   @index.entries[id].verdict is :agreed(_, _) and routing.has_free_expert(@index, id)

@@ -1,0 +1,34 @@
+import test_tabs { css }
+
+import ../sim/session { Session, Story }
+import ../visit { open_story }
+
+with test_tabs
+
+test "the flow and the shelf count the entries at each stage" {
+  story = Story { day: 50 }
+  entries = Session(story).project.index.entries
+  open = entries.filter(entry => entry.verdict == :open)
+  unread = open.count(entry => entry.answers.is_empty())
+  read_once = open.count(entry => entry.answers.size == 1)
+  disputed = open.size - unread - read_once
+  ruled = entries.count(entry => entry.answers.size == 3)
+  agreed = 720 - open.size - ruled
+
+  tab = open_story(story: story)
+  expect tab.texts(css(".count")) == [
+    "{unread} Unread", "{read_once} Read once", "0 For another reader", "{disputed} For an expert",
+    "{agreed} Two readers agree", "{ruled} An expert ruled",
+  ]
+  expect tab.count(css(".leaf .stage-with_experts")) == disputed
+  expect tab.count(css(".leaf .stage-ruled")) == ruled
+  tab.click("A third reader")
+  expect tab.texts(css(".count"))[2..4] == ["{disputed} For another reader", "0 For an expert"]
+}
+
+test "the wrong entries are marked only while the truth is shown" {
+  tab = open_story()
+  expect tab.count(css(".leaf .wrong")) == 0
+  tab.click("Show the truth")
+  expect tab.count(css(".leaf .wrong")) == Session(Story {}).now().wrong > 0
+}
