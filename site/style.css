@@ -43,3 +43,19 @@ h1, h2, h3 { margin: 0; font-family: var(--font-heading); font-weight: 600; lett
 .stage-agreed { --stage: light-dark(#7cb293, #4f9470) }
 .stage-ruled { --stage: light-dark(#2c5d8f, #6fa6de) }
 .stage-stranded { --stage: var(--foreground) }
+
+/* The books' paper is the same in the light and in the dark. */
+.paper {
+  --ink: #33200f;
+  --stains: none;
+  background: var(--stains), linear-gradient(90deg, #7a532238, transparent 3.5%), radial-gradient(ellipse at 55% 45%, #f7ecd2 50%, #e8d4a8);
+}
+
+.paper-worn { --ink: #573a1e; --stains: radial-gradient(ellipse 30% 35% at 100% 100%, #8a622d45, transparent) }
+
+.paper-damp {
+  --ink: #6b4a28;
+  --stains:
+    radial-gradient(ellipse 48% 62% at 88% 4%, #a87b3a22 88%, #8a5a2250 97%, transparent 100%),
+    radial-gradient(ellipse 34% 42% at 16% 100%, #a87b3a26 84%, #8a5a2248 96%, transparent 100%);
+}

@@ -1,5 +1,6 @@
 import test_tabs { css }
 
+import ../script/pen { handwrite }
 import ../sim/session { Session, Story }
 import ../visit { open_story }
 
@@ -31,4 +32,24 @@ test "the wrong entries are marked only while the truth is shown" {
   expect tab.count(css(".leaf .wrong")) == 0
   tab.click("Show the truth")
   expect tab.count(css(".leaf .wrong")) == Session(Story {}).now().wrong > 0
+}
+
+test "a page opens from the shelf, and the arrows stop at the covers" {
+  tab = open_story()
+  tab.click("Births 1811")
+  expect tab.is_disabled("Previous page") and tab.count(css(".entry")) == 12
+  tab.click("Births 1850")
+  tab.click("Next page")
+  expect tab.texts(css(".open-page h3")) == ["Marriages 1811"]
+  expect tab.texts(css(".headings span")) == ["Date", "Groom", "His farm", "Bride", "Her farm"]
+  tab.click("Marriages 1830")
+  expect tab.is_disabled("Next page") and tab.is_visible("Line 12: Unread")
+}
+
+test "the handwriting is that of the open page" {
+  tab = open_story()
+  tab.click("Births 1812")
+  line = Session(Story {}).project.parish.lines[12]
+  expect tab.attribute(css(".entry:first-of-type .written > g:nth-of-type(3) .ink"), "d")
+    == handwrite(line.truth[2], line.quirk + 2)
 }
