@@ -9,6 +9,8 @@
   --radius: 6px;
   --desk: light-dark(#f3eee3, #191614);
   --panel: light-dark(#fffdf8, #231f1c);
+  --background: var(--panel);
+  --card: var(--panel);
   --rule: light-dark(#e2d9c6, #3a342e);
   --published: light-dark(#3f7d5c, #6cb38c);
   --wrong: light-dark(#c62a1c, #ff7a68);

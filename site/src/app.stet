@@ -3,6 +3,7 @@ import widgets/tooltips
 import ./lens
 import ./views/books { Books }
 import ./views/checking { Checking }
+import ./views/entry_dialog { EntryDialog }
 import ./views/gauges { Gauges }
 import ./views/masthead { Masthead }
 
@@ -27,6 +28,10 @@ view Page() {
         <Books/>
       </main>
     </div>
+    match lens.dialog {
+      none => {}
+      some(:entry(id)) => <EntryDialog id={id}/>
+    }
     <tooltips.Tooltips/>
   </div>
 }

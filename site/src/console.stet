@@ -1,6 +1,7 @@
 // The running project. Every change to it goes through this file.
 import storage
 
+import ./lens
 import ./sim/session { Decision, Session, Story }
 import ./sim/stage { stages_of }
 
@@ -18,8 +19,9 @@ pub var speed = Speed.slow
 pub live outcome = @session.project.outcome()
 pub live stages = stages_of(@session.project)
 
+// The clock waits for a dialog, so that what's decided there is what was shown.
 task run_the_clock {
-  run while @is_running
+  run while @is_running and lens.dialog is none
 
   loop {
     await sleep(@speed.day_length)

@@ -1,8 +1,16 @@
 // What the coordinator is looking at. None of it affects the project.
+import ./rules/index { EntryId }
 
+pub type Dialog = entry(EntryId)
+
+pub var dialog: Dialog? = none
 pub var page = 12
 pub var shows_truth = false
 
 pub fn turn_to(chosen: Int) { @page = chosen }
 
 pub fn show_truth(shows: Bool) { @shows_truth = shows }
+
+pub fn open(chosen: Dialog) { @dialog = chosen }
+
+pub fn close() { @dialog = none }

@@ -48,6 +48,10 @@ pub fn entries_on(page: Int) -> List<EntryId> {
 
 pub fn Page.title(self) -> Text { "{@book.title} {@year}" }
 
+pub fn Parish.title_of(self, id: EntryId) -> Text {
+  "{@pages[page_of(id)].title()}, line {id % lines_per_page + 1}"
+}
+
 pub fn Parish.new(seed: Int) -> Parish {
   var rng = random.new(seed)
   var parish = Parish { pages: [], lines: [] }

@@ -80,11 +80,29 @@ pub fn Project.is_recalled(self, volunteer: VolunteerId) -> Bool { @index.recall
 
 // What each entry is waiting for.
 pub fn Project.needs(self) -> List<Need> {
-  readers = @team.filter(it => @policy.experts_read or not it.is_expert()).map(it => it.id)
-  List.filled_by(entry_count, id => {
-    options = Options { route: @policy.route, readers, referral: @referrals.get(id) }
-    routing.need_of(@index, id, options)
-  })
+  readers = @readers()
+  List.filled_by(entry_count, id => @need_given(id, readers, @referrals.get(id)))
+}
+
+pub fn Project.need_of(self, id: EntryId) -> Need {
+  @need_given(id, @readers(), @referrals.get(id))
+}
+
+fn Project.need_given(self, id: EntryId, readers: [VolunteerId], referral: Kind?) -> Need {
+  routing.need_of(@index, id, Options { route: @policy.route, readers, referral })
+}
+
+fn Project.readers(self) -> List<VolunteerId> {
+  @team.filter(it => @policy.experts_read or not it.is_expert()).map(it => it.id)
+}
+
+// Whether such a referral would make a difference. One to an expert also jumps the queue.
+pub fn Project.can_refer(self, id: EntryId, kind: Kind) -> Bool {
+  need_then = @need_given(id, @readers(), kind)
+  match kind {
+    :reading => need_then == :reader and @need_of(id) != :reader
+    :ruling => need_then == :expert and @referrals.get(id) != :ruling
+  }
 }
 
 pub fn Desk.holds(self, id: EntryId) -> Bool { @sheet is some(sheet) and sheet.entries.has(id) }

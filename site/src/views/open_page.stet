@@ -51,6 +51,7 @@ pub view OpenPage() {
             class="plain entry stage-{stage.name}"
             class.wrong={is_wrong}
             aria-label="Line {id % lines_per_page + 1}: {stage.label}"
+            on.click={lens.open(:entry(id))}
           >
             <span class="mark">"{id % lines_per_page + 1}"</span>
             <WrittenLine line={@parish.lines[id]} book={@page.book}/>
