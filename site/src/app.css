@@ -1,9 +1,6 @@
 .console { display: grid; grid-template-columns: minmax(0, 1fr); gap: 0.9rem; max-width: 96rem; margin: 0 auto; padding: 0.9rem 1.25rem 2rem }
 .desk { display: grid; grid-template-columns: 19.5rem minmax(0, 1fr); align-items: start; gap: 0.9rem }
 
-.bar { display: flex; flex-wrap: wrap; align-items: center; gap: 0.5rem 1rem; margin-bottom: 0.9rem }
-.truth { display: flex; align-items: center; gap: 0.5rem; margin-inline-start: auto; font-weight: 400 }
-
 @media (width < 68rem) {
   .desk { grid-template-columns: minmax(0, 1fr) }
 }

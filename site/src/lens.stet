@@ -1,11 +1,19 @@
 // What the coordinator is looking at. None of it affects the project.
 import ./rules/index { EntryId }
 
+pub table Screen | label: Str {
+  books          | "Books"
+  volunteers     | "Volunteers"
+}
+
 pub type Dialog = entry(EntryId)
 
+pub var screen = Screen.books
 pub var dialog: Dialog? = none
 pub var page = 12
 pub var shows_truth = false
+
+pub fn show(chosen: Screen) { @screen = chosen }
 
 pub fn turn_to(chosen: Int) { @page = chosen }
 

@@ -1,7 +1,8 @@
 // Helpers for the page tests.
 import json
-import test_tabs { BrowserTab, open_blank_tab, wait }
+import test_tabs { BrowserTab, css, open_blank_tab, wait }
 
+import ./lens { Screen }
 import ./sim/session { Story }
 
 // Opens the page on a saved project, and waits for its forecast.
@@ -15,4 +16,8 @@ pub fn open_story(story: Story = Story {}) -> BrowserTab {
 
 pub fn saved_story(tab: BrowserTab) -> Story {
   json.decode<Story>(tab.stored(:local, "story") else panic("the page has saved"))
+}
+
+pub fn show_screen(tab: BrowserTab, screen: Screen) {
+  tab.click(css("[role=tab] span", text: screen.label))
 }

@@ -30,8 +30,12 @@ pub fn overruled_tally(project: Project, volunteer: VolunteerId) -> Tally {
   tally
 }
 
+pub fn casts_doubt_on(project: Project, volunteer: VolunteerId) -> Bool {
+  is_doubtful(test_tally(project, volunteer), overruled_tally(project, volunteer))
+}
+
 // A sound reader misses about a fifth of the tests, which are all smudged, and is seldom overruled.
-pub fn is_doubtful(tests: Tally, overruled: Tally) -> Bool {
+fn is_doubtful(tests: Tally, overruled: Tally) -> Bool {
   (tests.total >= 5 and tests.missed * 10 >= tests.total * 6)
     or (overruled.total >= 20 and overruled.missed * 10 >= overruled.total * 4)
 }

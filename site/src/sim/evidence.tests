@@ -29,8 +29,7 @@ test "by the end, the evidence points at the unreliable readers and not at the c
     project.set_policy(Policy { tests_per_page: 2 })
     work_to_the_end(edit project)
     for volunteer in project.team {
-      doubtful =
-        is_doubtful(test_tally(project, volunteer.id), overruled_tally(project, volunteer.id))
+      doubtful = casts_doubt_on(project, volunteer.id)
       if volunteer.temperament == :unreliable { expect doubtful }
       if volunteer.temperament == :careful { expect not doubtful }
     }
