@@ -1,3 +1,4 @@
+import widgets/toasts
 import widgets/tooltips
 
 import ./lens
@@ -5,6 +6,7 @@ import ./views/checking { Checking }
 import ./views/entry_dialog { EntryDialog }
 import ./views/gauges { Gauges }
 import ./views/masthead { Masthead }
+import ./views/recall_dialog { RecallDialog }
 import ./views/workbench { Workbench }
 
 view Page() {
@@ -18,7 +20,9 @@ view Page() {
     match lens.dialog {
       none => {}
       some(:entry(id)) => <EntryDialog id={id}/>
+      some(:recall(volunteer)) => <RecallDialog volunteer={volunteer}/>
     }
+    <toasts.ToastList/>
     <tooltips.Tooltips/>
   </div>
 }

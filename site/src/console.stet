@@ -20,8 +20,10 @@ pub live outcome = @session.project.outcome()
 pub live stages = stages_of(@session.project)
 
 // The clock waits for a dialog, so that what's decided there is what was shown.
+pub live is_ticking = @is_running and lens.dialog is none
+
 task run_the_clock {
-  run while @is_running and lens.dialog is none
+  run while @is_ticking
 
   loop {
     await sleep(@speed.day_length)

@@ -1,4 +1,5 @@
 // What the coordinator is looking at. None of it affects the project.
+import ./rules/entry { VolunteerId }
 import ./rules/index { EntryId }
 
 pub table Screen | label: Str {
@@ -6,7 +7,7 @@ pub table Screen | label: Str {
   volunteers     | "Volunteers"
 }
 
-pub type Dialog = entry(EntryId)
+pub type Dialog = entry(EntryId) | recall(VolunteerId)
 
 pub var screen = Screen.books
 pub var dialog: Dialog? = none

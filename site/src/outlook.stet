@@ -3,6 +3,7 @@ import worker
 
 import ./console
 import ./sim/forecast { Finish, Forecast, forecast_of }
+import ./sim/project { Project }
 import ./sim/session { Story }
 
 pub data Outlook { story: Story, forecast: Forecast }
@@ -14,33 +15,34 @@ pub var latest: Outlook? = none
 // The day's first forecast, against which the day's decisions are measured.
 pub var baseline: Outlook? = none
 
-// While the clock runs, a new forecast each week is enough.
-live week_or_day = if console.is_running {
-  console.session.story.day / 7 * 7
-} else {
-  console.session.story.day
-}
+pub live is_current = @latest?.story == console.session.story
 
 // Whether the coordinator has decided something that the forecast doesn't know of yet.
-pub live is_behind = @latest?.story.decisions != console.session.story.decisions
+pub live is_behind = @latest?.story.seed != console.session.story.seed
+  or @latest?.story.decisions != console.session.story.decisions
 
-task follow_the_project {
-  restart on @week_or_day, @is_behind
-
-  refresh()
+// While the days are going by, a new forecast each week is enough.
+live is_due = if console.is_ticking and not @is_behind {
+  (@latest?.story.day else 0) / 7 != console.session.story.day / 7
+} else {
+  not @is_current
 }
 
-action refresh() {
-  skip if running
+task keep_up {
+  run while @is_due
 
-  while @latest?.story != console.session.story {
+  loop {
     (story, project) = (console.session.story, console.session.project)
-    forecast = await worker.run(() => forecast_of(project)) else forecast_of(project)
-    @latest = Outlook { story, forecast }
+    @latest = Outlook { story, forecast: await work_out(project) }
     if @baseline?.story.day != story.day or @baseline?.story.seed != story.seed {
       @baseline = @latest
     }
 
-    if console.is_running and not @is_behind { return }
+    if not @is_due { return }
   }
+}
+
+// If the worker's script can't be loaded, the page does the work itself.
+pub fn work_out(project: Project) -> Forecast {
+  await worker.run(() => forecast_of(project)) else forecast_of(project)
 }

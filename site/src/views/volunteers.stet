@@ -137,6 +137,13 @@ view Actions(row: Row) {
           "Plant {test_batch} tests"
         }
       </button>
+      <button
+        class="small recall-button"
+        aria-label="Recall {row.name}"
+        on.click={lens.open(:recall(row.id))}
+      >
+        "Recall…"
+      </button>
     }
   </div>
 }

@@ -1,0 +1,85 @@
+// Shows what a recall would do before it's made, since it can't be taken back.
+import widgets/toasts
+
+import ../console
+import ../lens
+import ../outlook
+import ../rules/entry { VolunteerId }
+import ../rules/transcript { disputed_fields }
+import ../sim/calendar { day_text }
+import ../sim/forecast { Forecast }
+import ../sim/project { TestResult }
+import ./gauges { percent_text }
+import ./handwriting { WrittenLine }
+import ./modal { Modal }
+
+pub view RecallDialog(volunteer: VolunteerId) {
+  var forecast_after: Forecast? = none
+
+  live project = console.session.project
+  live name = @project.team[volunteer].name
+  live touched = @project.index.entries.filter(entry => entry.has_answer_from(volunteer))
+  live reopened = @project.index.resting_on(volunteer).size
+  live kept = @touched.count(entry => entry.is_published()) - @reopened
+  live misses = @project.desks[volunteer].tests.filter(it => not it.is_passed)
+
+  task look_ahead {
+    var after = copy @project
+    after.recall(volunteer)
+    @forecast_after = await outlook.work_out(after)
+  }
+
+  fn recall() {
+    toasts.show("{@name} is recalled. {@reopened.with_noun("entry", "entries")} reopened.")
+    console.decide(:recall(volunteer))
+    lens.close()
+  }
+
+  <Modal title="Recall {@name}?">
+    <p>
+      "Their work stays on the record but no longer counts, and they're given no more. "
+      "This can't be undone."
+    </p>
+    <dl class="effects">
+      <div><dt>"Answers withdrawn"</dt><dd>"{@touched.size}"</dd></div>
+      <div><dt>"Entries reopened"</dt><dd class="danger">"{@reopened}"</dd></div>
+      <div><dt>"Stay published on others' work"</dt><dd>"{@kept}"</dd></div>
+    </dl>
+    <div class="forecasts">
+      <p>
+        <b>"If they stay: "</b>
+        {summary(if outlook.is_current { outlook.latest?.forecast } else { none })}
+      </p>
+      <p><b>"If they're recalled: "</b>{summary(@forecast_after)}</p>
+    </div>
+    if not @misses.is_empty() {
+      <h3 class="eyebrow">"The latest tests that they missed"</h3>
+      for i, miss in @misses.last_items(3) key i { <Miss result={miss}/> }
+    }
+    <footer>
+      <button autofocus on.click={lens.close()}>"Keep their work"</button>
+      <button class="danger" on.click={recall()}>"Recall their work"</button>
+    </footer>
+  </Modal>
+}
+
+fn summary(forecast: Forecast?) -> Text {
+  match forecast {
+    none => "working it out…"
+    some(:never_finishes) => "no finish in sight."
+    some(:finishes(finish)) => "finished by about {day_text(finish.likeliest)}, with {percent_text(finish.error_percent)} wrong."
+  }
+}
+
+view Miss(result: TestResult) {
+  <figure>
+    <div class="paper"><WrittenLine line={result.line} book={:births}/></div>
+    <figcaption>
+      for field in disputed_fields([result.line.truth, result.typed], :known_variants) {
+        <span class="slip">
+          "Read " <b>{result.typed[field]}</b> " for {result.line.truth[field]}. "
+        </span>
+      }
+    </figcaption>
+  </figure>
+}

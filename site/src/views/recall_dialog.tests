@@ -1,0 +1,56 @@
+import test_tabs { css, wait }
+
+import ../sim/session { Session, Story }
+import ../visit { open_story, show_screen }
+
+with test_tabs
+
+const story = Story { day: 45 }
+
+test "a recall does what its dialog said that it would" {
+  index = Session(story).project.index
+  touched = index.entries.filter(entry => entry.answers.any(it => it.author == 10))
+
+  // So far every dispute has gone to an expert, so an agreement has just its two readings.
+  reopened = touched.count(entry => entry.verdict is :agreed(_, _))
+  kept = touched.count(entry => entry.verdict is :ruled(_))
+  expect reopened > kept > 0
+
+  tab = open_story(story: story)
+  show_screen(tab, :volunteers)
+  tab.click("Recall Kerstin Öberg")
+  wait(100ms)
+  expect tab.texts(css(".effects dd")) == ["{touched.size}", "{reopened}", "{kept}"]
+  promised = tab.texts(css(".forecasts p"))[1]
+  tab.click("Recall their work")
+  wait(100ms)
+  expect tab.texts(css("#finish .detail"))
+    == ["{index.published_count() - reopened} of 720 entries published"]
+  expect promised.contains("by about {tab.texts(css("#finish .figure"))[0]},")
+  expect tab.is_visible("Kerstin Öberg is recalled. {reopened} entries reopened.")
+  expect tab.texts(css(".is-recalled b")) == ["Kerstin Öberg"]
+    and tab.count(css(".recall-button")) == 14
+}
+
+test "backing out of a recall changes nothing, even while its forecast is on the way" {
+  tab = open_story(story: story)
+  show_screen(tab, :volunteers)
+  before = tab.texts(css(".gauge p"))
+  tab.click("Recall Kerstin Öberg")
+  tab.click("Keep their work")
+  wait(100ms)
+  expect tab.texts(css(".gauge p")) == before and tab.count(css(".recall-button")) == 15
+}
+
+test "the dialog shows what was typed for the latest missed test" {
+  project = Session(story).project
+  reader = project.team.first_where(it => it.temperament == :unreliable) else panic("there are two")
+  miss =
+    project.desks[reader.id].tests.last_where(it => not it.is_passed) else panic("they miss most")
+  field =
+    disputed_fields([miss.typed, miss.line.truth], :known_variants).last() else panic("it's a miss")
+  tab = open_story(story: story)
+  show_screen(tab, :volunteers)
+  tab.click("Recall {reader.name}")
+  expect tab.texts(css(".slip")).last() == "Read {miss.typed[field]} for {miss.line.truth[field]}."
+}
