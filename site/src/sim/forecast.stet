@@ -4,7 +4,7 @@ import ./parish { entry_count }
 import ./project { Outcome, Project }
 import ./workday { work_to_the_end }
 
-pub const rehearsal_count = 5
+pub const rehearsal_count = 11
 
 pub data Ending { outcome: Outcome, day: Int, wrong: Int }
 

@@ -127,12 +127,21 @@ pub fn Project.spot_checks_due(self) -> Int {
 pub type Outcome = under_way | finished | stuck | out_of_time
 
 pub fn Project.outcome(self) -> Outcome {
-  needs = @needs()
-  if needs.any(need => need is :reader | :expert) or @spot_checks_due() > 0 {
+  if @has_work_left() {
     return if @day < last_day { :under_way } else { :out_of_time }
   }
 
-  if needs.has(:nobody_left) { :stuck } else { :finished }
+  if @index.published_count() < entry_count { :stuck } else { :finished }
+}
+
+// This is asked on every day of every rehearsal, and the work that's left is mostly at the back.
+fn Project.has_work_left(self) -> Bool {
+  readers = @readers()
+  for id in reverse 0..entry_count {
+    if @need_given(id, readers, @referrals.get(id)) is :reader | :expert { return true }
+  }
+
+  @spot_checks_due() > 0
 }
 
 // A variant spelling is never counted as a mistake, however strictly readings are compared.

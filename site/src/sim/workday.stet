@@ -96,9 +96,8 @@ fn read_pages(edit project: Project, reader: VolunteerId, effort: Int) {
 // The earliest page that has lines for this reader.
 fn next_sheet(project: Project, reader: VolunteerId) -> Sheet? {
   if project.team[reader].is_expert() and not project.policy.experts_read { return none }
-  needs = project.needs()
   for page in 0..page_count {
-    entries = entries_on(page).filter(id => needs[id] == :reader and can_lend(project, id, reader))
+    entries = entries_on(page).filter(id => can_lend(project, id, reader))
     if not entries.is_empty() { return Sheet { page, entries, last_touched: project.day } }
   }
 
@@ -107,9 +106,12 @@ fn next_sheet(project: Project, reader: VolunteerId) -> Sheet? {
 
 // An unread line is lent to two readers at once, and any other to one at a time.
 fn can_lend(project: Project, id: EntryId, reader: VolunteerId) -> Bool {
-  wanted = if project.index.entries[id].reading_count() == 0 { 2 } else { 1 }
+  entry = project.index.entries[id]
+  if entry.is_published() { return false }
+  wanted = if entry.reading_count() == 0 { 2 } else { 1 }
   project.index.refusal(id, reader, :reading) is none
     and project.desks.count(desk => desk.holds(id)) < wanted
+    and project.need_of(id) == :reader
 }
 
 fn hand_in(edit project: Project, reader: VolunteerId, sheet: Sheet) {
@@ -163,7 +165,7 @@ fn spot_check_order(project: Project, expert: VolunteerId) -> List<EntryId> {
   })
 
   if project.policy.checks_riskiest_first {
-    order.sort_by(id => -evidence.risk(project, id))
+    order = order.map(id => (-evidence.risk(project, id), id)).sorted().map(((_, id)) => id)
   } else {
     // The quirk is as good as a number drawn from a hat, and says nothing about mistakes.
     order.sort_by(id => project.parish.lines[id].quirk)
