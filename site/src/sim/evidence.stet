@@ -37,7 +37,7 @@ pub fn casts_doubt_on(project: Project, volunteer: VolunteerId) -> Bool {
 // A sound reader misses about a fifth of the tests, which are all smudged, and is seldom overruled.
 fn is_doubtful(tests: Tally, overruled: Tally) -> Bool {
   (tests.total >= 5 and tests.missed * 10 >= tests.total * 6)
-    or (overruled.total >= 20 and overruled.missed * 10 >= overruled.total * 4)
+    or (overruled.total >= 20 and overruled.missed * 4 >= overruled.total)
 }
 
 // How likely an agreed entry is to be wrong, as a score that's only good for ranking. It goes by

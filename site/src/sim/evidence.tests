@@ -5,7 +5,8 @@ expect Tally {}.miss_percent() is none
 expect Tally { missed: 2, total: 3 }.miss_percent() == 67
 expect not is_doubtful(Tally { missed: 4, total: 4 }, Tally { missed: 19, total: 19 })
 expect is_doubtful(Tally { missed: 3, total: 5 }, Tally {})
-expect is_doubtful(Tally {}, Tally { missed: 8, total: 20 })
+expect is_doubtful(Tally {}, Tally { missed: 5, total: 20 })
+expect not is_doubtful(Tally { missed: 2, total: 5 }, Tally { missed: 4, total: 20 })
 
 test "a reader is overruled only where something else was published" {
   var project = Project(1)
