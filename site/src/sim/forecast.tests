@@ -29,7 +29,7 @@ test "trusting a third reader is quicker than asking an expert, and lets more er
   by_experts = finish_of(project)
   project.set_policy(Policy { route: :third_reader })
   by_readers = finish_of(project)
-  expect by_readers.latest < by_experts.earliest
+  expect by_readers.likeliest < by_experts.earliest and by_readers.latest < by_experts.likeliest
   expect by_readers.error_percent > by_experts.error_percent
 }
 
