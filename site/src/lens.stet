@@ -5,6 +5,7 @@ import ./rules/index { EntryId }
 pub table Screen | label: Str {
   books          | "Books"
   volunteers     | "Volunteers"
+  plans          | "Plans"
 }
 
 pub type Dialog = entry(EntryId) | recall(VolunteerId)

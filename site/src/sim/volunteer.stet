@@ -13,7 +13,7 @@ pub table Temperament | label: Str | slip_chance: F64 | pace: Int | turnout: F64
   flighty    | "Flighty"    | 0.010  | 6 | 0.34 | 0.22
   shaky      | "Shaky"      | 0.016  | 5 | 0.34 | 0.05
   unreliable | "Unreliable" | 0.040  | 8 | 0.46 | 0.02
-  expert     | "Seasoned"     | 0.0012 | 8 | 0.24 | 0.01
+  expert     | "Seasoned"   | 0.0012 | 8 | 0.24 | 0.01
 }
 
 pub data Volunteer { key id: VolunteerId, name: Text, temperament: Temperament, eye: Eye }

@@ -5,6 +5,7 @@ import ../console
 import ../lens { Screen }
 import ../sim/evidence
 import ./books { Books }
+import ./plans { Plans }
 import ./volunteers { Volunteers }
 
 pub view Workbench() {
@@ -43,6 +44,7 @@ pub view Workbench() {
       match lens.screen {
         :books => <Books/>
         :volunteers => <Volunteers/>
+        :plans => <Plans/>
       }
     </tabs.Panel>
   </main>

@@ -1,0 +1,105 @@
+// Forecasts each plan from today, to show where the experts are best spent.
+import fields
+import extra/data_table
+
+import ../console
+import ../outlook
+import ../sim/calendar { day_text }
+import ../sim/forecast { Forecast }
+import ../sim/plan { Plan }
+import ./gauges { percent_text }
+import ./scatter { Dot, Scatter }
+
+data Row { plan: Plan, letter: Text, day: Int?, error_percent: F64?, is_known: Bool }
+Row is fields.Fields
+
+fn row_of(plan: Plan, forecast: Forecast?) -> Row {
+  finish = forecast?.finish()
+  Row {
+    plan,
+    letter: plan.letter,
+    day: finish?.likeliest,
+    error_percent: finish?.error_percent,
+    is_known: forecast is not none,
+  }
+}
+
+pub view Plans() {
+  var forecasts = List<Forecast>()
+
+  live story = console.session.story
+  live policy = console.session.project.policy
+
+  // All that the forecasts depend on. Adopting a plan changes none of it.
+  live basis = (
+    @story.seed,
+    @story.day,
+    Plan.settle_all.applied_to(@policy),
+    @story.decisions.filter(it => it.decision is not :set_policy(_)),
+  )
+
+  task rehearse_each {
+    restart on @basis, console.is_running
+
+    @forecasts = []
+    if console.is_running { return }
+    for plan in Plan.all {
+      var project = copy console.session.project
+      project.set_policy(plan.applied_to(project.policy))
+      forecast = await outlook.work_out(project)
+      @forecasts.push(forecast)
+    }
+  }
+
+  live rows = Plan.all.map(plan => row_of(plan, @forecasts.get(Int(plan))))
+  live dots = @rows.filter_map(row => Dot {
+    letter: row.letter,
+    day: try row.day,
+    error_percent: try row.error_percent,
+    is_current: row.plan.applied_to(@policy) == @policy,
+  })
+
+  <p class="muted lead">
+    "Where are three experts best spent? Each plan is rehearsed from today, with the volunteers that you have now. "
+    if console.is_running { <strong>"Pause the clock to compare them."</strong> }
+  </p>
+  <div class="plans" aria-busy={not console.is_running and @forecasts.size < Plan.all.size}>
+    <Scatter dots={@dots}/>
+    <PlanTable rows={@rows}/>
+  </div>
+}
+
+view PlanTable(rows: List<Row>) {
+  live policy = console.session.project.policy
+  live columns = [
+    data_table.column("letter", "The experts"),
+    data_table.column("day", "Finish"),
+    data_table.column("error_percent", "Wrong"),
+    data_table.actions_column("Adopt", width: 90),
+  ]
+  live table = data_table.table(rows, row => row.letter, @columns)
+
+  <data_table.Table table={@table} label="Plans">
+    view cell(row, field) {
+      unknown = if row.is_known { "None in sight" } else { "…" }
+      match field {
+        "letter" => <span><b class="letter">{row.letter}</b>{row.plan.title}</span>
+        "day" => <span class="day">{row.day.map(day => day_text(day)) else unknown}</span>
+        "error_percent" => <span class="wrong">
+          {row.error_percent.map(it => percent_text(it)) else "–"}
+        </span>
+        else => if row.plan.applied_to(@policy) == @policy {
+          <span class="badge success">"In use"</span>
+        } else {
+          <button
+            class="small"
+            aria-label="Adopt plan {row.letter}"
+            on.click={console.decide(:set_policy(row.plan.applied_to(@policy)))}
+          >
+            "Adopt"
+          </button>
+        }
+      }
+    }
+  </data_table.Table>
+}
