@@ -16,7 +16,7 @@
   --wrong: light-dark(#c62a1c, #ff7a68);
 }
 
-body { background: var(--desk) }
+html, body { background: var(--desk) }
 
 p { margin: 0 }
 

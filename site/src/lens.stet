@@ -6,6 +6,7 @@ pub table Screen | label: Str {
   books          | "Books"
   volunteers     | "Volunteers"
   plans          | "Plans"
+  index          | "Index"
 }
 
 pub type Dialog = entry(EntryId) | recall(VolunteerId)

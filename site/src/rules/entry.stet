@@ -1,7 +1,7 @@
 // One entry of the index: all that has been said about a line, and whether that's enough to
 // publish it.
 import ./spelling { Strictness }
-import ./transcript { Transcript, agree }
+import ./transcript { Transcript, agree, field_count }
 
 pub type VolunteerId = Int
 
@@ -112,6 +112,20 @@ pub fn Entry.published_texts(self) -> List<Transcript> {
     :agreed(first, second) => [@answers[first].text, @answers[second].text]
     :ruled(by) => [@answers[by].text]
   }
+}
+
+// Each way in which the published texts spell this field.
+pub fn Entry.spellings(self, field: Int) -> List<Text> {
+  require 0 <= field < field_count
+  claim every text in @published_texts() { result.has(text[field]) }
+  claim every spelling in result {
+    any text in @published_texts() { text[field] == spelling }
+  }
+
+  var spellings = List<Text>()
+  for text in @published_texts() { spellings.push_unique(text[field]) }
+
+  spellings
 }
 
 pub fn Entry.add(edit self, take answer: Answer) {

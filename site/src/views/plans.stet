@@ -60,7 +60,7 @@ pub view Plans() {
   })
 
   <p class="muted lead">
-    "Where are three experts best spent? Each plan is rehearsed from today, with the volunteers that you have now. "
+    "Where are the experts best spent? Each plan is rehearsed from today, with the volunteers that you have now. "
     if console.is_running { <strong>"Pause the clock to compare them."</strong> }
   </p>
   <div class="plans" aria-busy={not console.is_running and @forecasts.size < Plan.all.size}>

@@ -6,6 +6,7 @@ import ../lens { Screen }
 import ../sim/evidence
 import ./books { Books }
 import ./plans { Plans }
+import ./published { Published }
 import ./volunteers { Volunteers }
 
 pub view Workbench() {
@@ -45,6 +46,7 @@ pub view Workbench() {
         :books => <Books/>
         :volunteers => <Volunteers/>
         :plans => <Plans/>
+        :index => <Published/>
       }
     </tabs.Panel>
   </main>
