@@ -7,6 +7,7 @@ pub table Screen | label: Str {
   volunteers     | "Volunteers"
   plans          | "Plans"
   index          | "Index"
+  journal | "Journal"
 }
 
 pub type Dialog = entry(EntryId) | recall(VolunteerId)

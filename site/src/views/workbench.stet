@@ -5,6 +5,7 @@ import ../console
 import ../lens { Screen }
 import ../sim/evidence
 import ./books { Books }
+import ./journal { Journal }
 import ./plans { Plans }
 import ./published { Published }
 import ./volunteers { Volunteers }
@@ -47,6 +48,7 @@ pub view Workbench() {
         :volunteers => <Volunteers/>
         :plans => <Plans/>
         :index => <Published/>
+        :journal => <Journal/>
       }
     </tabs.Panel>
   </main>
