@@ -1,3 +1,4 @@
+import widgets/dialog
 import widgets/toasts
 import widgets/tooltips
 
@@ -5,13 +6,16 @@ import ./lens
 import ./views/checking { Checking }
 import ./views/entry_dialog { EntryDialog }
 import ./views/gauges { Gauges }
+import ./views/guide { Guide }
 import ./views/masthead { Masthead }
+import ./views/notice { Notice }
 import ./views/recall_dialog { RecallDialog }
 import ./views/workbench { Workbench }
 
 view Page() {
   <div class="console">
     <Masthead/>
+    <Notice/>
     <Gauges/>
     <div class="desk">
       <Checking/>
@@ -21,7 +25,9 @@ view Page() {
       none => {}
       some(:entry(id)) => <EntryDialog id={id}/>
       some(:recall(volunteer)) => <RecallDialog volunteer={volunteer}/>
+      some(:guide) => <Guide/>
     }
+    <dialog.ConfirmDialog/>
     <toasts.ToastList/>
     <tooltips.Tooltips/>
   </div>

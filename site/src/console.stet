@@ -2,7 +2,7 @@
 import storage
 
 import ./lens
-import ./sim/session { Decision, Session, Story }
+import ./sim/session { Decision, Seed, Session, Story }
 import ./sim/stage { stages_of }
 
 pub table Speed | label: Str | day_length: Duration {
@@ -43,5 +43,10 @@ pub fn advance(days: Int) {
 
 pub fn decide(decision: Decision) {
   @session.decide(decision)
+  @saved.set(@session.story)
+}
+
+pub fn start(seed: Seed) {
+  @session = Session(Story { seed })
   @saved.set(@session.story)
 }

@@ -7,10 +7,10 @@ pub table Screen | label: Str {
   volunteers     | "Volunteers"
   plans          | "Plans"
   index          | "Index"
-  journal | "Journal"
+  journal        | "Journal"
 }
 
-pub type Dialog = entry(EntryId) | recall(VolunteerId)
+pub type Dialog = entry(EntryId) | recall(VolunteerId) | guide
 
 pub var screen = Screen.books
 pub var dialog: Dialog? = none

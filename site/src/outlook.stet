@@ -12,8 +12,14 @@ pub fn Outlook.finish(self) -> Finish? { @forecast.finish() }
 
 pub var latest: Outlook? = none
 
-// The day's first forecast, against which the day's decisions are measured.
-pub var baseline: Outlook? = none
+var before_deciding: Outlook? = none
+
+// The forecast from before today's decisions, against which they're measured.
+pub live baseline = if is_same_day(@before_deciding, @latest) { @before_deciding } else { none }
+
+fn is_same_day(a: Outlook?, b: Outlook?) -> Bool {
+  a?.story.day == b?.story.day and a?.story.seed == b?.story.seed
+}
 
 pub live is_current = @latest?.story == console.session.story
 
@@ -34,10 +40,7 @@ task keep_up {
   loop {
     (story, project) = (console.session.story, console.session.project)
     @latest = Outlook { story, forecast: await work_out(project) }
-    if @baseline?.story.day != story.day or @baseline?.story.seed != story.seed {
-      @baseline = @latest
-    }
-
+    if not story.has_decisions_today() { @before_deciding = @latest }
     if not @is_due { return }
   }
 }

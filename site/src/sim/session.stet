@@ -12,7 +12,9 @@ import ./workday { work_a_day }
 // The coordinator takes over four weeks in, when there's already something to go on.
 pub const takeover_day = 28
 
-pub type Seed = Int where 1 <= it <= 999_999
+pub const max_seed = 999_999
+
+pub type Seed = Int where 1 <= it <= max_seed
 pub type Day = Int where 0 <= it <= last_day
 pub type TeamMember = Int where 0 <= it < team_size
 pub type KnownEntry = Int where 0 <= it < entry_count
@@ -27,6 +29,8 @@ pub data Dated { day: Day, decision: Decision }
 
 pub data Story { seed: Seed = 1, day: Day = takeover_day, decisions: List<Dated> = [] }
 pub Story is Json
+
+pub fn Story.has_decisions_today(self) -> Bool { @decisions.last()?.day == @day }
 
 pub data Snapshot { published: Int, wrong: Int }
 

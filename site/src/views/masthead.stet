@@ -1,8 +1,11 @@
 // The title, the date and the clock's controls.
 import icons { Icon }
+import widgets/menus
 
 import ../console { Speed }
+import ../lens
 import ../sim/calendar { day_text }
+import ./restart
 
 pub view Masthead() {
   live is_over = console.outcome != :under_way
@@ -34,6 +37,12 @@ pub view Masthead() {
       </div>
       <button disabled={@is_over} on.click={console.advance(1)}>"+1 day"</button>
       <button disabled={@is_over} on.click={console.advance(7)}>"+1 week"</button>
+      <menus.Menu aria-label="More" class="icon">
+        view label() { <Icon name={icons.ellipsis}/> }
+        <menus.MenuItem on.click={lens.open(:guide)}>"How it works"</menus.MenuItem>
+        <menus.MenuItem on.click={restart.same_parish()}>"Back to 1 March"</menus.MenuItem>
+        <menus.MenuItem on.click={restart.new_parish()}>"New books and volunteers"</menus.MenuItem>
+      </menus.Menu>
     </div>
   </header>
 }

@@ -1,0 +1,63 @@
+import test_tabs { css, wait }
+
+import ../sim/plan { Plan }
+import ../sim/policy { Policy }
+import ../sim/session { Dated, Decision, Session, Story }
+import ../visit { open_story, saved_story }
+
+with test_tabs
+
+fn decided_at_takeover(decisions: [Decision], day: Int) -> Story {
+  Story { day, decisions: decisions.map(decision => Dated { day: 28, decision }) }
+}
+
+test "the task is shown until the first day has passed" {
+  tab = open_story()
+  tab.click("How it works")
+  expect tab.is_visible("The catch")
+  tab.click("Close")
+  tab.click("+1 day")
+  expect tab.count(css(".notice")) == 0
+}
+
+test "running to the end stops the clock and gives the verdict" {
+  end = Session(Story { day: 1000 })
+  tab = open_story(story: Story { day: end.project.day - 2 })
+  tab.click("Run")
+  wait(5s)
+  expect tab.is_disabled("Run") and tab.is_disabled("+1 week")
+  expect tab.texts(css(".ending p")) == [
+    "Late, and with too many errors. All 720 entries were published by {day_text(end.project.day)}, and {end.now().wrong} of them would mislead a family historian.",
+  ]
+  expect tab.texts(css("#finish .figure")) == [day_text(end.project.day)]
+  tab.click("Try this parish again")
+  expect saved_story(tab) == Story {} and tab.texts(css(".today")) == ["1 March"]
+}
+
+test "the first parish can be won" {
+  policy = Plan.risky_tenth.applied_to(Policy { patience: 10 })
+  tab = open_story(story: decided_at_takeover([:recall(2), :recall(9), :set_policy(policy)], 1000))
+  expect tab.texts(css(".is-won b")) == ["Glad midsommar! You met both goals."]
+}
+
+test "with everyone recalled, nothing is published and the page says so" {
+  tab = open_story(story: decided_at_takeover(List.filled_by(15, id => Decision.recall(id)), 28))
+  expect tab.has_text(css(".ending"), "Nobody who is left may take the last 720 entries")
+  expect tab.texts(css(".figure")) == ["Not in sight", "–"]
+  expect tab.texts(css(".count")).last() == "720 Nobody left to ask"
+}
+
+test "starting over asks first, if there's work to lose" {
+  tab = open_story(story: Story { day: 40 })
+  tab.click("More")
+  tab.click("New books and volunteers")
+  tab.click("Cancel")
+  expect saved_story(tab) == Story { day: 40 }
+  tab.click("More")
+  tab.click("New books and volunteers")
+  tab.click("Start over")
+  expect saved_story(tab).seed != 1 and tab.texts(css(".today")) == ["1 March"]
+}
+
+expect is_won(144, 14) and not is_won(145, 14) and not is_won(144, 15)
+expect headline(145, 14).starts_with("Accurate") and headline(144, 15).starts_with("On time")
