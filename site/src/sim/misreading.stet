@@ -12,6 +12,17 @@ const lookalikes: List<List<Text>> = [
   ["Lars", "Hans"],
   ["Johan", "Jonas", "Jöns"],
   ["Måns", "Magnus"],
+  ["Carl", "Claes"],
+  ["Pehr", "Peter"],
+  ["Eric", "Elias"],
+  ["Gustaf", "August"],
+  ["Olof", "Otto"],
+  ["Jacob", "Isac"],
+  ["Swen", "Sten"],
+  ["Anna", "Emma", "Alma"],
+  ["Christina", "Catharina"],
+  ["Lowisa", "Sophia"],
+  ["Elin", "Ebba"],
   ["Maria", "Maja", "Märta"],
   ["Brita", "Greta"],
   ["Stina", "Lena", "Lisa"],
@@ -23,6 +34,18 @@ const lookalikes: List<List<Text>> = [
   ["Larsdotter", "Hansdotter"],
   ["Jönsson", "Johansson", "Månsson"],
   ["Jönsdotter", "Johansdotter", "Månsdotter"],
+  ["Andersson", "Andreasson"],
+  ["Andersdotter", "Andreasdotter"],
+  ["Carlsson", "Claesson"],
+  ["Carlsdotter", "Claesdotter"],
+  ["Pehrsson", "Pettersson"],
+  ["Pehrsdotter", "Pettersdotter"],
+  ["Ericsson", "Eliasson"],
+  ["Ericsdotter", "Eliasdotter"],
+  ["Olofsson", "Ottosson"],
+  ["Olofsdotter", "Ottosdotter"],
+  ["Swensson", "Stensson"],
+  ["Swensdotter", "Stensdotter"],
   ["Lunden", "Linden"],
   ["Norrby", "Näsby"],
   ["Sjötorp", "Stentorp"],
@@ -37,9 +60,7 @@ const lookalikes: List<List<Text>> = [
 
 // Letters that are, with what's on the page first.
 const letter_slips: List<(Text, Text)> = [
-  ("å", "a"), ("ä", "a"), ("ö", "o"), ("S", "L"), ("L", "S"), ("E", "C"), ("G", "S"), ("P", "B"),
-  ("B", "R"), ("O", "A"), ("J", "T"), ("Q", "G"), ("W", "M"), ("Ca", "Co"), ("Ch", "Ck"),
-  ("An", "Au"), ("Ho", "Ha"), ("ri", "n"), ("eb", "el"), ("of", "os"), ("hr", "ter"), ("en", "eu"),
+  ("å", "a"), ("B", "R"), ("Q", "G"), ("W", "M"), ("Ho", "Ha"), ("eb", "el"), ("rn", "m"),
 ]
 
 const digit_slips: List<(Text, Text)> = [
@@ -62,9 +83,8 @@ pub fn Eye.read(self, line: Line, edit rng: Rng) -> Transcript {
   for field in 0..field_count {
     penalty = if line.smudged == field { smudge_penalty } else { 1.0 }
     if rng.chance(min(@slip_chance * penalty, 0.85)) {
-      choices = misreadings(text[field])
-      choice = if rng.chance(lure) { line.quirk % choices.size } else { rng.below(choices.size) }
-      text[field] = choices[choice]
+      pick = if rng.chance(lure) { line.quirk } else { rng.below(1_000_000) }
+      text[field] = misreading(text[field], pick)
     } else if rng.chance(@modernizing_chance) {
       text[field] = spelling.modernized(text[field])
     }
@@ -73,9 +93,15 @@ pub fn Eye.read(self, line: Line, edit rng: Rng) -> Transcript {
   text
 }
 
+// One of the field's misreadings. With a line's quirk, it's the one that the handwriting invites.
+pub fn misreading(text: Str, pick: Int) -> Text {
+  choices = misreadings(text)
+  choices[pick % choices.size]
+}
+
 // The ways to get one word of a field wrong. A word that looks like another is likelier to be taken
 // for that than to lose a letter, so letters only slip in the words that have no lookalike.
-pub fn misreadings(text: Str) -> List<Text> {
+fn misreadings(text: Str) -> List<Text> {
   words = text.split(' ').list()
   var found = List<Text>()
   for at, word in words {

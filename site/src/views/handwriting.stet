@@ -1,5 +1,6 @@
 // One line of a book, as it was written.
 import ../script/pen { handwrite, width_of }
+import ../sim/misreading { misreading }
 import ../sim/parish { Book, Line }
 
 // Where each column begins, and where the last one ends.
@@ -22,16 +23,28 @@ pub view WrittenLine(line: Line, book: Book) {
           class.smudged={line.smudged == field}
           d={handwrite(text, line.quirk + field)}
         />
-        if line.smudged == field { <Blot across={width_of(text)} quirk={line.quirk}/> }
+        if line.smudged == field {
+          <Blot center={blot_center(text, line.quirk)} quirk={line.quirk}/>
+        }
       </g>
     }
   </svg>
 }
 
-view Blot(across: F64, quirk: Int) {
-  live center = across * (0.25 + F64(quirk % 50) / 100.0)
+// The blot falls on the word that readers are likeliest to get wrong.
+fn blot_center(text: Str, quirk: Int) -> F64 {
+  (first, some(second)) = text.cut(' ') else return width_of(text) / 2.0
+  if misreading(text, quirk).starts_with("{first} ") {
+    width_of("{first} ") + width_of(second) * 0.3
+  } else {
+    width_of(first) / 2.0
+  }
+}
 
-  <g class="blot" transform="translate({@center} -6) rotate({quirk % 40 - 20})">
+expect blot_center("Nils Larsson", 0) < width_of("Nils") < blot_center("Nils Larsson", 1)
+
+view Blot(center: F64, quirk: Int) {
+  <g class="blot" transform="translate({center} -6) rotate({quirk % 40 - 20})">
     <ellipse class="halo" rx="27" ry="14"/>
     <ellipse rx={7 + quirk % 4} ry="5"/>
     <circle cx="7" cy="3" r="3.6"/>
