@@ -11,12 +11,19 @@
   --panel: light-dark(#fffdf8, #231f1c);
   --background: var(--panel);
   --card: var(--panel);
+  --button: light-dark(#ebe3d1, #35302a);
+  --secondary: var(--button);
+  --edge: light-dark(#7d7468, #8c8377);
+  --input: var(--edge);
   --rule: light-dark(#e2d9c6, #3a342e);
   --published: light-dark(#3f7d5c, #6cb38c);
   --wrong: light-dark(#c62a1c, #ff7a68);
 }
 
-html, body { background: var(--desk) }
+/* Without an anchor, a notice that appears doesn't push the clock off the top of the window. */
+html, body { background: var(--desk); overflow-anchor: none }
+
+html { scroll-padding-top: 4.5rem }
 
 p { margin: 0 }
 
@@ -53,7 +60,10 @@ h1, h2, h3 { margin: 0; font-family: var(--font-heading); font-weight: 600; lett
   background: var(--stains), linear-gradient(90deg, #7a532238, transparent 3.5%), radial-gradient(ellipse at 55% 45%, #f7ecd2 50%, #e8d4a8);
 }
 
-.paper-worn { --ink: #573a1e; --stains: radial-gradient(ellipse 30% 35% at 100% 100%, #8a622d45, transparent) }
+.paper-worn {
+  --ink: #573a1e;
+  --stains: radial-gradient(ellipse 30% 35% at 100% 100%, #8a622d45, transparent);
+}
 
 .paper-damp {
   --ink: #6b4a28;

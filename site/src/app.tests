@@ -1,9 +1,10 @@
 import test_tabs { css, open_tab, wait }
 
+import ./lens { Screen }
 import ./sim/calendar { day_text }
 import ./sim/forecast { forecast_of }
 import ./sim/session { Session, Story }
-import ./visit { open_story }
+import ./visit { open_story, show_screen }
 
 with test_tabs
 
@@ -78,4 +79,23 @@ test "the charts draw the history of their own figures" {
   for i, height in errors {
     expect (height * top / 10_000.0 * F64(charted[i].published) - F64(charted[i].wrong)).abs() < 0.1
   }
+}
+
+test "every screen fits a phone and a laptop" {
+  set_time_limit(120s)
+  tab = open_story(story: Story { day: 130 })
+  tab.click("Show the truth")
+  for screen in Screen.all {
+    show_screen(tab, screen)
+    for width in [390, 1280] {
+      tab.resize(width, 800)
+      expect not tab.overflows_horizontally(css("html"))
+      if screen == :volunteers { expect not tab.overflows_horizontally(css(".roster")) }
+    }
+  }
+}
+
+test "clicking about at random breaks nothing" {
+  set_time_limit(180s)
+  open_story(story: Story { day: 120 }).run_random_steps(60)
 }

@@ -1,5 +1,20 @@
-aside { display: grid; align-content: start; gap: 1.2rem }
-fieldset { display: grid; gap: 0.6rem; min-width: 0; margin: 0; padding: 0; border: 0 }
+aside {
+  display: grid;
+  grid-template-columns: repeat(auto-fit, minmax(min(100%, 15rem), 1fr));
+  align-content: start;
+  gap: 1.2rem 2rem;
+}
+
+fieldset {
+  display: grid;
+  align-content: start;
+  gap: 0.6rem;
+  min-width: 0;
+  margin: 0;
+  padding: 0;
+  border: 0;
+}
+
 legend { margin-bottom: 0.55rem; padding: 0 }
 label { font-weight: 400 }
 

@@ -1,6 +1,15 @@
 .flow-chart { display: flex; align-items: center; gap: 0.4rem; color: var(--muted-foreground) }
 
-section { display: grid; flex: 1; grid-auto-columns: 1fr; grid-auto-flow: column; grid-template-rows: auto auto; gap: 0.2rem 0.35rem }
+section {
+  display: grid;
+  flex: 1;
+  align-self: stretch;
+  grid-auto-columns: 1fr;
+  grid-auto-flow: column;
+  grid-template-rows: auto 1fr;
+  gap: 0.2rem 0.35rem;
+}
+
 h3 { grid-column: 1 / span 2 }
 
 .count {

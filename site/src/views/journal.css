@@ -1,4 +1,10 @@
-section { display: grid; grid-template-columns: minmax(5.5rem, 9rem) 1fr; gap: 0.75rem; padding: 0.55rem 0 }
+section {
+  display: grid;
+  grid-template-columns: minmax(5.5rem, 9rem) 1fr;
+  gap: 0.75rem;
+  padding: 0.55rem 0;
+}
+
 section + section { border-top: 1px solid var(--rule) }
 h3 { font-size: 1rem }
 ul { margin: 0; padding: 0; list-style: none }

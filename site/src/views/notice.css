@@ -1,4 +1,13 @@
-.notice { display: flex; flex-wrap: wrap; align-items: center; gap: 0.5rem; padding-block: 0.45rem; border-color: color-mix(in srgb, var(--primary) 35%, var(--rule)); background: var(--selected) }
+.notice {
+  display: flex;
+  flex-wrap: wrap;
+  align-items: center;
+  gap: 0.5rem;
+  padding-block: 0.45rem;
+  border-color: light-dark(#dcc489, #5a4a28);
+  background: light-dark(#fbf0cf, #302916);
+}
+
 .notice p { flex: 1 1 22rem }
 b { margin-inline-end: 0.2rem; font: 600 1.1rem var(--font-heading) }
 

@@ -59,5 +59,6 @@ pub view OpenPage() {
         }
       </div>
     </div>
+    <p class="hint">"Click a line to compare its readings."</p>
   </section>
 }

@@ -1,5 +1,13 @@
 .effects { display: grid; grid-template-columns: repeat(3, 1fr); gap: 0.6rem; margin: 0 }
-.effects div { display: grid; align-content: space-between; padding: 0.5rem 0.75rem; border: 1px solid var(--rule); border-radius: 6px }
+
+.effects div {
+  display: grid;
+  align-content: space-between;
+  padding: 0.5rem 0.75rem;
+  border: 1px solid var(--rule);
+  border-radius: 6px;
+}
+
 dt { color: var(--muted-foreground); font-weight: 400 }
 dd { margin: 0; font: 600 1.6rem/1.2 var(--font-heading) }
 

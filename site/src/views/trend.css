@@ -15,4 +15,11 @@ span { position: absolute; color: var(--muted-foreground); font-size: 0.75rem; l
 .month { top: 100%; padding-top: 0.15rem }
 .level { right: 0 }
 .date { bottom: 100%; translate: -70% }
-.now { width: 8px; height: 8px; border-radius: 50%; background: var(--series); translate: -50% -50% }
+
+.now {
+  width: 8px;
+  height: 8px;
+  border-radius: 50%;
+  background: var(--series);
+  translate: -50% -50%;
+}

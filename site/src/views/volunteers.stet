@@ -70,16 +70,17 @@ pub view Volunteers() {
     data_table.column("name", "Volunteer"),
     data_table.column("readings", "Read"),
     data_table.column("rulings", "Ruled"),
-    data_table.column("pages_lost", "Pages dropped"),
+    data_table.column("pages_lost", "Dropped"),
     data_table.column("tests_missed", "Tests missed"),
     data_table.column("overruled", "Overruled"),
-    data_table.actions_column("Actions", width: 230),
+    data_table.actions_column("Actions", width: 200),
   ]
   live table = data_table.table(@rows, row => "{row.id}", @columns)
 
   <p class="muted lead">
     "Test entries are smudged lines whose answers are known, so even a sound reader misses about one "
-    "in five. A reader is overruled when an entry is published with something other than what they read."
+    "in five. A reader is overruled when an entry is published with something other than what they read. "
+    "Dropped counts the pages that had to be taken back."
   </p>
   <data_table.Table table={@table} label="Volunteers" class="in-pane roster">
     view cell(row, field) {
