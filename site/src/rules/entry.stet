@@ -103,6 +103,10 @@ pub fn Entry.reading_count(self) -> Int { @answers.count(answer => answer.stands
 // those may be spelled differently.
 pub fn Entry.published_texts(self) -> List<Transcript> {
   claim result.is_empty() == not meets_test(@answers, @strictness)
+
+  // What's published is a ruling, or the very two readings that confirm each other.
+  claim if @verdict is :ruled(by) { result == [@answers[by].text] }
+  claim if @verdict is :agreed(a, b) { result == [@answers[a].text, @answers[b].text] }
   claim every text in result {
     any answer in @answers { answer.text == text and not answer.is_withdrawn }
   }
