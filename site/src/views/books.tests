@@ -53,3 +53,13 @@ test "the handwriting is that of the open page" {
   expect tab.attribute(css(".entry:first-of-type .written > g:nth-of-type(3) .ink"), "d")
     == handwrite(line.truth[2], line.quirk + 2)
 }
+
+test "the shelf and the open page show who has a page" {
+  project = Session(Story {}).project
+  holders = project.team.filter(it => project.desks[it.id].sheet is not none)
+  tab = open_story()
+  expect tab.count(css(".leaf .holder")) == holders.size
+  sheet = project.desks[holders[0].id].sheet else panic("they hold one")
+  tab.click(project.parish.pages[sheet.page].title())
+  expect tab.has_text(css(".open-page header p"), "with {holders[0].name}")
+}

@@ -18,7 +18,7 @@ test "the index lists what's published, and a modern spelling finds an old one" 
   expect tab.texts(css(".people")) == at_the_mill.map(it => it.people)
 
   tab.click("Download all")
-  expect tab.downloads().size == 1
+  expect tab.downloads().map(file => file.text()) == [as_csv(records)]
   tab.click(css("tbody tr:first-child .people"))
   expect tab.texts(css("dialog h2"))[0]
     .ends_with("{at_the_mill[0].year}, line {at_the_mill[0].id % 12 + 1}")

@@ -48,3 +48,15 @@ test "a page shows its progress until it has been silent for five days" {
   project.day = 5
   expect activity_of(project, 0) == "Births 1812, silent for 5 days"
 }
+
+test "the doubtful are flagged and counted, until they're recalled" with test_tabs {
+  tab = open_story()
+  show_screen(tab, :volunteers)
+
+  // Cecilia has been overruled on 9 of 36 lines, and Joakim has missed 6 of 6 tests.
+  expect tab.texts(css(".person:has(.danger) b")) == ["Cecilia Holm", "Joakim Dahl"]
+  expect tab.texts(css(".doubts")) == ["2 doubtful"]
+  tab.click("Recall Joakim Dahl")
+  tab.click("Recall their work")
+  expect tab.texts(css(".doubts")) == ["1 doubtful"] and tab.count(css("#finish .recall")) == 1
+}
