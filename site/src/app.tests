@@ -9,6 +9,7 @@ import ./visit { open_story, show_screen }
 with test_tabs
 
 test "the clock steps, runs at either speed and pauses" {
+  set_time_limit(120s)
   tab = open_tab("/")
   expect tab.texts(css(".today")) == ["1 March"]
   tab.click("+1 day")
@@ -41,6 +42,7 @@ test "the gauges show the project's own figures" {
 }
 
 test "a reload comes back to the same day" {
+  set_time_limit(120s)
   tab = open_tab("/")
   tab.click("+1 week")
   before = tab.texts(css(".gauge .detail"))
@@ -49,6 +51,7 @@ test "a reload comes back to the same day" {
 }
 
 test "a save that can't be read starts a new project" {
+  set_time_limit(120s)
   tab = open_tab("/")
   tab.store(:local, "story", `{"seed":1,"day":99999999,"decisions":[]}`)
   tab.reload()

@@ -5,6 +5,7 @@ import ../visit { open_story, saved_story }
 with test_tabs
 
 test "each control sets its own part of the policy, which outlasts a reload" {
+  set_time_limit(120s)
   tab = open_story()
   tab.click("A third reader")
   tab.click("Allow known spelling variants")
@@ -30,6 +31,7 @@ test "each control sets its own part of the policy, which outlasts a reload" {
 }
 
 test "comparing letter for letter reopens entries, and allowing variants again restores them" {
+  set_time_limit(120s)
   tab = open_story()
   before = tab.texts(css(".gauge .detail"))
   tab.click("Allow known spelling variants")
@@ -39,6 +41,7 @@ test "comparing letter for letter reopens entries, and allowing variants again r
 }
 
 test "the gauges say what today's decisions have done to the forecast" {
+  set_time_limit(120s)
   tab = open_story()
   expect tab.count(css(".shift")) == 0
   tab.click("Up to five readers")

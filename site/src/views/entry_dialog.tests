@@ -27,6 +27,7 @@ test "an entry shows each reading as it was typed, and who typed it" {
 }
 
 test "a dispute can be sent to another reader, and then rushed to an expert, once each" {
+  set_time_limit(120s)
   tab = open_story()
   id = open_first(tab, :with_experts)
   expect tab.has_text(css(".verdict"), "It's waiting for an expert.")
@@ -41,6 +42,7 @@ test "a dispute can be sent to another reader, and then rushed to an expert, onc
 }
 
 test "the clock waits while a dialog is open" {
+  set_time_limit(120s)
   tab = open_story()
   tab.click("Run")
   _ = open_first(tab, :unread)

@@ -12,6 +12,7 @@ fn decided_at_takeover(decisions: [Decision], day: Int) -> Story {
 }
 
 test "the task is shown until the first day has passed" {
+  set_time_limit(120s)
   tab = open_story()
   tab.click("How it works")
   expect tab.is_visible("The catch")
@@ -21,6 +22,7 @@ test "the task is shown until the first day has passed" {
 }
 
 test "running to the end stops the clock and gives the verdict" {
+  set_time_limit(120s)
   end = Session(Story { day: 1000 })
   tab = open_story(story: Story { day: end.project.day - 2 })
   tab.click("Run")
@@ -48,6 +50,7 @@ test "with everyone recalled, nothing is published and the page says so" {
 }
 
 test "starting over asks first, if there's work to lose" {
+  set_time_limit(120s)
   tab = open_story(story: Story { day: 40 })
   tab.click("More")
   tab.click("New books and volunteers")

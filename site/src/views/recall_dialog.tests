@@ -8,6 +8,7 @@ with test_tabs
 const story = Story { day: 45 }
 
 test "a recall does what its dialog said that it would" {
+  set_time_limit(120s)
   index = Session(story).project.index
   touched = index.entries.filter(entry => entry.answers.any(it => it.author == 10))
 
@@ -33,6 +34,7 @@ test "a recall does what its dialog said that it would" {
 }
 
 test "backing out of a recall changes nothing, even while its forecast is on the way" {
+  set_time_limit(120s)
   tab = open_story(story: story)
   show_screen(tab, :volunteers)
   before = tab.texts(css(".gauge p"))

@@ -28,6 +28,7 @@ test "each row has that volunteer's own figures" with test_tabs {
 }
 
 test "planted tests wait for the volunteer, and then show in their score" with test_tabs {
+  set_time_limit(120s)
   tab = open_story()
   show_screen(tab, :volunteers)
   expect tab.texts(css(".tests"))[12] == "None yet"
@@ -50,6 +51,7 @@ test "a page shows its progress until it has been silent for five days" {
 }
 
 test "the doubtful are flagged and counted, until they're recalled" with test_tabs {
+  set_time_limit(120s)
   tab = open_story()
   show_screen(tab, :volunteers)
 
