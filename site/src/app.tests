@@ -82,6 +82,11 @@ test "the charts draw the history of their own figures" {
   for i, height in errors {
     expect (height * top / 10_000.0 * F64(charted[i].published) - F64(charted[i].wrong)).abs() < 0.1
   }
+
+  :finishes(finish) = forecast_of(Session(story).project) else panic("this project can be finished")
+  expect heights(tab.attribute(css("#finish .future"), "points"))[1] == 100.0
+  foreseen = heights(tab.attribute(css("#errors .future"), "points"))[1] * top / 100.0
+  expect (foreseen - finish.error_percent).abs() < 0.01
 }
 
 test "every screen fits a phone and a laptop" {

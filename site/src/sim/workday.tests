@@ -95,3 +95,38 @@ test "checking the riskiest entries leaves fewer errors than checking at random"
   expect seeds.sum(seed => finished_with(by_risk, seed: seed).wrong_count()) * 3
     < seeds.sum(seed => finished_with(at_random, seed: seed).wrong_count()) * 2
 }
+
+test "an expert doesn't rule on a line that they're partway through reading" {
+  var project = Project(1)
+  project.desks[12].sheet = Sheet { page: 0, entries: [0], last_touched: 0 }
+  for id in [0, 1] { project.referrals[id] = :ruling }
+
+  var effort = 8
+  settle_disputes(edit project, 12, edit effort)
+  expect project.index.entries[..2].map(entry => entry.is_published()) == [false, true]
+}
+
+test "a recalled expert's spot checks are made again by the others" {
+  var project = finished_with(Policy { route: :third_reader, spot_check_percent: 20 })
+  withdrawn = project.desks[12].spot_checks
+  project.recall(12)
+  expect withdrawn > 0 and project.spot_checks_due() == withdrawn
+}
+
+test "a spot check says that it corrected an entry only if it did" {
+  var project = Project(1)
+  project.set_policy(Policy { spot_check_percent: 50 })
+  for reader in [0, 1] {
+    for id in [0, 1] {
+      project.index.record(id, reader, :reading, ["?", "?", "?", "?", "?"])
+    }
+  }
+
+  var effort = 8
+  make_spot_checks(edit project, 12, edit effort)
+  expect project.journal.size == 1 and project.journal[0].event is :spot_checked(12, _, true)
+
+  whole = finished_with(Policy { route: :third_reader, spot_check_percent: 20 })
+  corrected = whole.journal.count(note => note.event is :spot_checked(_, _, true))
+  expect 0 < corrected * 4 < whole.desks.sum(desk => desk.spot_checks)
+}

@@ -1,6 +1,7 @@
 import test_tabs { css }
 
 import ../script/pen { handwrite }
+import ../sim/parish { entries_on }
 import ../sim/session { Session, Story }
 import ../visit { open_story }
 
@@ -29,8 +30,11 @@ test "the flow and the shelf count the entries at each stage" {
 
 test "the wrong entries are marked only while the truth is shown" {
   tab = open_story()
-  expect tab.count(css(".leaf .wrong")) == 0
+  project = Session(Story {}).project
+  wrong_on_page = entries_on(12).count(id => project.is_wrong(id))
+  expect tab.count(css(".wrong")) == 0
   tab.click("Show the truth")
+  expect tab.count(css(".entry.wrong")) == wrong_on_page > 0
   expect tab.count(css(".leaf .wrong")) == Session(Story {}).now().wrong > 0
 }
 

@@ -14,6 +14,11 @@ test "adopting a plan brings the gauges to what was forecast for it" {
   expect tab.count(css(".dot")) == 7 and tab.texts(css(".is-current")) == ["A"]
   expect tab.texts(css("#finish .figure")) == [days[0]] and days[0] != days[5]
 
+  // F is sooner than A, and C has more errors than F.
+  [a, c, f] =
+    ["A", "C", "F"].map(letter => tab.bounding_box(css(".dot", text: letter))) else panic("three")
+  expect f.x < a.x and c.y < f.y and c.y < a.y
+
   tab.click("Adopt plan F")
   expect tab.texts(css(".day")) == days and tab.texts(css(".is-current")) == ["F"]
   wait(100ms)
