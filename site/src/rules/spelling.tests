@@ -26,3 +26,11 @@ test "two listed spellings match only if they're in the same group" {
     }
   }
 }
+
+// The books don't use these, so the test in sim/names.tests wouldn't miss one.
+test "the rarer spellings are known too" {
+  expect modernized("Pär Erich Oluf Chirstina Catrina Caisa")
+    == "Per Erik Olov Kristina Katarina Kajsa"
+  expect modernized("Ersson Ersdotter") == "Eriksson Eriksdotter"
+  expect modernized("Qwarntorp Wästanå Ekby") == "Kvarntorp Västanå Ekeby"
+}
