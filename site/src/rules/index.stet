@@ -22,7 +22,14 @@ pub type Index {
         and answer.is_withdrawn == @recalled.has(answer.author)
     }
   }
-  claim every method { keeps_every_answer(old @entries, @entries) }
+  claim every method { keeps_the_record(old self, self) }
+
+// No answer is lost, no recall is undone, and the experts stay the same people.
+pub spec fn keeps_the_record(before: Index, after: Index) -> Bool {
+  keeps_every_answer(before.entries, after.entries)
+    and after.experts == before.experts
+    and every volunteer in before.recalled { after.recalled.has(volunteer) }
+}
 
 // No answer is ever removed, respelled or credited to somebody else.
 spec fn keeps_every_answer(before: [Entry], after: [Entry]) -> Bool {
@@ -37,7 +44,16 @@ spec fn is_same_answer(a: Answer, b: Answer) -> Bool {
   a.author == b.author and a.kind == b.kind and a.text == b.text
 }
 
+pub spec fn adds_no_answer(before: Index, after: Index) -> Bool {
+  before.entries.size == after.entries.size and every id in 0..before.entries.size {
+    after.entries[id].answers.size == before.entries[id].answers.size
+  }
+}
+
 pub fn Index.new(size: Size, experts: [VolunteerId], strictness: Strictness) -> Index {
+  claim result.entries.size == size and every entry in result.entries { entry.answers.is_empty() }
+  claim result.experts == experts and result.recalled.is_empty() and result.strictness == strictness
+
   Index {
     entries: List.filled(size, Entry(strictness)),
     experts: experts.list(),
@@ -49,6 +65,10 @@ pub fn Index.new(size: Size, experts: [VolunteerId], strictness: Strictness) -> 
 // Why this volunteer may not give this kind of answer to the entry, or none if they may.
 pub fn Index.refusal(self, id: EntryId, author: VolunteerId, kind: Kind) -> Refusal? {
   require 0 <= id < @entries.size
+  claim (result is none)
+    == (not @recalled.has(author)
+      and (kind == :reading or @experts.has(author))
+      and every answer in @entries[id].answers { answer.author != author })
 
   if @recalled.has(author) { return :recalled }
   if kind == :ruling and not @experts.has(author) { return :not_an_expert }
@@ -69,6 +89,10 @@ pub fn Index.record(edit self, id: EntryId, author: VolunteerId, kind: Kind, tex
   }
 
   claim every other in 0..@entries.size { other == id or @entries[other] == old @entries[other] }
+  claim @recalled == old @recalled and @strictness == old @strictness
+
+  // One more answer never takes an entry out of the published index.
+  claim if old @entries[id].is_published() { @entries[id].is_published() }
 
   if @refusal(id, author, kind) is some(refusal) { fail refusal }
   @entries[id].add(Answer { author, kind, text })
@@ -87,6 +111,10 @@ pub fn Index.resting_on(self, volunteer: VolunteerId) -> List<EntryId> {
         and @entries[id].is_published()
         and not stands_without(@entries[id], volunteer))
   }
+
+  // The page shows how many there are, so none may be listed twice.
+  claim result.size
+    == @entries.count(entry => entry.is_published() and not stands_without(entry, volunteer))
 
   var resting = List<EntryId>()
   for id, entry in @entries {
@@ -118,6 +146,8 @@ pub fn Index.recall(edit self, volunteer: VolunteerId) {
     @recalled.has(other) == (other == volunteer or old @recalled.has(other))
   }
 
+  claim adds_no_answer(old self, self) and @strictness == old @strictness
+
   @recalled.push_unique(volunteer)
   for edit entry in @entries { entry.withdraw(volunteer) }
 }
@@ -125,9 +155,14 @@ pub fn Index.recall(edit self, volunteer: VolunteerId) {
 // Judges every entry again, including those that are already published.
 pub fn Index.set_strictness(edit self, strictness: Strictness) {
   claim @strictness == strictness
+  claim adds_no_answer(old self, self) and @recalled == old @recalled
 
   @strictness = strictness
   for edit entry in @entries { entry.set_strictness(strictness) }
 }
 
-pub fn Index.published_count(self) -> Int { @entries.count(entry => entry.is_published()) }
+pub fn Index.published_count(self) -> Int {
+  claim result == @entries.count(entry => meets_test(entry.answers, entry.strictness))
+
+  @entries.count(entry => entry.is_published())
+}
