@@ -1,3 +1,5 @@
+import ../rules/transcript { Transcript }
+
 test "only published entries are listed, with every spelling that they rest on" {
   var project = Project(1)
   project.index.record(0, 0, :reading, ["3 Maj", "Carl", "Nils Ersson", "Anna", "Ekeby"])
@@ -14,3 +16,22 @@ test "only published entries are listed, with every spelling that they rest on" 
   expect as_csv(records).lines()[2].replace("\"", "").trim()
     == "1812,9 Juni,Marriage,Pehr and Cajsa,Hult and Holm,Ruling"
 }
+
+test "the downloaded file keeps the old spelling in every column" {
+  var project = Project(1)
+  birth: Transcript = ["3 Maj", "Jacob", "Pehr Ericsson", "Cajsa Swensdotter", "Qvarntorp"]
+  marriage: Transcript = ["9 Oct", "Gustaf Carlsson", "Westanå", "Brita Pehrsdotter", "Beckebo"]
+  modern: Transcript = ["9 Oct", "Gustav Karlsson", "Västanå", "Britta Persdotter", "Bäckebo"]
+  project.index.record(0, 12, :ruling, birth)
+  project.index.record(492, 0, :reading, modern)
+  project.index.record(492, 1, :reading, marriage)
+  file = as_csv(records_of(project))
+  expect file.starts_with("\u{feff}")
+  expect csv.rows(file, ',').map(row => row.join(" | ")) == [
+    "Year | Date | Event | People | Farm | Published on",
+    "1811 | 3 Maj | Birth | Jacob, child of Pehr Ericsson and Cajsa Swensdotter | Qvarntorp | Ruling",
+    "1812 | 9 Oct | Marriage | Gustav Karlsson / Gustaf Carlsson and Britta Persdotter / Brita Pehrsdotter | Västanå / Westanå and Bäckebo / Beckebo | Two readers",
+  ]
+}
+
+expect csv.rows(as_csv(records_of(Project(1))), ',').size == 1

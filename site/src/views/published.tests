@@ -10,12 +10,15 @@ test "the index lists what's published, and a modern spelling finds an old one" 
   tab = open_story()
   show_screen(tab, :index)
   expect tab.texts(css(".people")) == records[..25].map(it => it.people)
+  expect tab.texts(css("tbody td"))
+    == records[..25].flat_map(it => ["{it.year}", it.date, it.event, it.people, it.farm, it.basis])
 
   tab.type(css("input[type=search]"), "Kvarntorp")
   wait(1s)
   at_the_mill = records.filter(it => it.farm.contains("varntorp"))
   expect at_the_mill.any(it => it.farm == "Qvarntorp")
   expect tab.texts(css(".people")) == at_the_mill.map(it => it.people)
+  expect tab.texts(css("tbody td:nth-child(5)")) == at_the_mill.map(it => it.farm)
 
   tab.click("Download all")
   expect tab.downloads().map(file => file.text()) == [as_csv(records)]
