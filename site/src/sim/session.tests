@@ -66,3 +66,22 @@ test "a referred entry is the next that an expert rules on" {
   expect first?.event is some(:settled(_, 700))
   expect session.project.referrals.is_empty()
 }
+
+// Only the story is saved, so a change to the simulation silently changes every saved project. If
+// you mean to make one, put in the new figures.
+test "a project that an earlier version saved comes back the same" {
+  saved = concat([
+    `{"seed":7,"day":90,"decisions":[{"day":28,"decision":{"set_policy":{"route":"by_size",`,
+    `"strictness":"known_variants","tests_per_page":1,"spot_check_percent":10,`,
+    `"checks_riskiest_first":true,"experts_read":true,"patience":9}}},`,
+    `{"day":30,"decision":{"plant_tests":4}},{"day":45,"decision":{"recall":3}},`,
+    `{"day":45,"decision":{"refer":[700,"ruling"]}}]}`,
+  ])
+
+  session = Session(json.decode<Story>(saved))
+  expect session.now() == Snapshot { published: 607, wrong: 19 }
+  expect session.project.index.entries.sum(entry => entry.answers.size) == 1608
+  expect session.project.journal.size == 341
+  expect session.project.desks.map(desk => desk.lines_read)
+    == [80, 105, 110, 118, 122, 127, 265, 102, 111, 122, 136, 73, 0, 12, 0]
+}
