@@ -99,7 +99,7 @@ pub fn Index.record(edit self, id: EntryId, author: VolunteerId, kind: Kind, tex
 }
 
 // Whether the entry would meet the test had this volunteer never touched it.
-spec fn stands_without(entry: Entry, volunteer: VolunteerId) -> Bool {
+pub spec fn stands_without(entry: Entry, volunteer: VolunteerId) -> Bool {
   meets_test(entry.answers.filter(answer => answer.author != volunteer), entry.strictness)
 }
 

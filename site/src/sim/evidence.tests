@@ -14,9 +14,9 @@ test "a reader is overruled only where something else was published" {
     truth = project.parish.lines[id].truth
     var misread = copy truth
     misread[1] = "?"
-    project.index.record(id, 0, :reading, if id == 0 { truth } else { misread })
-    project.index.record(id, 1, :reading, truth)
-    if id == 1 { project.index.record(id, 12, :ruling, truth) }
+    project.record(id, 0, :reading, if id == 0 { truth } else { misread })
+    project.record(id, 1, :reading, truth)
+    if id == 1 { project.record(id, 12, :ruling, truth) }
   }
 
   expect overruled_tally(project, 0) == Tally { missed: 1, total: 2 }

@@ -2,7 +2,7 @@
 import random
 
 import ../rules/entry { Kind, VolunteerId }
-import ../rules/index { EntryId, Index }
+import ../rules/index { EntryId, Index, adds_no_answer, keeps_the_record, stands_without }
 import ../rules/routing { Need, Options }
 import ../rules/transcript { Transcript, agree }
 import ./parish { Line, Parish, all_entries, entry_count }
@@ -48,20 +48,30 @@ pub type Event =
 
 pub data Note { day: Int, event: Event }
 
-pub data Project {
-  parish: Frozen<Parish>,
-  team: List<Volunteer>,
-  index: Index,
-  desks: List<Desk>,
+// Other files can change the index only through the methods here, and can't replace it.
+pub type Project {
+  pub readonly parish: Frozen<Parish>,
+  pub readonly team: List<Volunteer>,
+  pub readonly index: Index,
+  pub desks: List<Desk>,
   // Everything that's left to chance follows from this number.
-  luck: Int,
-  policy: Policy = Policy {},
-  day: Int = 0,
-  referrals: Map<EntryId, Kind> = Map(),
-  journal: List<Note> = [],
+  pub luck: Int,
+  pub readonly policy: Policy = Policy {},
+  pub day: Int = 0,
+  pub referrals: Map<EntryId, Kind> = Map(),
+  pub journal: List<Note> = [],
 }
+  claim @index.entries.size == entry_count and @index.strictness == @policy.strictness
+  // Those who may rule are the volunteers whom the page shows as experts.
+  claim every id: VolunteerId {
+    @index.experts.has(id) == any member in @team { member.id == id and member.is_expert() }
+  }
+  claim every method { keeps_the_record(old @index, @index) }
 
 pub fn Project.new(seed: Int) -> Project {
+  claim every entry in result.index.entries { entry.answers.is_empty() }
+  claim result.index.recalled.is_empty()
+
   var rng = random.stream(seed, 1)
   team = invent_team(edit rng)
   experts = team.filter(it => it.is_expert()).map(it => it.id)
@@ -127,6 +137,15 @@ pub fn Project.spot_checks_due(self) -> Int {
 pub type Outcome = under_way | finished | stuck | out_of_time
 
 pub fn Project.outcome(self) -> Outcome {
+  // The parish is never told that it's finished while an entry is missing, or stuck when none is.
+  claim if result == :finished {
+    every entry in @index.entries { entry.is_published() }
+  }
+
+  claim if result == :stuck {
+    any entry in @index.entries { not entry.is_published() }
+  }
+
   if @has_work_left() {
     return if @day < last_day { :under_way } else { :out_of_time }
   }
@@ -154,12 +173,28 @@ pub fn Project.is_wrong(self, id: EntryId) -> Bool {
 
 pub fn Project.wrong_count(self) -> Int { all_entries().count(id => @is_wrong(id)) }
 
+pub fn Project.record(edit self, id: EntryId, author: VolunteerId, kind: Kind, text: Transcript) {
+  @index.record(id, author, kind, text)
+}
+
 pub fn Project.set_policy(edit self, policy: Policy) {
+  claim @policy == policy
+  claim adds_no_answer(old @index, @index) and @index.recalled == old @index.recalled
+
   if policy.strictness != @index.strictness { @index.set_strictness(policy.strictness) }
   @policy = policy
 }
 
 pub fn Project.recall(edit self, volunteer: VolunteerId) {
+  claim adds_no_answer(old @index, @index)
+  claim every other: VolunteerId {
+    @index.recalled.has(other) == (other == volunteer or old @index.recalled.has(other))
+  }
+
+  claim every id in 0..entry_count {
+    @index.entries[id].is_published() == stands_without(old @index.entries[id], volunteer)
+  }
+
   if @is_recalled(volunteer) { return }
   @note(:recalled(volunteer, @index.resting_on(volunteer).size))
   @index.recall(volunteer)

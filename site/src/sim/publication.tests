@@ -2,10 +2,10 @@ import ../rules/transcript { Transcript }
 
 test "only published entries are listed, with every spelling that they rest on" {
   var project = Project(1)
-  project.index.record(0, 0, :reading, ["3 Maj", "Carl", "Nils Ersson", "Anna", "Ekeby"])
-  project.index.record(0, 1, :reading, ["3 Maj", "Karl", "Nils Ersson", "Anna", "Ekeby"])
-  project.index.record(1, 0, :reading, ["4 Maj", "Lars", "Nils Ersson", "Anna", "Ekeby"])
-  project.index.record(492, 12, :ruling, ["9 Juni", "Pehr", "Hult", "Cajsa", "Holm"])
+  project.record(0, 0, :reading, ["3 Maj", "Carl", "Nils Ersson", "Anna", "Ekeby"])
+  project.record(0, 1, :reading, ["3 Maj", "Karl", "Nils Ersson", "Anna", "Ekeby"])
+  project.record(1, 0, :reading, ["4 Maj", "Lars", "Nils Ersson", "Anna", "Ekeby"])
+  project.record(492, 12, :ruling, ["9 Juni", "Pehr", "Hult", "Cajsa", "Holm"])
   records = records_of(project)
   expect records.map(it => [it.date, it.event, it.people, it.farm, it.basis].join(" | ")) == [
     "3 Maj | Birth | Carl / Karl, child of Nils Ersson and Anna | Ekeby | Two readers",
@@ -22,9 +22,9 @@ test "the downloaded file keeps the old spelling in every column" {
   birth: Transcript = ["3 Maj", "Jacob", "Pehr Ericsson", "Cajsa Swensdotter", "Qvarntorp"]
   marriage: Transcript = ["9 Oct", "Gustaf Carlsson", "Westanå", "Brita Pehrsdotter", "Beckebo"]
   modern: Transcript = ["9 Oct", "Gustav Karlsson", "Västanå", "Britta Persdotter", "Bäckebo"]
-  project.index.record(0, 12, :ruling, birth)
-  project.index.record(492, 0, :reading, modern)
-  project.index.record(492, 1, :reading, marriage)
+  project.record(0, 12, :ruling, birth)
+  project.record(492, 0, :reading, modern)
+  project.record(492, 1, :reading, marriage)
   file = as_csv(records_of(project))
   expect file.starts_with("\u{feff}")
   expect csv.rows(file, ',').map(row => row.join(" | ")) == [

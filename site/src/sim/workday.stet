@@ -182,7 +182,7 @@ fn may_rule(project: Project, expert: VolunteerId, id: EntryId) -> Bool {
 fn answer(edit project: Project, author: VolunteerId, id: EntryId, kind: Kind) {
   var rng = chance_of_answer(project, author, id)
   text = project.team[author].eye.read(project.parish.lines[id], edit rng)
-  project.index.record(id, author, kind, text) catch _ {
+  project.record(id, author, kind, text) catch _ {
     panic("work is only given to someone who may do it")
   }
 

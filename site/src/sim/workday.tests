@@ -118,7 +118,7 @@ test "a spot check says that it corrected an entry only if it did" {
   project.set_policy(Policy { spot_check_percent: 50 })
   for reader in [0, 1] {
     for id in [0, 1] {
-      project.index.record(id, reader, :reading, ["?", "?", "?", "?", "?"])
+      project.record(id, reader, :reading, ["?", "?", "?", "?", "?"])
     }
   }
 

@@ -56,8 +56,8 @@ test "the clock waits while a dialog is open" {
 
 test "an expert who read a line is said to be barred from ruling on it" {
   var project = Project(1)
-  project.index.record(0, 0, :reading, ["3 Maj", "Carl", "Nils", "Anna", "Hult"])
-  project.index.record(0, 12, :reading, ["5 Maj", "Karl", "Nils", "Anna", "Holm"])
+  project.record(0, 0, :reading, ["3 Maj", "Carl", "Nils", "Anna", "Hult"])
+  project.record(0, 12, :reading, ["5 Maj", "Karl", "Nils", "Anna", "Holm"])
   expect explain(project, 0, :with_experts) == [
     "The readings differ on: date, farm.",
     "It's waiting for an expert.",
