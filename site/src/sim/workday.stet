@@ -1,18 +1,60 @@
 // One day in the life of the project.
 import random
 
-import ../rules/entry { Kind, VolunteerId }
-import ../rules/index { EntryId }
+import ../rules/entry { Answer, Kind, VolunteerId }
+import ../rules/index { EntryId, keeps_the_record }
+import ../rules/transcript { Transcript }
 import ./evidence
-import ./parish { all_entries, entries_on, entry_count, invent_test, lines_per_page, page_count }
+import ./misreading { Eye }
+import ./parish {
+  Line, all_entries, entries_on, entry_count, invent_test, lines_per_page, page_count,
+}
 import ./project { Project, Sheet, TestResult, is_right }
 import ./volunteer { team_size }
 
 // Effort is counted in lines read. A ruling takes longer, since the expert looks things up.
 const ruling_effort = 4
 
+// All that work does to the index is to add answers, and each is its author's own reading of that
+// line in the books. So none is copied from another volunteer, or comes from a test entry.
+pub spec fn only_adds_own_work(before: Project, after: Project) -> Bool {
+  identical(after.parish, before.parish)
+    and identical(after.team, before.team)
+    and after.luck == before.luck
+    and after.policy == before.policy
+    and after.index.recalled == before.index.recalled
+    and keeps_the_record(before.index, after.index)
+    and every id in 0..entry_count {
+      (earlier, later) = (before.index.entries[id], after.index.entries[id])
+      (later.is_published() or not earlier.is_published())
+        and every at in earlier.answers.size..later.answers.size {
+          is_own_work(before, id, later.answers[at].author, later.answers[at].text)
+        }
+    }
+}
+
+pub spec fn is_own_work(
+  project: Project,
+  id: EntryId,
+  author: VolunteerId,
+  text: Transcript,
+) -> Bool {
+  0 <= id < project.parish.lines.size
+    and 0 <= author < project.team.size
+    and text
+      == own_reading(project.parish.lines[id], project.team[author].eye, project.luck, author, id)
+}
+
+// Readings are independent because this is given nothing that anybody has answered.
+fn own_reading(line: Line, eye: Eye, luck: Int, author: VolunteerId, id: EntryId) -> Transcript {
+  var rng = chance_of_answer(luck, author, id)
+  eye.read(line, edit rng)
+}
+
 // The project has to be under way.
 pub fn work_a_day(edit project: Project) {
+  claim only_adds_own_work(old project, project)
+
   project.day += 1
   for volunteer in 0..team_size {
     if project.is_recalled(volunteer) { continue }
@@ -27,11 +69,29 @@ fn chance_of_day(project: Project, volunteer: VolunteerId) -> random.Rng {
   random.stream(project.luck, (2 * project.day + 1) * team_size + volunteer)
 }
 
-fn chance_of_answer(project: Project, volunteer: VolunteerId, id: EntryId) -> random.Rng {
-  random.stream(project.luck, (2 * id + 2) * team_size + volunteer)
+fn chance_of_answer(luck: Int, volunteer: VolunteerId, id: EntryId) -> random.Rng {
+  random.stream(luck, stream_of_answer(volunteer, id))
+}
+
+fn stream_of_answer(volunteer: VolunteerId, id: EntryId) -> Int {
+  (2 * id + 2) * team_size + volunteer
+}
+
+// Two readers who shared their luck would slip together, and so confirm each other's mistakes.
+pub proof fn no_two_answers_share_a_stream(
+  a: VolunteerId,
+  a_id: EntryId,
+  b: VolunteerId,
+  b_id: EntryId,
+) {
+  require 0 <= a < team_size and 0 <= b < team_size
+  require 0 <= a_id < entry_count and 0 <= b_id < entry_count
+  claim (stream_of_answer(a, a_id) == stream_of_answer(b, b_id)) == (a == b and a_id == b_id)
 }
 
 fn attend(edit project: Project, volunteer: VolunteerId) {
+  claim only_adds_own_work(old project, project)
+
   temperament = project.team[volunteer].temperament
   var rng = chance_of_day(project, volunteer)
   if not rng.chance(temperament.turnout) { return }
@@ -51,6 +111,9 @@ fn attend(edit project: Project, volunteer: VolunteerId) {
 }
 
 fn take_back_if_silent(edit project: Project, volunteer: VolunteerId) {
+  claim identical(project.index, old project.index)
+  claim only_adds_own_work(old project, project)
+
   sheet = project.desks[volunteer].sheet else return
   silent_days = project.day - sheet.last_touched
   if silent_days < project.policy.patience { return }
@@ -61,8 +124,11 @@ fn take_back_if_silent(edit project: Project, volunteer: VolunteerId) {
 
 // Tests are mixed in with the page in hand, so working on them shows that it isn't abandoned.
 fn take_tests(edit project: Project, reader: VolunteerId, edit effort: Int) {
+  claim identical(project.index, old project.index)
+  claim only_adds_own_work(old project, project)
+
   while effort > 0 and project.desks[reader].tests_waiting > 0 {
-    var rng = chance_of_answer(project, reader, entry_count + project.desks[reader].tests.size)
+    var rng = chance_of_answer(project.luck, reader, entry_count + project.desks[reader].tests.size)
     line = invent_test(edit rng)
     typed = project.team[reader].eye.read(line, edit rng)
     is_passed = is_right(typed, line.truth)
@@ -78,6 +144,8 @@ fn take_tests(edit project: Project, reader: VolunteerId, edit effort: Int) {
 }
 
 fn read_pages(edit project: Project, reader: VolunteerId, effort: Int) {
+  claim only_adds_own_work(old project, project)
+
   var effort_left = effort
   while effort_left > 0 {
     var sheet = project.desks[reader].sheet.take() else next_sheet(project, reader) else return
@@ -115,6 +183,8 @@ fn can_lend(project: Project, id: EntryId, reader: VolunteerId) -> Bool {
 }
 
 fn hand_in(edit project: Project, reader: VolunteerId, sheet: Sheet) {
+  claim only_adds_own_work(old project, project)
+
   for id in sheet.entries { answer(edit project, reader, id, :reading) }
 
   disputes = sheet.entries.count(id => {
@@ -133,6 +203,8 @@ fn hand_in(edit project: Project, reader: VolunteerId, sheet: Sheet) {
 
 // The coordinator's referrals come first, and then the rest in the order of the books.
 fn settle_disputes(edit project: Project, expert: VolunteerId, edit effort: Int) {
+  claim only_adds_own_work(old project, project)
+
   var queue = List<EntryId>()
   for id, need in project.needs() {
     if need == :expert and may_rule(project, expert, id) { queue.push(id) }
@@ -147,6 +219,8 @@ fn settle_disputes(edit project: Project, expert: VolunteerId, edit effort: Int)
 }
 
 fn make_spot_checks(edit project: Project, expert: VolunteerId, edit effort: Int) {
+  claim only_adds_own_work(old project, project)
+
   count = min(effort / ruling_effort, project.spot_checks_due())
   if count == 0 { return }
   for id in spot_check_order(project, expert).first_items(count) {
@@ -180,8 +254,9 @@ fn may_rule(project: Project, expert: VolunteerId, id: EntryId) -> Bool {
 }
 
 fn answer(edit project: Project, author: VolunteerId, id: EntryId, kind: Kind) {
-  var rng = chance_of_answer(project, author, id)
-  text = project.team[author].eye.read(project.parish.lines[id], edit rng)
+  claim only_adds_own_work(old project, project)
+
+  text = own_reading(project.parish.lines[id], project.team[author].eye, project.luck, author, id)
   project.record(id, author, kind, text) catch _ {
     panic("work is only given to someone who may do it")
   }
@@ -190,5 +265,7 @@ fn answer(edit project: Project, author: VolunteerId, id: EntryId, kind: Kind) {
 }
 
 pub fn work_to_the_end(edit project: Project) {
+  claim only_adds_own_work(old project, project)
+
   while project.outcome() == :under_way { work_a_day(edit project) }
 }

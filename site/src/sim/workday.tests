@@ -130,3 +130,45 @@ test "a spot check says that it corrected an entry only if it did" {
   corrected = whole.journal.count(note => note.event is :spot_checked(_, _, true))
   expect 0 < corrected * 4 < whole.desks.sum(desk => desk.spot_checks)
 }
+
+test "what a volunteer makes of a line doesn't depend on who had it before, or on any recall" {
+  undisturbed = finished_with(Policy { tests_per_page: 0 })
+  var disturbed = Project(1)
+  disturbed.set_policy(Policy { route: :more_readers, tests_per_page: 4 })
+  for reader in [2, 9, 3] {
+    for _ in 0..15 { work_a_day(edit disturbed) }
+
+    disturbed.recall(reader)
+  }
+
+  work_to_the_end(edit disturbed)
+  var compared = 0, after_a_recall = 0
+  for id, entry in disturbed.index.entries {
+    for at, given in entry.answers {
+      answers = undisturbed.index.entries[id].answers
+      otherwise = answers.first_where(it => it.author == given.author) else continue
+      expect given.text == otherwise.text
+      compared += 1
+      if entry.answers[..at].any(it => it.is_withdrawn) { after_a_recall += 1 }
+    }
+  }
+
+  expect compared > 150 and after_a_recall > 15
+}
+
+test "two readers with the same eye slip on the same line no more often than chance has it" {
+  eye = Eye { slip_chance: 0.04, modernizing_chance: 0.0 }
+  line = Line {
+    truth: ["3 Maj", "Maria", "Jöns Månsson", "Stina", "Berga"],
+    smudged: none,
+    quirk: 0,
+  }
+
+  slips = [0, 1].map(
+    reader => all_entries().filter(id => own_reading(line, eye, 1, reader, id) != line.truth)
+  )
+
+  // Each gets 18% of the lines wrong, which is 133 of them, and so both get about 25 wrong.
+  expect slips.all(ids => 100 < ids.size < 170)
+  expect 10 < slips[0].count(id => slips[1].has(id)) < 45
+}
