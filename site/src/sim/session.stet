@@ -2,12 +2,13 @@
 // coordinator's decisions are all that has to be saved.
 import json { Json }
 
-import ../rules/entry { Kind }
+import ../rules/entry { Kind, VolunteerId }
+import ../rules/index { adds_no_answer, keeps_the_record, stands_without }
 import ./parish { entry_count }
 import ./policy { Policy }
 import ./project { Project, last_day }
 import ./volunteer { team_size }
-import ./workday { work_a_day }
+import ./workday { is_own_work, only_adds_own_work, work_a_day }
 
 // The coordinator takes over four weeks in, when there's already something to go on.
 pub const takeover_day = 28
@@ -44,8 +45,26 @@ pub type Session {
   pub readonly project: Project,
   pub readonly history: List<Snapshot>,
 }
+  claim every method { keeps_the_record(old @project.index, @project.index) }
+  // However the project got here, each answer is its author's own reading of that line.
+  claim every id, entry in @project.index.entries {
+    every answer in entry.answers { is_own_work(@project, id, answer.author, answer.text) }
+  }
+  // Those who are recalled are the ones whose recalls are in the story that's saved.
+  claim every volunteer: VolunteerId {
+    @project.index.recalled.has(volunteer) == recalls(@story.decisions, volunteer)
+  }
+
+spec fn recalls(decisions: [Dated], volunteer: VolunteerId) -> Bool {
+  any dated in decisions { dated.decision is :recall(named) and named == volunteer }
+}
 
 pub fn Session.new(story: Story) -> Session {
+  // A reload neither undoes a recall nor makes one.
+  claim every volunteer: VolunteerId {
+    result.project.index.recalled.has(volunteer) == recalls(story.decisions, volunteer)
+  }
+
   project = Project(story.seed)
   var session = Session {
     story: Story { seed: story.seed, day: 0 },
@@ -74,6 +93,8 @@ pub fn Session.recall_days(self) -> List<Int> {
 
 // Time stands still once there's nothing more that anyone can do.
 pub fn Session.advance(edit self, days: Int) {
+  claim only_adds_own_work(old @project, @project)
+
   for _ in 0..days {
     if @project.outcome() != :under_way { return }
     work_a_day(edit @project)
@@ -83,6 +104,24 @@ pub fn Session.advance(edit self, days: Int) {
 }
 
 pub fn Session.decide(edit self, decision: Decision) {
+  spec before = old @project.index
+  claim adds_no_answer(before, @project.index)
+  claim match decision {
+    :recall(volunteer) => @project.is_recalled(volunteer)
+      and every id, entry in @project.index.entries {
+        entry.is_published() == stands_without(before.entries[id], volunteer)
+      }
+    :set_policy(policy) => @project.policy == policy
+      and @project.index.recalled == before.recalled
+      and (policy.strictness != before.strictness or identical(@project.index, before))
+    :plant_tests(_) | :refer(_, _) => identical(@project.index, before)
+  }
+
+  claim every other: VolunteerId {
+    @project.index.recalled.has(other)
+      == (before.recalled.has(other) or (decision is :recall(named) and named == other))
+  }
+
   match decision {
     :set_policy(policy) => @project.set_policy(policy)
     :plant_tests(volunteer) => @project.plant_tests(volunteer)
