@@ -99,10 +99,30 @@ pub fn Project.need_of(self, id: EntryId) -> Need {
 }
 
 fn Project.need_given(self, id: EntryId, readers: [VolunteerId], referral: Kind?) -> Need {
+  proved require readers == @readers()
+  claim if result == :nothing { @index.entries[id].is_published() }
+  claim (result == :nobody_left) == (not @index.entries[id].is_published() and @has_nobody_for(id))
+  claim if result == :reader {
+    any member in @team {
+      (@policy.experts_read or not member.is_expert())
+        and @index.refusal(id, member.id, :reading) is none
+    }
+  }
+
   routing.need_of(@index, id, Options { route: @policy.route, readers, referral })
 }
 
+// Everyone on the team has been recalled, or has already answered this entry.
+spec fn Project.has_nobody_for(self, id: EntryId) -> Bool {
+  0 <= id < @index.entries.size and every member in @team {
+    @index.recalled.has(member.id)
+      or any answer in @index.entries[id].answers { answer.author == member.id }
+  }
+}
+
 fn Project.readers(self) -> List<VolunteerId> {
+  claim every member in @team { result.has(member.id) or @index.experts.has(member.id) }
+
   @team.filter(it => @policy.experts_read or not it.is_expert()).map(it => it.id)
 }
 
@@ -144,6 +164,11 @@ pub fn Project.outcome(self) -> Outcome {
 
   claim if result == :stuck {
     any entry in @index.entries { not entry.is_published() }
+  }
+
+  // Nor is it told that it's stuck while anyone could still take an entry that's missing.
+  claim if result == :stuck {
+    every id, entry in @index.entries { entry.is_published() or @has_nobody_for(id) }
   }
 
   if @has_work_left() {
