@@ -33,6 +33,8 @@ pub fn records_of(project: Project) -> List<Record> {
     0 <= record.id < entry_count and is_faithful(record, project)
   }
 
+  claim every at in 1..result.size { result[at - 1].id < result[at].id }
+
   all_entries().filter_map(id => record_of(project, id))
 }
 
