@@ -3,16 +3,64 @@ import ./workday { work_to_the_end }
 type Days = Int where 1 <= it <= 20
 type Step = wait(Days) | decide(Decision)
 
+fn take_step(edit session: Session, step: Step) {
+  match step {
+    :wait(days) => session.advance(days)
+    :decide(decision) => session.decide(decision)
+  }
+}
+
 fn play(seed: Seed, steps: [Step]) -> Session {
   var session = Session(Story { seed })
-  for step in steps {
-    match step {
-      :wait(days) => session.advance(days)
-      :decide(decision) => session.decide(decision)
-    }
-  }
+  for step in steps { take_step(edit session, step) }
 
   session
+}
+
+// No claim covers the desks, so this holds them against the index.
+fn expect_desks_in_order(project: Project) {
+  for volunteer, desk in project.desks {
+    // A page's lines reach the index when the last of them has been read, and not before.
+    handed_in = project.journal.sum(note => match note.event {
+      :handed_in(reader, _, lines, _) if reader == volunteer => lines
+      else => 0
+    })
+
+    readings = project.index.entries.sum(entry => {
+      entry.answers.count(it => it.author == volunteer and it.kind == :reading)
+    })
+
+    expect readings == handed_in and readings == desk.lines_read
+
+    if project.is_recalled(volunteer) { expect desk.sheet is none and desk.tests_waiting == 0 }
+    sheet = desk.sheet else continue
+    expect sheet.lines_done < sheet.entries.size
+    expect sheet.entries.all(id => not project.index.entries[id].has_answer_from(volunteer))
+  }
+}
+
+test "whatever is decided, nobody holds work that they may not do" (seed: Seed, steps: [Step; 8]) {
+  set_time_limit(120s)
+  var session = Session(Story { seed })
+  for step in steps {
+    take_step(edit session, step)
+    expect_desks_in_order(session.project)
+  }
+}
+
+test "so it stays on every day, while experts read and people are recalled" {
+  var session = Session(Story { seed: 3, day: 0 })
+  session.decide(:set_policy(Policy { experts_read: true, spot_check_percent: 20, patience: 6 }))
+  for recalled in [0, 12, 5, 13] {
+    for _ in 0..20 {
+      session.advance(1)
+      expect_desks_in_order(session.project)
+    }
+
+    session.decide(:recall(recalled))
+    session.decide(:plant_tests(recalled))
+    expect_desks_in_order(session.project)
+  }
 }
 
 test "a saved story brings back the same project" (seed: Seed, steps: [Step; 8]) {
@@ -55,6 +103,15 @@ test "the clock stops at the finish, and a recall starts it again" {
   expect reopened > 0 and session.now().published == entry_count - reopened
   session.advance(3)
   expect session.project.day == finish + 3
+}
+
+test "a project with one expert left ends after three years, and can still be saved" {
+  var session = Session(Story {})
+  for volunteer in 0..14 { session.decide(:recall(volunteer)) }
+
+  session.advance(2000)
+  expect session.project.outcome() == :out_of_time and session.project.day == 1095
+  expect json.decode<Story>(json.encode(session.story)) == session.story
 }
 
 test "a referred entry is the next that an expert rules on" {

@@ -45,6 +45,14 @@ test "an abandoned page is taken back on the day that patience runs out, and non
   expect project.index.entries[708].answers.is_empty()
 }
 
+test "a page counts only once its last line has been read" {
+  var project = Project(1)
+  read_pages(edit project, 0, 11)
+  expect project.index.entries.all(entry => entry.answers.is_empty())
+  read_pages(edit project, 0, 1)
+  expect all_entries().filter(id => project.index.entries[id].has_answer_from(0)) == entries_on(0)
+}
+
 test "a recalled reader does no more, and others make up for their work" {
   var project = Project(1)
   for _ in 0..40 { work_a_day(edit project) }
