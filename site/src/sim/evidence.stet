@@ -53,3 +53,15 @@ pub fn risk(project: Project, id: EntryId) -> F64 {
 
 // Everyone starts as if they'd missed one test in four, so that a single test doesn't decide.
 fn likely_miss_rate(tests: Tally) -> F64 { F64(tests.missed + 1) / F64(tests.total + 4) }
+
+// Two projects that look the same to the coordinator give the same evidence, whatever their books
+// really say, and however skilled or lucky their volunteers are.
+pub proof fn evidence_is_blind(a: Project, b: Project, volunteer: VolunteerId, id: EntryId) {
+  require identical(a.index, b.index) and identical(a.desks, b.desks)
+  require identical(a.parish.pages, b.parish.pages)
+  require 0 <= volunteer < a.desks.size and 0 <= id < a.index.entries.size
+  claim test_tally(a, volunteer) == test_tally(b, volunteer)
+  claim overruled_tally(a, volunteer) == overruled_tally(b, volunteer)
+  claim casts_doubt_on(a, volunteer) == casts_doubt_on(b, volunteer)
+  claim identical(risk(a, id), risk(b, id))
+}

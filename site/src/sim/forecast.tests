@@ -44,3 +44,12 @@ test "recalling the unreliable readers at least halves the error rate" {
 
   expect finish_of(project).error_percent * 2.0 < before.error_percent
 }
+
+test "a forecast doesn't know the project's own luck, and its rehearsals differ" {
+  var project = Project(1)
+  for _ in 0..100 { work_a_day(edit project) }
+
+  finish = finish_of(project)
+  project.luck = 2
+  expect finish_of(project) == finish and finish.earliest < finish.likeliest < finish.latest
+}
