@@ -1,17 +1,23 @@
 import test_tabs { BrowserTab, css, wait }
 
-import ../sim/session { Session, Story }
+import ../rules/spelling { modernized }
+import ../sim/parish { all_entries }
+import ../sim/session { Dated, Session, Story }
 import ../sim/stage { stages_of }
 import ../visit { open_story, saved_story }
 
 with test_tabs
 
+fn open_entry(tab: BrowserTab, id: EntryId, stage: Stage) {
+  tab.click(Project(1).parish.pages[id / 12].title())
+  tab.click("Line {id % 12 + 1}: {stage.label}")
+}
+
 // Opens the first entry that's at this stage on the day of the takeover.
 fn open_first(tab: BrowserTab, stage: Stage) -> EntryId {
   project = Session(Story {}).project
   id = stages_of(project).find(stage) else panic("the first parish has one")
-  tab.click(project.parish.pages[id / 12].title())
-  tab.click("Line {id % 12 + 1}: {stage.label}")
+  open_entry(tab, id, stage)
   id
 }
 
@@ -63,4 +69,32 @@ test "an expert who read a line is said to be barred from ruling on it" {
     "It's waiting for an expert.",
     "Margit Tegnér read it, and so may not rule on it.",
   ]
+}
+
+test "a ruling and a recalled reading are shown as they were spelled" {
+  story = Story { decisions: [Dated { day: 28, decision: :recall(9) }] }
+  entries = Session(story).project.index.entries
+  id = entries.find_where(entry => {
+    entry.verdict == :ruled(2)
+      and entry.answers[0].is_withdrawn
+      and entry.answers.all(answer => answer.text.any(field => modernized(field) != field))
+  }) else panic("the first parish has one")
+
+  tab = open_story(story: story)
+  open_entry(tab, id, :ruled)
+  expect tab.texts(css("dialog .field")) == entries[id].answers.flat_map(it => it.text.list())
+  expect tab.texts(css("dialog .role")) == ["Recalled", "Reading", "Ruling, published"]
+}
+
+test "an entry is said to be wrong, and shown as the book has it, only while the truth is shown" {
+  project = Session(Story {}).project
+  id = all_entries().first_where(it => project.is_wrong(it)) else panic("the first parish has one")
+  tab = open_story()
+  open_entry(tab, id, :agreed)
+  expect not tab.has_text(css(".verdict"), "wrong") and tab.count(css("dialog .truth")) == 0
+  tab.press("escape")
+  tab.click("Show the truth")
+  open_entry(tab, id, :agreed)
+  expect tab.has_text(css(".verdict"), "It's wrong, though.")
+  expect tab.texts(css("dialog .truth")) == project.parish.lines[id].truth.list()
 }

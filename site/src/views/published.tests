@@ -26,3 +26,40 @@ test "the index lists what's published, and a modern spelling finds an old one" 
   expect tab.texts(css("dialog h2"))[0]
     .ends_with("{at_the_mill[0].year}, line {at_the_mill[0].id % 12 + 1}")
 }
+
+test "every known variant is listed" {
+  tab = open_story()
+  show_screen(tab, :index)
+  tab.click(css("summary"))
+  listed = tab.texts(css(".variants li"))
+  expect listed == spelling.variants.map(group => group.join(" = "))
+  expect listed.has("Jakob = Jacob") and listed.has("Kvarntorp = Qvarntorp = Qwarntorp")
+}
+
+test "a wrong entry is marked only while the truth is shown" {
+  project = Session(Story {}).project
+  wrong =
+    records_of(project).first_where(it => project.is_wrong(it.id)) else panic("there are some")
+  tab = open_story()
+  show_screen(tab, :index)
+  tab.type(css("input[type=search]"), wrong.people)
+  wait(1s)
+  expect tab.texts(css(".people")) == [wrong.people] and not tab.is_visible("Wrong")
+  tab.click("Show the truth")
+  expect tab.is_visible("Wrong")
+}
+
+test "a recall takes the reopened entries out of the downloaded file, and leaves the rest" {
+  set_time_limit(120s)
+  project = Session(Story {}).project
+  reopened = project.index.resting_on(9)
+  tab = open_story()
+  show_screen(tab, :volunteers)
+  tab.click("Recall Joakim Dahl")
+  tab.click("Recall their work")
+  show_screen(tab, :index)
+  tab.click("Download all")
+  expect not reopened.is_empty()
+  expect tab.downloads().map(file => file.text())
+    == [as_csv(records_of(project).filter(it => not reopened.has(it.id)))]
+}

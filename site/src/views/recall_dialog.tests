@@ -33,6 +33,19 @@ test "a recall does what its dialog said that it would" {
     and tab.count(css(".recall-button")) == 14
 }
 
+test "a recall outlasts a reload" {
+  set_time_limit(120s)
+  tab = open_story(story: story)
+  show_screen(tab, :volunteers)
+  tab.click("Recall Kerstin Öberg")
+  tab.click("Recall their work")
+  published = tab.texts(css("#finish .detail"))
+  tab.reload()
+  show_screen(tab, :volunteers)
+  expect tab.texts(css(".is-recalled b")) == ["Kerstin Öberg"]
+  expect tab.texts(css("#finish .detail")) == published
+}
+
 test "backing out of a recall changes nothing, even while its forecast is on the way" {
   set_time_limit(120s)
   tab = open_story(story: story)
