@@ -51,6 +51,7 @@ fn judge(answers: [Answer], strictness: Strictness) -> Verdict {
 
   if answers.find_where(answer => answer.stands_as(:ruling)) is some(by) { return :ruled(by) }
   for second, later in answers {
+    // No pair was complete before this answer came.
     invariant every j in 0..second {
       every i in 0..j { not confirm_each_other(answers[i], answers[j], strictness) }
     }

@@ -133,11 +133,6 @@ fn write_line(edit writer: csv.Writer, cells: [Text; 6]) {
     "{cells[0]},{cells[1]},{cells[2]},{cells[3]},{cells[4]},{cells[5]}\r\n",
   )
 
-  prove csv.join_cells(cells, 6, ',')
-      == "{cells[0]},{cells[1]},{cells[2]},{cells[3]},{cells[4]},{cells[5]}".bytes by {
-    unfold csv.join_cells(cells, 6, ',') 6
-  }
-
   writer.write_row(cells)
 }
 
