@@ -62,6 +62,7 @@ pub type Project {
   pub journal: List<Note> = [],
 }
   claim @index.entries.size == entry_count and @index.strictness == @policy.strictness
+  claim every position, member in @team { member.id == position }
   // Those who may rule are the volunteers whom the page shows as experts.
   claim every id: VolunteerId {
     @index.experts.has(id) == any member in @team { member.id == id and member.is_expert() }
