@@ -158,25 +158,20 @@ pub fn Project.spot_checks_due(self) -> Int {
 pub type Outcome = under_way | finished | stuck | out_of_time
 
 pub fn Project.outcome(self) -> Outcome {
-  // The parish is never told that it's finished while an entry is missing, or stuck when none is.
-  claim if result == :finished {
-    every entry in @index.entries { entry.is_published() }
-  }
-
-  claim if result == :stuck {
-    any entry in @index.entries { not entry.is_published() }
-  }
+  // The parish is never told that it's finished while an entry is missing, or that it has failed
+  // when none is.
+  claim result == :under_way
+    or (result == :finished) == every entry in @index.entries { entry.is_published() }
 
   // Nor is it told that it's stuck while anyone could still take an entry that's missing.
   claim if result == :stuck {
     every id, entry in @index.entries { entry.is_published() or @has_nobody_for(id) }
   }
 
-  if @has_work_left() {
-    return if @day < last_day { :under_way } else { :out_of_time }
-  }
-
-  if @index.published_count() < entry_count { :stuck } else { :finished }
+  has_work_left = @has_work_left()
+  if has_work_left and @day < last_day { return :under_way }
+  if @index.published_count() == entry_count { return :finished }
+  if has_work_left { :out_of_time } else { :stuck }
 }
 
 // This is asked on every day of every rehearsal, and the work that's left is mostly at the back.

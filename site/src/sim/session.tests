@@ -114,6 +114,25 @@ test "a project with one expert left ends after three years, and can still be sa
   expect json.decode<Story>(json.encode(session.story)) == session.story
 }
 
+test "a project is finished if all is published on the last day, though spot checks are due" {
+  policy = Policy { tests_per_page: 0, patience: 2 }
+  var session = play(1, [
+    :decide(:set_policy(Policy { ..policy, route: :third_reader })),
+    :decide(:recall(14)),
+    :wait(1),
+    :decide(:recall(12)),
+    :wait(1),
+    :decide(:set_policy(Policy {
+      ..policy,
+      strictness: :letter_for_letter,
+      spot_check_percent: 39,
+    })),
+  ])
+  session.advance(2000)
+  expect session.project.day == 1095 and session.project.spot_checks_due() > 0
+  expect session.project.outcome() == :finished and session.now().published == 720
+}
+
 test "a referred entry is the next that an expert rules on" {
   var session = Session(Story {})
   session.decide(:refer(700, :ruling))
