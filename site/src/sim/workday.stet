@@ -1,7 +1,7 @@
 // One day in the life of the project.
 import random
 
-import ../rules/entry { Answer, Kind, VolunteerId }
+import ../rules/entry { Kind, VolunteerId }
 import ../rules/index { EntryId, keeps_the_record }
 import ../rules/transcript { Transcript }
 import ./evidence
