@@ -16,6 +16,16 @@ pub var session = Session(@saved.value)
 pub var is_running = false
 pub var speed = Speed.slow
 
+// After every event, the project on the screen is the one that's saved. A saved day that's past the
+// project's end stands for its last.
+tested claim if @saved.found is some(story) {
+  @session.story == Story { ..story, day: @session.story.day }
+    and @session.story.day <= story.day
+    and (@session.story.day == story.day or @outcome != :under_way)
+} else {
+  @session.story == Story {}
+}
+
 pub live outcome = @session.project.outcome()
 pub live stages = stages_of(@session.project)
 

@@ -1,6 +1,10 @@
-import test_tabs { css, open_tab }
+import json
+import test_tabs { BrowserTab, css, open_tab, wait }
 
-import ./visit { show_screen }
+import ./sim/calendar { day_text }
+import ./sim/policy { Policy }
+import ./sim/session { Dated }
+import ./visit { open_story, saved_story, show_screen }
 
 with test_tabs
 
@@ -15,4 +19,83 @@ test "a recall outlasts a click in a tab that was opened before it" {
   show_screen(first, :volunteers)
   expect first.texts(css(".is-recalled b")) == ["Joakim Dahl"]
   expect first.texts(css(".today")) == ["2 March"]
+}
+
+type Move = step_a_day | run_a_day | switch_reading | plant_tests | recall | reload
+
+// Makes the move on the Volunteers screen, and the same move in a model of the project.
+fn make(move: Move, tab: BrowserTab, edit model: Session) {
+  member = model.project.team.first_where(it => {
+    not model.project.is_recalled(it.id) and model.project.desks[it.id].tests_waiting == 0
+  }) else panic("there are more volunteers than moves")
+
+  match move {
+    :step_a_day => {
+      tab.click("+1 day")
+      model.advance(1)
+    }
+    :run_a_day => {
+      tab.click("Run")
+      wait(700ms)
+      if tab.is_visible("Pause") { tab.click("Pause") }
+      model.advance(1)
+    }
+    :switch_reading => {
+      tab.click("Read pages when idle")
+      policy = model.project.policy
+      model.decide(:set_policy(Policy { ..policy, experts_read: not policy.experts_read }))
+    }
+    :plant_tests => {
+      tab.click("Plant tests for {member.name}")
+      model.decide(:plant_tests(member.id))
+    }
+    :recall => {
+      tab.click("Recall {member.name}")
+      tab.click("Recall their work")
+      model.decide(:recall(member.id))
+    }
+    :reload => {
+      tab.reload()
+      show_screen(tab, :volunteers)
+    }
+  }
+}
+
+fn expect_to_show(tab: BrowserTab, model: Session) {
+  expect tab.texts(css(".today")) == [day_text(model.project.day)]
+  expect tab.texts(css("#finish .detail")) == ["{model.now().published} of 720 entries published"]
+  expect tab.is_checked("Read pages when idle") == model.project.policy.experts_read
+}
+
+// Forecasts are quick this late in the project.
+const late = Story { day: 160 }
+
+test "whichever tab a move is made in, there's one project, and it has every move" (
+  moves: [(Bool, Move); 5],
+) {
+  set_time_limit(180s)
+  (first, second) = (open_story(story: late), open_tab("/"))
+  show_screen(first, :volunteers)
+  show_screen(second, :volunteers)
+  var model = Session(late)
+  for (is_in_first, move) in moves {
+    make(move, if is_in_first { first } else { second }, edit model)
+    expect saved_story(first) == model.story
+    expect_to_show(first, model)
+    expect_to_show(second, model)
+  }
+}
+
+// A browser doesn't tell a frozen tab what the others save.
+test "a tab that slept through a save catches up, and decides nothing on what it showed before" {
+  set_time_limit(120s)
+  move = each(Move.step_a_day, :run_a_day, :switch_reading, :plant_tests, :recall, :reload)
+  tab = open_story(story: late)
+  show_screen(tab, :volunteers)
+  elsewhere = Story { day: 162, decisions: [Dated { day: 161, decision: :recall(9) }] }
+  tab.store(:local, "story", json.encode(elsewhere), is_heard: false)
+  var unused = Session(late)
+  make(move, tab, edit unused)
+  expect saved_story(tab) == elsewhere
+  expect_to_show(tab, Session(elsewhere))
 }
