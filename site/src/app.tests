@@ -4,7 +4,7 @@ import ./lens { Screen }
 import ./sim/calendar { day_text }
 import ./sim/forecast { forecast_of }
 import ./sim/session { Session, Story }
-import ./visit { open_story, saved_story, show_screen }
+import ./visit { open_story, show_screen }
 
 with test_tabs
 
@@ -48,18 +48,6 @@ test "a reload comes back to the same day" {
   before = tab.texts(css(".gauge .detail"))
   tab.reload()
   expect tab.texts(css(".today")) == ["8 March"] and tab.texts(css(".gauge .detail")) == before
-}
-
-test "two tabs each go their own way, and the last to change is saved whole" {
-  set_time_limit(120s)
-  (first, second) = (open_tab("/"), open_tab("/"))
-  first.click("A third reader")
-  second.click("+1 week")
-  expect first.texts(css(".today")) == ["1 March"] and not second.is_checked("A third reader")
-  expect saved_story(first) == Story { day: 35 }
-  first.click("+1 day")
-  second.reload()
-  expect second.texts(css(".today")) == ["2 March"] and second.is_checked("A third reader")
 }
 
 test "a save that can't be read starts a new project" {

@@ -1,5 +1,6 @@
-// The running project. Every change to it goes through this file.
+// The running project. Every change to it goes through this file, and every tab shows the same one.
 import storage
+import widgets/toasts
 
 import ./lens
 import ./sim/session { Decision, Seed, Session, Story }
@@ -10,7 +11,7 @@ pub table Speed | label: Str | day_length: Duration {
   fast          | "Fast"     | 120ms
 }
 
-live saved = storage.slot("story", Story {})
+live saved = storage.slot("story", Story {}, on.outside_change: follow_another_tab())
 
 pub var session = Session(@saved.value)
 pub var is_running = false
@@ -22,8 +23,6 @@ tested claim if @saved.found is some(story) {
   @session.story == Story { ..story, day: @session.story.day }
     and @session.story.day <= story.day
     and (@session.story.day == story.day or @outcome != :under_way)
-} else {
-  @session.story == Story {}
 }
 
 pub live outcome = @session.project.outcome()
@@ -46,17 +45,43 @@ pub fn set_running(running: Bool) { @is_running = running }
 pub fn set_speed(chosen: Speed) { @speed = chosen }
 
 pub fn advance(days: Int) {
+  if not was_up_to_date() { return }
   @session.advance(days)
   if @outcome != :under_way { @is_running = false }
   @saved.set(@session.story)
 }
 
-pub fn decide(decision: Decision) {
+// Returns false, and decides nothing, if what the coordinator was looking at was out of date.
+pub fn decide(decision: Decision) -> ignorable Bool {
+  if not was_up_to_date() { return false }
   @session.decide(decision)
   @saved.set(@session.story)
+  true
 }
 
 pub fn start(seed: Seed) {
   @session = Session(Story { seed })
   @saved.set(@session.story)
+}
+
+// A browser doesn't tell a frozen tab what the others save, so this catches up if need be.
+fn was_up_to_date() -> Bool {
+  shown = copy @session.story
+  @saved.read_again()
+  if @session.story == shown { return true }
+  toasts.show("The project had gone on in another tab. This is where it stands now.")
+  false
+}
+
+fn follow_another_tab() {
+  story = @saved.found else return
+  @is_running = false  // Two clocks would save over each other.
+  days = story.day - @session.story.day
+  if days >= 0 and story == Story { ..@session.story, day: story.day } {
+    // A replay for each tick of the other tab's clock would be too slow.
+    @session.advance(days)
+  } else {
+    @session = Session(story)
+    lens.close()  // A dialog may be about a volunteer or a parish that has gone.
+  }
 }

@@ -1,5 +1,5 @@
 import json
-import test_tabs { BrowserTab, css, open_tab, wait }
+import test_tabs { BrowserTab, css, open_blank_tab, open_tab, wait }
 
 import ./sim/calendar { day_text }
 import ./sim/policy { Policy }
@@ -70,26 +70,27 @@ fn expect_to_show(tab: BrowserTab, model: Session) {
 // Forecasts are quick this late in the project.
 const late = Story { day: 160 }
 
-test "whichever tab a move is made in, there's one project, and it has every move" (
-  moves: [(Bool, Move); 5],
-) {
+test "whichever move follows whichever in another tab, there's one project, and it has them all" {
   set_time_limit(180s)
   (first, second) = (open_story(story: late), open_tab("/"))
   show_screen(first, :volunteers)
   show_screen(second, :volunteers)
   var model = Session(late)
-  for (is_in_first, move) in moves {
-    make(move, if is_in_first { first } else { second }, edit model)
-    expect saved_story(first) == model.story
-    expect_to_show(first, model)
-    expect_to_show(second, model)
+  move = Move.all[each(0..Move.all.size)]
+  for reply in Move.all {
+    for (tab, next) in [(first, move), (second, reply)] {
+      make(next, tab, edit model)
+      expect saved_story(first) == model.story
+      expect_to_show(first, model)
+      expect_to_show(second, model)
+    }
   }
 }
 
 // A browser doesn't tell a frozen tab what the others save.
 test "a tab that slept through a save catches up, and decides nothing on what it showed before" {
   set_time_limit(120s)
-  move = each(Move.step_a_day, :run_a_day, :switch_reading, :plant_tests, :recall, :reload)
+  move = Move.all[each(0..Move.all.size)]
   tab = open_story(story: late)
   show_screen(tab, :volunteers)
   elsewhere = Story { day: 162, decisions: [Dated { day: 161, decision: :recall(9) }] }
@@ -98,4 +99,55 @@ test "a tab that slept through a save catches up, and decides nothing on what it
   make(move, tab, edit unused)
   expect saved_story(tab) == elsewhere
   expect_to_show(tab, Session(elsewhere))
+}
+
+test "a tab's clock stops when another tab takes over" {
+  set_time_limit(120s)
+  (first, second) = (open_story(story: late), open_tab("/"))
+  first.click("Run")
+  wait(700ms)
+  second.click("+1 day")
+  wait(3s)
+  expect first.is_visible("Run") and saved_story(first) == Story { day: 162 }
+}
+
+test "a recall's dialog keeps up with another tab's clock, and closes if that tab starts over" {
+  set_time_limit(120s)
+  (tab, fresh) = (open_story(story: Story { day: 130 }), open_blank_tab(browser: "another"))
+  fresh.store(:local, "story", json.encode(late))
+  fresh.visit("/")
+  for each_tab in [tab, fresh] {
+    show_screen(each_tab, :volunteers)
+    each_tab.click("Recall Joakim Dahl")
+  }
+
+  wait(100ms)
+  expect tab.texts(css(".forecasts p"))[1] != fresh.texts(css(".forecasts p"))[1]
+  tab.store(:local, "story", json.encode(late))
+  wait(100ms)
+  expect tab.texts(css("dialog dd, .forecasts p")) == fresh.texts(css("dialog dd, .forecasts p"))
+  tab.store(:local, "story", json.encode(Story { seed: 2 }))
+  expect tab.count(css("dialog")) == 0
+  expect_to_show(tab, Session(Story { seed: 2 }))
+}
+
+test "a project goes on while it can't be saved, and is saved whole once it can be" {
+  set_time_limit(120s)
+  tab = open_story(story: late)
+  tab.set_storage_full(true)
+  tab.click("A third reader")
+  for _ in 0..2 { tab.click("+1 day") }
+
+  tab.set_storage_full(false)
+  tab.click("+1 day")
+  decided = Dated { day: 160, decision: :set_policy(Policy { route: :third_reader }) }
+  expect saved_story(tab) == Story { day: 163, decisions: [decided] }
+}
+
+test "a project isn't thrown out when its save is erased or damaged" {
+  set_time_limit(120s)
+  tab = open_story(story: late)
+  tab.store(:local, "story", each<Text?>(none, "\{"))
+  tab.click("+1 day")
+  expect saved_story(tab) == Story { day: 161 }
 }

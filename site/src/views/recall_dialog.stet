@@ -24,14 +24,17 @@ pub view RecallDialog(volunteer: VolunteerId) {
   live misses = @project.desks[volunteer].tests.filter(it => not it.is_passed)
 
   task look_ahead {
+    restart on @project.day  // Another tab's clock may be running.
+
+    @forecast_after = none
     var after = copy @project
     after.recall(volunteer)
     @forecast_after = await outlook.work_out(after)
   }
 
   fn recall() {
-    toasts.show("{@name} is recalled. {@reopened.with_noun("entry", "entries")} reopened.")
-    console.decide(:recall(volunteer))
+    news = "{@name} is recalled. {@reopened.with_noun("entry", "entries")} reopened."
+    if console.decide(:recall(volunteer)) { toasts.show(news) }
     lens.close()
   }
 
