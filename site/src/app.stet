@@ -2,6 +2,7 @@ import widgets/dialog
 import widgets/toasts
 import widgets/tooltips
 
+import ./console
 import ./lens
 import ./views/checking { Checking }
 import ./views/entry_dialog { EntryDialog }
@@ -11,6 +12,11 @@ import ./views/masthead { Masthead }
 import ./views/notice { Notice }
 import ./views/recall_dialog { RecallDialog }
 import ./views/workbench { Workbench }
+
+// Starting over throws away every answer and decision, so the coordinator has to have agreed to it.
+claim before console.start(_) {
+  dialog.confirm returned true or console.has_anything_to_lose() returned false
+}
 
 view Page() {
   <div class="console">

@@ -59,6 +59,11 @@ pub fn decide(decision: Decision) -> ignorable Bool {
   true
 }
 
+pub fn has_anything_to_lose() -> Bool {
+  @saved.read_again()
+  @session.story != Story { seed: @session.story.seed }
+}
+
 pub fn start(seed: Seed) {
   @session = Session(Story { seed })
   @saved.set(@session.story)

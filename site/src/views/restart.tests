@@ -1,5 +1,7 @@
+import json
 import test_tabs { css }
 
+import ../sim/session { Dated, Story }
 import ../visit { open_story, saved_story }
 
 with test_tabs
@@ -13,4 +15,17 @@ test "a finished index isn't thrown out without asking" {
   expect saved_story(tab) == finished
   tab.click("Cancel")
   expect saved_story(tab) == finished
+}
+
+test "only an untouched project is replaced without asking, whichever tab touched it" {
+  set_time_limit(120s)
+  recalls = List.filled_by(15, id => Dated { day: 28, decision: :recall(id) })
+  story = each(Story { seed: 2 }, Story { day: 29 }, Story { decisions: recalls })
+  tab = open_story()
+  tab.store(:local, "story", json.encode(story), is_heard: false)
+  tab.click("More")
+  tab.click(each("Back to 1 March", "New books and volunteers"))
+  is_untouched = story == Story { seed: 2 }
+  expect tab.is_visible("Start over?") == not is_untouched
+  if not is_untouched { expect saved_story(tab) == story }
 }
