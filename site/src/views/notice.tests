@@ -33,6 +33,7 @@ test "running to the end stops the clock and gives the verdict" {
   ]
   expect tab.texts(css("#finish .figure")) == [day_text(end.project.day)]
   tab.click("Try this parish again")
+  tab.click("Start over")
   expect saved_story(tab) == Story {} and tab.texts(css(".today")) == ["1 March"]
 }
 

@@ -1,8 +1,8 @@
-// Starting over. A project that's under way is only thrown out after asking.
+// Starting over. Unless a project is untouched, it's only thrown out after asking.
 import widgets/dialog
 
 import ../console
-import ../sim/session { Seed, Story, max_seed }
+import ../sim/session { Seed, max_seed }
 
 pub fn same_parish() { start_over(console.session.story.seed) }
 
@@ -12,9 +12,7 @@ action start_over(seed: Seed) {
   skip if running
 
   console.set_running(false)
-  story = console.session.story
-  has_much_to_lose = console.outcome == :under_way and story != Story { seed: story.seed }
-  if has_much_to_lose {
+  if console.has_anything_to_lose() {
     detail = "The work so far and your decisions will be lost."
     if not await dialog.confirm(
       "Start over?",
