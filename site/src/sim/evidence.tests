@@ -36,3 +36,15 @@ test "by the end, the evidence points at the unreliable readers and not at the c
     }
   }
 }
+
+test "a reading that only spells a name differently doesn't make an entry riskier" {
+  var project = Project(1)
+  project.set_policy(Policy { strictness: :letter_for_letter })
+  for (id, reader, child) in [
+    (0, 0, "Carl"), (0, 2, "Carl"), (1, 0, "Carl"), (1, 1, "Karl"), (1, 2, "Carl"),
+  ] {
+    project.record(id, reader, :reading, ["3 Maj", child, "Nils", "Anna", "Hult"])
+  }
+
+  expect risk(project, 1) == risk(project, 0) > 0.0
+}
