@@ -1,3 +1,5 @@
+import ../rules/samples { Sample }
+import ../rules/spelling { Strictness }
 import ./policy { Policy }
 import ./workday { work_to_the_end }
 
@@ -47,4 +49,28 @@ test "a reading that only spells a name differently doesn't make an entry riskie
   }
 
   expect risk(project, 1) == risk(project, 0) > 0.0
+}
+
+test "an entry is riskier than its two agreeing readings just when someone read another name" (
+  readings: [(Sample, Bool); 4],
+  strictness: Strictness,
+) {
+  var project = Project(1)
+  project.set_policy(Policy { strictness })
+  for reader, (sample, is_recalled) in readings {
+    project.record(0, reader, :reading, sample.text())
+    if is_recalled { project.recall(reader) }
+  }
+
+  :agreed(first, second) = project.index.entries[0].verdict else return
+  for reader in [first, second] {
+    project.record(1, reader, :reading, readings[reader].0.text())
+  }
+
+  names = readings.filter(it => not it.1).map(it => if it.0 == :karl { Sample.carl } else { it.0 })
+  if Set.of(names).size > 1 {
+    expect risk(project, 0) > risk(project, 1)
+  } else {
+    expect risk(project, 0) == risk(project, 1)
+  }
 }
