@@ -41,11 +41,14 @@ fn is_doubtful(tests: Tally, overruled: Tally) -> Bool {
 }
 
 // How likely an agreed entry is to be wrong, as a score that's only good for ranking. It goes by
-// the state of the page, the two readers' tests, and whether anybody read it differently.
+// the state of the page, the two readers' tests, and whether anybody read it as other names or
+// another date.
 pub fn risk(project: Project, id: EntryId) -> F64 {
   entry = project.index.entries[id]
   :agreed(first, second) = entry.verdict else return 0.0
-  dissent = if entry.reading_count() > 2 { 4.0 } else { 1.0 }
+  agreed = entry.answers[first].text
+  has_dissent = entry.answers.any(it => it.stands_as(:reading) and not is_right(it.text, agreed))
+  dissent = if has_dissent { 4.0 } else { 1.0 }
   dissent * project.parish.pages[page_of(id)].condition.smudge_chance
     * likely_miss_rate(test_tally(project, entry.answers[first].author))
     * likely_miss_rate(test_tally(project, entry.answers[second].author))
