@@ -63,3 +63,12 @@ test "a recall takes the reopened entries out of the downloaded file, and leaves
   expect tab.downloads().map(file => file.text())
     == [as_csv(records_of(project).filter(it => not reopened.has(it.id)))]
 }
+
+test "the book's spelling finds an entry that both readers modernized" {
+  expect Session(Story {}).project.parish.lines[31].truth[3] == "Catharina Carlsdotter"
+  tab = open_story()
+  show_screen(tab, :index)
+  tab.type(css("input[type=search]"), "Hans Catharina Carlsdotter Linden")
+  wait(1s)
+  expect tab.texts(css(".people")) == ["Hans, child of Andreas Larsson and Katarina Karlsdotter"]
+}
