@@ -1,3 +1,6 @@
+import text_search
+
+import ../rules/spelling { variants }
 import ../rules/transcript { Transcript }
 
 test "only published entries are listed, with every spelling that they rest on" {
@@ -35,3 +38,18 @@ test "the downloaded file keeps the old spelling in every column" {
 }
 
 expect csv.rows(as_csv(records_of(Project(1))), ',').size == 1
+
+test "a record is found by every known spelling of its names, however and wherever they're typed" {
+  names = variants[each(0..variants.size)]
+  for typed in names {
+    for field in 1..field_count {
+      var project = Project(1), text: Transcript = ["3 Maj", "Nils", "Nils", "Nils", "Nils"]
+      text[field] = "Lars {typed}"
+      project.record(0, 12, :ruling, text)
+      record = records_of(project)[0]
+      searched = "{record.people} {record.farm} {record.modern}"
+      expect names.filter(name => not text_search.contains(searched, name)) == []
+      expect text_search.contains(searched, "Sven") == names[0].starts_with("Sven")
+    }
+  }
+}
