@@ -1,5 +1,5 @@
-// The spellings that count as the same name. They're only ever used to compare readings, and
-// never to rewrite one.
+// The spellings that count as the same name. They're only ever used to compare readings and to
+// search, and never to rewrite a reading.
 
 pub type Strictness = letter_for_letter | known_variants
 
@@ -51,6 +51,12 @@ pub fn modernized(text: Str) -> Text {
   for word in text.split(' ') { words.push(modern_words.get(word) else word) }
 
   words.join(" ")
+}
+
+// Every known spelling of each of the text's words, for a search to look in.
+pub fn known_spellings(text: Str) -> Text {
+  words = text.split(' ').list()
+  variants.filter(group => words.any(word => group.has(word))).map(group => group.join(" ")).join(" ")
 }
 
 // How one field of a reading compares with the same field of another.

@@ -4,13 +4,13 @@ import fields
 
 import ../rules/entry { Entry }
 import ../rules/index { EntryId }
-import ../rules/spelling { modernized }
+import ../rules/spelling { known_spellings }
 import ../rules/transcript { field_count }
 import ./parish { all_entries, entry_count, page_of }
 import ./project { Project }
 
-// Where the two readers spelled a name differently, both spellings are given. `modern` is only for
-// searching, so that Karl finds Carl.
+// Where the two readers spelled a name differently, both spellings are given. `variants` is only
+// for searching, so that Karl finds Carl, and Carl finds Karl.
 pub data Record {
   id: EntryId,
   year: Int,
@@ -19,7 +19,7 @@ pub data Record {
   people: Text,
   farm: Text,
   basis: Text,
-  modern: Text,
+  variants: Text,
 }
 
 pub Record is fields.Fields
@@ -87,7 +87,7 @@ fn record_of(project: Project, id: EntryId) -> Record? {
     people,
     farm,
     basis: if entry.verdict is :ruled(_) { "Ruling" } else { "Two readers" },
-    modern: modernized(first_text.join(" ")),
+    variants: known_spellings(first_text.join(" ")),
   }
 }
 

@@ -15,7 +15,7 @@ test "only published entries are listed, with every spelling that they rest on" 
     "9 Juni | Marriage | Pehr and Cajsa | Hult and Holm | Ruling",
   ]
   expect records.map(it => it.year) == [1811, 1812]
-  expect records[1].modern == "9 Juni Per Hult Kajsa Holm"
+  expect records[1].variants == "Per Pehr Pär Kajsa Cajsa Caisa"
   expect as_csv(records).lines()[2].replace("\"", "").trim()
     == "1812,9 Juni,Marriage,Pehr and Cajsa,Hult and Holm,Ruling"
 }
@@ -47,7 +47,7 @@ test "a record is found by every known spelling of its names, however and wherev
       text[field] = "Lars {typed}"
       project.record(0, 12, :ruling, text)
       record = records_of(project)[0]
-      searched = "{record.people} {record.farm} {record.modern}"
+      searched = "{record.people} {record.farm} {record.variants}"
       expect names.filter(name => not text_search.contains(searched, name)) == []
       expect text_search.contains(searched, "Sven") == names[0].starts_with("Sven")
     }

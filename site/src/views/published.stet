@@ -15,7 +15,7 @@ pub view Published() {
     data_table.column("year", "Year"),
     data_table.column("date", "Date", sortable: false),
     data_table.column("event", "Event", filter: true),
-    data_table.column("people", "People", cell_class: "wrap", also_shows: ["modern"]),
+    data_table.column("people", "People", cell_class: "wrap", also_shows: ["variants"]),
     data_table.column("farm", "Farm", cell_class: "wrap"),
     data_table.column("basis", "Published on", filter: true),
   ]
@@ -23,7 +23,7 @@ pub view Published() {
 
   <details>
     <summary>
-      "Names are kept as they were read, but a search for Karl also finds Carl. See the known variants"
+      "Names are kept as they were read, but a search for Karl or Carl finds both. See the known variants"
     </summary>
     <ul class="variants" aria-label="Known variants">
       for i, group in spelling.variants key i { <li>{group.join(" = ")}</li> }
