@@ -4,7 +4,7 @@ import worker
 import ./console
 import ./sim/forecast { Finish, Forecast, forecast_of }
 import ./sim/project { Project }
-import ./sim/session { Story }
+import ./sim/session { Session, Story }
 
 pub data Outlook { story: Story, forecast: Forecast }
 
@@ -12,14 +12,29 @@ pub fn Outlook.finish(self) -> Finish? { @forecast.finish() }
 
 pub var latest: Outlook? = none
 
+// The story as it was before today's decisions, which are measured against its forecast.
+live morning = console.session.story.before_todays_decisions()
+
 var before_deciding: Outlook? = none
 
-// The forecast from before today's decisions, against which they're measured.
-pub live baseline = if is_same_day(@before_deciding, @latest) { @before_deciding } else { none }
-
-fn is_same_day(a: Outlook?, b: Outlook?) -> Bool {
-  a?.story.day == b?.story.day and a?.story.seed == b?.story.seed
+pub live baseline = if is_of_today(@before_deciding) and is_of_today(@latest) {
+  @before_deciding
+} else {
+  none
 }
+
+fn is_of_today(outlook: Outlook?) -> Bool { outlook?.story.before_todays_decisions() == @morning }
+
+task look_back {
+  run while console.session.story != @morning
+  restart on @morning
+
+  story = copy @morning
+  forecast = await worker.run(() => forecast_after(story)) else forecast_after(story)
+  @before_deciding = Outlook { story, forecast }
+}
+
+fn forecast_after(story: Story) -> Forecast { forecast_of(Session(story).project) }
 
 pub live is_current = @latest?.story == console.session.story
 
@@ -40,7 +55,6 @@ task keep_up {
   loop {
     (story, project) = (console.session.story, console.session.project)
     @latest = Outlook { story, forecast: await work_out(project) }
-    if not story.has_decisions_today() { @before_deciding = @latest }
     if not @is_due { return }
   }
 }

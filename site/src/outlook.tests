@@ -1,6 +1,5 @@
 import test_tabs { css, wait }
 
-import ./sim/session { Session }
 import ./visit { open_story, saved_story }
 
 with test_tabs

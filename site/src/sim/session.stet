@@ -31,7 +31,9 @@ pub data Dated { day: Day, decision: Decision }
 pub data Story { seed: Seed = 1, day: Day = takeover_day, decisions: List<Dated> = [] }
 pub Story is Json
 
-pub fn Story.has_decisions_today(self) -> Bool { @decisions.last()?.day == @day }
+pub fn Story.before_todays_decisions(self) -> Story {
+  Story { ..self, decisions: @decisions.filter(dated => dated.day < @day) }
+}
 
 pub data Snapshot { published: Int, wrong: Int }
 
