@@ -37,6 +37,14 @@ test "running to the end stops the clock and gives the verdict" {
   expect saved_story(tab) == Story {} and tab.texts(css(".today")) == ["1 March"]
 }
 
+test "a project that spot checks made late is told so, and when its entries were published" {
+  policy = Plan.risky_fifth.applied_to(Policy { patience: 10 })
+  tab = open_story(story: decided_at_takeover([:set_policy(policy)], 1000))
+  expect tab.texts(css(".ending p")) == [
+    "Late, and with too many errors. All 720 entries were published by 5 May, and 21 of them would mislead a family historian. Checking them went on until 30 June.",
+  ]
+}
+
 test "the first parish can be won" {
   policy = Plan.risky_tenth.applied_to(Policy { patience: 10 })
   tab = open_story(story: decided_at_takeover([:recall(2), :recall(9), :set_policy(policy)], 1000))
