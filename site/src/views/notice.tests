@@ -45,6 +45,23 @@ test "a project that spot checks made late is told so, and when its entries were
   ]
 }
 
+test "under every plan, the ending dates the last entry from when it was published for good" {
+  set_time_limit(120s)
+  plan = Plan.all[each(0..Plan.all.size)]
+  var session = Session(decided_at_takeover([:set_policy(plan.applied_to(Policy {}))], 28))
+  while session.now().published < 720 { session.advance(1) }
+
+  if each(false, true) { session.decide(:recall(0)) }
+  while session.now().published < 720 { session.advance(1) }
+
+  published_on = session.project.day
+  session.advance(1000)
+  ending = open_story(story: session.story).texts(css(".ending p"))[0]
+  expect ending.contains("published by {day_text(published_on)},")
+  expect ending.ends_with("until {day_text(session.project.day)}.")
+    == (session.project.day > published_on)
+}
+
 test "the first parish can be won" {
   policy = Plan.risky_tenth.applied_to(Policy { patience: 10 })
   tab = open_story(story: decided_at_takeover([:recall(2), :recall(9), :set_policy(policy)], 1000))
