@@ -89,6 +89,12 @@ fn snapshot_of(project: Project) -> Snapshot {
 
 pub fn Session.now(self) -> Snapshot { @history[@history.size - 1] }
 
+// The day since which every entry has been published, if they all are.
+pub fn Session.all_published_since(self) -> Int? {
+  if @now().published < entry_count { return none }
+  1 + try @history.find_last_where(day => day.published < entry_count)
+}
+
 pub fn Session.recall_days(self) -> List<Int> {
   @story.decisions.filter(dated => dated.decision is :recall(_)).map(dated => dated.day)
 }

@@ -3,7 +3,7 @@ import ../console
 import ../lens
 import ../sim/calendar { day_text, goal_day, goal_error_percent, is_accurate_enough }
 import ../sim/parish { entry_count }
-import ../sim/session { takeover_day }
+import ../sim/session { Session, takeover_day }
 import ./restart
 
 pub view Notice() {
@@ -18,9 +18,7 @@ pub view Notice() {
     >
       <p>
         match console.outcome {
-          :finished => <b>
-            {headline(@day, @now.wrong)}
-          </b> " All {entry_count} entries were published by {day_text(@day)}, and {@now.wrong} of them would mislead a family historian."
+          :finished => <b>{headline(@day, @now.wrong)}</b> " {account_of(console.session)}"
           :stuck => <b>
             "The project is stuck."
           </b> " Nobody who is left may take the last {(entry_count - @now.published).with_noun("entry", "entries")}, and nothing is published on one person's reading."
@@ -42,6 +40,13 @@ pub view Notice() {
       <button class="small" on.click={lens.open(:guide)}>"How it works"</button>
     </section>
   }
+}
+
+fn account_of(session: Session) -> Text {
+  published_on = session.all_published_since() else panic("a finished project has every entry")
+  (day, wrong) = (session.project.day, session.now().wrong)
+  checking = if day > published_on { " Checking them went on until {day_text(day)}." } else { "" }
+  "All {entry_count} entries were published by {day_text(published_on)}, and {wrong} of them would mislead a family historian.{checking}"
 }
 
 fn is_won(day: Int, wrong: Int) -> Bool { day <= goal_day and is_accurate_enough(wrong) }
