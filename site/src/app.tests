@@ -50,12 +50,15 @@ test "a reload comes back to the same day" {
   expect tab.texts(css(".today")) == ["8 March"] and tab.texts(css(".gauge .detail")) == before
 }
 
-test "a save that can't be read starts a new project" {
+test "a save that can't be read starts a new project, and the page says so" {
   set_time_limit(120s)
   tab = open_tab("/")
+  expect tab.count(css(".unreadable")) == 0
   tab.store(:local, "story", `{"seed":1,"day":99999999,"decisions":[]}`)
   tab.reload()
   expect tab.texts(css(".today")) == ["1 March"]
+  expect tab.texts(css(".unreadable"))
+    == ["The project that was saved in this browser couldn't be read, so this is a new one."]
 }
 
 // The height of each point of a chart's line, from 0 at the bottom to 100 at the top.
