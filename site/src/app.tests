@@ -1,4 +1,4 @@
-import test_tabs { css, open_tab, wait }
+import test_tabs { css, open_blank_tab, open_tab, wait }
 
 import ./lens { Screen }
 import ./sim/calendar { day_text }
@@ -59,6 +59,23 @@ test "a save that can't be read starts a new project, and the page says so" {
   expect tab.texts(css(".today")) == ["1 March"]
   expect tab.texts(css(".unreadable"))
     == ["The project that was saved in this browser couldn't be read, so this is a new one."]
+}
+
+test "however a save is damaged, that's said until the new project is saved, and its text is kept" {
+  set_time_limit(120s)
+  damaged = each(
+    `{"seed":7,"day":9`,
+    `{"seed":0,"day":90,"decisions":[]}`,
+    `{"seed":7,"day":90,"decisions":[{"day":45,"decision":{"recall":15}}]}`,
+    `{"seed":7,"day":90,"decisions":[{"day":45,"decision":{"forgive":3}}]}`,
+  )
+
+  tab = open_blank_tab()
+  tab.store(:local, "story", damaged)
+  tab.visit("/")
+  expect tab.count(css(".unreadable")) == 1
+  tab.click("A third reader")
+  expect tab.count(css(".unreadable")) == 0 and tab.stored(:local, "story.unread") == damaged
 }
 
 // The height of each point of a chart's line, from 0 at the bottom to 100 at the top.
