@@ -25,6 +25,7 @@ tested claim if @saved.found is some(story) {
     and (@session.story.day == story.day or @outcome != :under_way)
 }
 
+pub live has_lost_the_save = @saved.is_unreadable and @session.story == Story {}
 pub live outcome = @session.project.outcome()
 pub live stages = stages_of(@session.project)
 

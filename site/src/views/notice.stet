@@ -10,6 +10,11 @@ pub view Notice() {
   live day = console.session.project.day
   live now = console.session.now()
 
+  if console.has_lost_the_save {
+    <p class="panel notice unreadable" role="alert">
+      "The project that was saved in this browser couldn't be read, so this is a new one."
+    </p>
+  }
   if console.outcome != :under_way {
     <section
       class="panel notice ending"
