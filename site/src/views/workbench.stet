@@ -32,11 +32,12 @@ pub view Workbench() {
           }
         }
       </tabs.Tabs>
-      <label class="truth" data-tip="Reveals what no real coordinator could know">
+      <label class="truth">
         <span>"Show the truth"</span>
         <input
           type="checkbox"
           role="switch"
+          data-tip="Reveals what no real coordinator could know"
           checked={lens.shows_truth}
           on.change={lens.show_truth(checked)}
         />
