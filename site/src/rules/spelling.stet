@@ -56,7 +56,10 @@ pub fn modernized(text: Str) -> Text {
 // Every known spelling of each of the text's words, for a search to look in.
 pub fn known_spellings(text: Str) -> Text {
   words = text.split(' ').list()
-  variants.filter(group => words.any(word => group.has(word))).map(group => group.join(" ")).join(" ")
+  variants
+    .filter(group => words.any(word => group.has(word)))
+    .map(group => group.join(" "))
+    .join(" ")
 }
 
 // How one field of a reading compares with the same field of another.
