@@ -168,6 +168,10 @@ pub fn Project.outcome(self) -> Outcome {
     every id, entry in @index.entries { entry.is_published() or @has_nobody_for(id) }
   }
 
+  // The parish gives up on the last day and no sooner, and the clock goes no further.
+  claim if result == :out_of_time { @day >= last_day }
+  claim if result == :under_way { @day < last_day }
+
   has_work_left = @has_work_left()
   if has_work_left and @day < last_day { return :under_way }
   if @index.published_count() == entry_count { return :finished }
