@@ -57,11 +57,19 @@ pub fn risk(project: Project, id: EntryId) -> F64 {
 // Everyone starts as if they'd missed one test in four, so that a single test doesn't decide.
 fn likely_miss_rate(tests: Tally) -> F64 { F64(tests.missed + 1) / F64(tests.total + 4) }
 
+// The same answers, pages and test results. The rest of a desk is left out, since it says whether a
+// page has been abandoned, where the coordinator only sees a silence.
+pub spec fn look_the_same(a: Project, b: Project) -> Bool {
+  identical(a.index, b.index)
+    and identical(a.parish.pages, b.parish.pages)
+    and a.desks.size == b.desks.size
+    and every id in 0..a.desks.size { identical(a.desks[id].tests, b.desks[id].tests) }
+}
+
 // Two projects that look the same to the coordinator give the same evidence, whatever their books
 // really say, and however skilled or lucky their volunteers are.
 pub proof fn evidence_is_blind(a: Project, b: Project, volunteer: VolunteerId, id: EntryId) {
-  require identical(a.index, b.index) and identical(a.desks, b.desks)
-  require identical(a.parish.pages, b.parish.pages)
+  require look_the_same(a, b)
   require 0 <= volunteer < a.desks.size and 0 <= id < a.index.entries.size
   claim test_tally(a, volunteer) == test_tally(b, volunteer)
   claim overruled_tally(a, volunteer) == overruled_tally(b, volunteer)

@@ -248,6 +248,17 @@ fn spot_check_order(project: Project, expert: VolunteerId) -> List<EntryId> {
   order
 }
 
+// The riskiest entries are chosen without a look at what the books really say.
+pub proof fn ranking_is_blind(a: Project, b: Project, expert: VolunteerId) {
+  require identical(a.index, b.index) and identical(a.desks, b.desks)
+  require identical(a.parish.pages, b.parish.pages)
+  require a.policy.checks_riskiest_first and b.policy.checks_riskiest_first
+  require 0 <= expert < a.desks.size
+  claim if spot_check_order(a, expert) returns first {
+    if spot_check_order(b, expert) returns second { first == second }
+  }
+}
+
 // An expert who is partway through reading a line may not rule on it either.
 fn may_rule(project: Project, expert: VolunteerId, id: EntryId) -> Bool {
   project.index.refusal(id, expert, :ruling) is none and not project.desks[expert].holds(id)
