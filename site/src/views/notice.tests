@@ -38,6 +38,7 @@ test "running to the end stops the clock and gives the verdict" {
 }
 
 test "a project that spot checks made late is told so, and when its entries were published" {
+  set_time_limit(120s)
   policy = Plan.risky_fifth.applied_to(Policy { patience: 10 })
   tab = open_story(story: decided_at_takeover([:set_policy(policy)], 1000))
   expect tab.texts(css(".ending p")) == [

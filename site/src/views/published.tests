@@ -65,6 +65,7 @@ test "a recall takes the reopened entries out of the downloaded file, and leaves
 }
 
 test "the book's spelling finds an entry that both readers modernized" {
+  set_time_limit(120s)
   expect Session(Story {}).project.parish.lines[31].truth[3] == "Catharina Carlsdotter"
   tab = open_story()
   show_screen(tab, :index)

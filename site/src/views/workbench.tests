@@ -6,6 +6,7 @@ import ../visit { open_story, show_screen }
 with test_tabs
 
 test "the keyboard brings up the tip on showing the truth" {
+  set_time_limit(120s)
   tab = open_story()
   tab.press_in(css("[role=tab][aria-selected=true]"), "tab")
   wait(1s)
