@@ -161,3 +161,20 @@ test "a project that an earlier version saved comes back the same" {
   expect session.project.desks.map(desk => desk.lines_read)
     == [80, 105, 110, 118, 122, 127, 265, 102, 111, 122, 136, 73, 0, 12, 0]
 }
+
+test "so does one in which experts never read pages, and only one of them is left" {
+  saved = concat([
+    `{"seed":7,"day":120,"decisions":[{"day":28,"decision":{"set_policy":{"route":"more_readers",`,
+    `"strictness":"known_variants","tests_per_page":1,"spot_check_percent":10,`,
+    `"checks_riskiest_first":true,"experts_read":false,"patience":9}}},`,
+    `{"day":30,"decision":{"recall":13}},{"day":45,"decision":{"recall":14}},`,
+    `{"day":45,"decision":{"recall":3}},{"day":45,"decision":{"refer":[700,"ruling"]}}]}`,
+  ])
+
+  session = Session(json.decode<Story>(saved))
+  expect session.now() == Snapshot { published: 720, wrong: 30 }
+  expect session.project.index.entries.sum(entry => entry.answers.size) == 1811
+  expect session.project.journal.size == 376
+  expect session.project.desks.map(desk => desk.lines_read)
+    == [87, 126, 130, 113, 134, 145, 306, 154, 118, 116, 183, 107, 0, 0, 0]
+}
