@@ -6,38 +6,75 @@ import ./transcript { disputed_fields }
 pub type Route = expert_first | by_size | third_reader | more_readers
 
 // `referral` is what the coordinator has asked for this one entry, and outranks the route.
-pub data Options { route: Route, readers: [VolunteerId], referral: Kind? = none }
+// `holders` are the experts who have its line in hand.
+pub data Options {
+  route: Route,
+  readers: [VolunteerId],
+  referral: Kind? = none,
+  holders: [VolunteerId] = [],
+}
 
 pub type Need = nothing | reader | expert | nobody_left
 
 // An entry goes where the route sends it, unless nobody there may take it.
 pub fn need_of(index: Index, id: EntryId, options: Options) -> Need {
   require 0 <= id < index.entries.size
-  spec can_be_read = any reader in options.readers { index.refusal(id, reader, :reading) is none }
-  spec can_be_ruled = any expert in index.experts { index.refusal(id, expert, :ruling) is none }
+  spec can_be_lent = any reader in options.readers {
+    may_be_lent(index, id, options.holders, reader)
+  }
+
+  spec is_being_read = any holder in options.holders { index.refusal(id, holder, :reading) is none }
+  spec can_be_ruled = any expert in index.experts { is_free(index, id, options.holders, expert) }
+  spec has_somebody = (any reader in options.readers {
+    index.refusal(id, reader, :reading) is none
+  }) or any expert in index.experts { index.refusal(id, expert, :ruling) is none }
+
   spec is_published = index.entries[id].is_published()
 
   // An entry never waits for someone who isn't allowed to take it.
-  claim if result == :reader { can_be_read }
+  claim if result == :reader { can_be_lent or is_being_read }
   claim if result == :expert { can_be_ruled }
+
+  // A line that nobody may read goes to the expert who was kept back.
+  claim if not is_published and not can_be_lent and can_be_ruled { result == :expert }
 
   // An unpublished entry is never forgotten, or given up on while somebody could take it.
   claim if result == :nothing { is_published }
-  claim (result == :nobody_left) == (not is_published and not can_be_read and not can_be_ruled)
+  claim (result == :nobody_left) == (not is_published and not has_somebody)
 
   entry = index.entries[id]
+  holders = options.holders
   if entry.is_published() {
     is_referred = options.referral == :ruling and entry.verdict is :agreed(_, _)
-    return if is_referred and has_free_expert(index, id) { :expert } else { :nothing }
+    return if is_referred and has_free_expert(index, id, holders) { :expert } else { :nothing }
   }
 
   wanted = options.referral else wanted_by(options.route, entry)
-  if wanted == :ruling and has_free_expert(index, id) { return :expert }
-  if options.readers.any(reader => index.refusal(id, reader, :reading) is none) { return :reader }
-  if has_free_expert(index, id) { :expert } else { :nobody_left }
+  if wanted == :ruling and has_free_expert(index, id, holders) { return :expert }
+  if options.readers.any(reader => may_be_lent(index, id, holders, reader)) { return :reader }
+  if has_free_expert(index, id, holders) { return :expert }
+
+  // Any expert who is left has the line in hand, and still finishes it.
+  if has_expert_left(index, id) { :reader } else { :nobody_left }
 }
 
-pub fn has_free_expert(index: Index, id: EntryId) -> Bool {
+// An expert may be lent a line only while another is free to rule on it.
+pub fn may_be_lent(index: Index, id: EntryId, holders: [VolunteerId], reader: VolunteerId) -> Bool {
+  index.refusal(id, reader, :reading) is none
+    and (not index.experts.has(reader)
+      or index.experts.any(other => other != reader and is_free(index, id, holders, other)))
+}
+
+fn is_free(index: Index, id: EntryId, holders: [VolunteerId], expert: VolunteerId) -> Bool {
+  index.refusal(id, expert, :ruling) is none and not holders.has(expert)
+}
+
+fn has_free_expert(index: Index, id: EntryId, holders: [VolunteerId]) -> Bool {
+  index.experts.any(expert => is_free(index, id, holders, expert))
+}
+
+// Whether some expert is neither recalled nor has answered, whatever they have in hand.
+pub fn has_expert_left(index: Index, id: EntryId) -> Bool {
   index.experts.any(expert => index.refusal(id, expert, :ruling) is none)
 }
 

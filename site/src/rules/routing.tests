@@ -58,3 +58,23 @@ test "an entry that has run out of readers goes to an expert" {
   expect need_of(read_as([named("A")]), 0, Options { route: :more_readers, readers: [0] })
     == :expert
 }
+
+test "an expert is lent a line only while another is free for it" {
+  var index = Index(1, [7, 8, 9], :known_variants)
+  expect may_be_lent(index, 0, [8], 7) and not may_be_lent(index, 0, [8, 9], 7)
+  index.record(0, 8, :reading, named("A"))
+  expect may_be_lent(index, 0, [], 7) and not may_be_lent(index, 0, [9], 7)
+  index.recall(9)
+  expect not may_be_lent(index, 0, [], 7) and may_be_lent(index, 0, [], 0)
+}
+
+test "a line that only the last free expert could read goes to them for a ruling" {
+  options = Options { route: :more_readers, readers: [0, expert] }
+  expect need_of(read_as([named("A")]), 0, options) == :expert
+  expect need_of(read_as([named("A")]), 0, Options { ..options, referral: :reading }) == :expert
+}
+
+test "a line in the last expert's hand waits for their reading, and not for their ruling" {
+  options = Options { route: :expert_first, readers: [0, 1], holders: [expert] }
+  expect need_of(read_as([named("A"), named("B")]), 0, options) == :reader
+}

@@ -89,6 +89,10 @@ pub fn Project.note(edit self, event: Event) { @journal.push(Note { day: @day, e
 
 pub fn Project.is_recalled(self, volunteer: VolunteerId) -> Bool { @index.recalled.has(volunteer) }
 
+pub fn Project.has_lone_expert(self) -> Bool {
+  @index.experts.count(expert => not @is_recalled(expert)) == 1
+}
+
 // What each entry is waiting for.
 pub fn Project.needs(self) -> List<Need> {
   readers = @readers()
@@ -103,14 +107,42 @@ fn Project.need_given(self, id: EntryId, readers: [VolunteerId], referral: Kind?
   proved require readers == @readers()
   claim if result == :nothing { @index.entries[id].is_published() }
   claim (result == :nobody_left) == (not @index.entries[id].is_published() and @has_nobody_for(id))
+
+  // An entry waits for a reader only if one has it in hand, or may be lent it.
   claim if result == :reader {
     any member in @team {
-      (@policy.experts_read or not member.is_expert())
-        and @index.refusal(id, member.id, :reading) is none
+      @index.refusal(id, member.id, :reading) is none
+        and (not member.is_expert()
+          or @desks[member.id].holds(id)
+          or (@policy.experts_read and @has_free_expert_besides(member.id, id)))
     }
   }
 
-  routing.need_of(@index, id, Options { route: @policy.route, readers, referral })
+  holders = @experts_holding(id)
+  routing.need_of(@index, id, Options { route: @policy.route, readers, referral, holders })
+}
+
+// Another expert, who isn't recalled, has neither answered this entry nor has it in hand.
+pub spec fn Project.has_free_expert_besides(self, reader: VolunteerId, id: EntryId) -> Bool {
+  0 <= id < @index.entries.size and any other in @index.experts {
+    other != reader
+      and not @index.recalled.has(other)
+      and (every answer in @index.entries[id].answers { answer.author != other })
+      and 0 <= other < @desks.size
+      and not @desks[other].holds(id)
+  }
+}
+
+fn Project.experts_holding(self, id: EntryId) -> List<VolunteerId> {
+  @index.experts.filter(expert => @desks[expert].holds(id))
+}
+
+pub fn Project.may_be_lent(self, id: EntryId, reader: VolunteerId) -> Bool {
+  claim result
+    == (@index.refusal(id, reader, :reading) is none
+      and (not @index.experts.has(reader) or @has_free_expert_besides(reader, id)))
+
+  routing.may_be_lent(@index, id, @experts_holding(id), reader)
 }
 
 // Everyone on the team has been recalled, or has already answered this entry.
@@ -144,7 +176,7 @@ pub fn Project.holders_of(self, page: Int) -> List<VolunteerId> {
 
 // An agreed entry can be checked by any expert who didn't read it.
 pub fn Project.can_be_checked(self, id: EntryId) -> Bool {
-  @index.entries[id].verdict is :agreed(_, _) and routing.has_free_expert(@index, id)
+  @index.entries[id].verdict is :agreed(_, _) and routing.has_expert_left(@index, id)
 }
 
 // A recalled expert's checks are withdrawn, so they have to be made again.

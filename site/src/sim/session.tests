@@ -1,3 +1,5 @@
+import ./calendar { day_text }
+import ./stories { with_only }
 import ./workday { work_to_the_end }
 
 type Days = Int where 1 <= it <= 20
@@ -141,6 +143,25 @@ test "a referred entry is the next that an expert rules on" {
   first = session.project.journal[notes_before..].first_where(it => it.event is :settled(_, _))
   expect first?.event is some(:settled(_, 700))
   expect session.project.referrals.is_empty()
+}
+
+test "two readers and a lone expert end the same, whether or not experts may read" {
+  story = with_only([0, 1, 12], plan: :read_too)
+  var reading = Session(story), not_reading = Session(story)
+  not_reading.decide(:set_policy(Policy { ..reading.project.policy, experts_read: false }))
+  reading.advance(last_day)
+  not_reading.advance(last_day)
+  project = reading.project
+  expect project.outcome() == :finished and day_text(project.day) == "29 September 2028"
+  expect project.wrong_count() == 1 and project.desks[12].lines_read == 0
+  expect project.index == not_reading.project.index and reading.history == not_reading.history
+}
+
+test "three experts publish every entry by themselves, and never all read the same line" {
+  project = Session(Story { ..with_only([12, 13, 14], plan: :read_too), day: last_day }).project
+  expect project.index.published_count() == 720
+  expect project.desks[12..].all(desk => desk.lines_read > 0)
+  expect project.index.entries.all(entry => entry.reading_count() < 3)
 }
 
 // Only the story is saved, so a change to the simulation silently changes every saved project. If

@@ -103,6 +103,7 @@ fn attend(edit project: Project, volunteer: VolunteerId) {
   var effort = temperament.pace
   take_tests(edit project, volunteer, edit effort)
   if temperament == :expert {
+    if project.has_lone_expert() { finish_page(edit project, volunteer, edit effort) }
     settle_disputes(edit project, volunteer, edit effort)
     make_spot_checks(edit project, volunteer, edit effort)
   }
@@ -161,6 +162,17 @@ fn read_pages(edit project: Project, reader: VolunteerId, effort: Int) {
   }
 }
 
+// A lone expert gets every ruling, and those would crowd out the page in hand until it was taken
+// back. So that page comes first.
+fn finish_page(edit project: Project, expert: VolunteerId, edit effort: Int) {
+  claim only_adds_own_work(old project, project)
+
+  sheet = project.desks[expert].sheet else return
+  lines = min(effort, sheet.entries.size - sheet.lines_done)
+  effort -= lines
+  read_pages(edit project, expert, lines)
+}
+
 // The earliest page that has lines for this reader.
 fn next_sheet(project: Project, reader: VolunteerId) -> Sheet? {
   if project.team[reader].is_expert() and not project.policy.experts_read { return none }
@@ -177,7 +189,7 @@ fn can_lend(project: Project, id: EntryId, reader: VolunteerId) -> Bool {
   entry = project.index.entries[id]
   if entry.is_published() { return false }
   wanted = if entry.reading_count() == 0 { 2 } else { 1 }
-  project.index.refusal(id, reader, :reading) is none
+  project.may_be_lent(id, reader)
     and project.desks.count(desk => desk.holds(id)) < wanted
     and project.need_of(id) == :reader
 }

@@ -180,3 +180,25 @@ test "two readers with the same eye slip on the same line no more often than cha
   expect slips.all(ids => 100 < ids.size < 170)
   expect 10 < slips[0].count(id => slips[1].has(id)) < 45
 }
+
+test "of the last two experts, neither is lent a page that the other has in hand" {
+  var project = Project(1)
+  project.set_policy(Policy { experts_read: true })
+  project.recall(14)
+  for expert in [12, 13] { read_pages(edit project, expert, 1) }
+
+  expect project.holders_of(0) == [12] and project.holders_of(1) == [13]
+}
+
+test "an expert finishes the page in hand when all the others are recalled, and is lent no more" {
+  var project = Project(1)
+  project.set_policy(Policy { experts_read: true })
+  read_pages(edit project, 14, 1)
+  for volunteer in 0..14 { project.recall(volunteer) }
+
+  expect project.need_of(0) == :reader and project.need_of(12) == :expert
+  for _ in 0..60 { work_a_day(edit project) }
+
+  expect project.desks[14].lines_read == 12 and project.desks[14].pages_lost == 0
+  expect project.desks[14].sheet is none
+}
