@@ -26,6 +26,7 @@ label { font-weight: 400 }
 
 .switch { display: flex; align-items: center; justify-content: space-between; gap: 0.5rem }
 .route + .switch { margin-top: 0.25rem }
+.lone-expert { margin-top: -0.4rem; color: var(--muted-foreground); font-size: 0.8rem }
 
 .slider { display: grid; grid-template-columns: 1fr auto; gap: 0.1rem 0.5rem }
 .slider span { grid-area: 1 / 1 }

@@ -61,6 +61,11 @@ pub view Checking() {
         is_on={@policy.experts_read}
         on.change={adopt(Policy { ..@policy, experts_read: value })}
       />
+      if console.session.project.has_lone_expert() {
+        <p class="lone-expert">
+          "A lone expert reads no new lines, since one is kept back to rule."
+        </p>
+      }
     </fieldset>
     <fieldset>
       <legend class="eyebrow">"The readers"</legend>

@@ -1,6 +1,7 @@
 import test_tabs { css, wait }
 
-import ../visit { open_story, saved_story }
+import ../sim/session { Story }
+import ../visit { open_story, saved_story, show_screen }
 
 with test_tabs
 
@@ -51,4 +52,18 @@ test "the gauges say what today's decisions have done to the forecast" {
   tab.click("+1 day")
   wait(100ms)
   expect tab.count(css(".shift")) == 0
+}
+
+test "the panel says that a lone expert reads no new lines, while there's just one" {
+  set_time_limit(120s)
+  tab = open_story(story: Story { day: 160 })
+  show_screen(tab, :volunteers)
+  for (name, leaves_one) in [
+    ("Ulla Cederlund", false), ("Ragnar Frisk", true), ("Margit Tegnér", false),
+  ] {
+    tab.click("Recall {name}")
+    tab.click("Recall their work")
+    expect tab.is_visible("A lone expert reads no new lines, since one is kept back to rule.")
+      == leaves_one
+  }
 }

@@ -4,6 +4,7 @@ import ../rules/spelling { modernized }
 import ../sim/parish { all_entries }
 import ../sim/session { Dated, Session, Story }
 import ../sim/stage { stages_of }
+import ../sim/stories { with_only }
 import ../visit { open_story, saved_story }
 
 with test_tabs
@@ -97,4 +98,16 @@ test "an entry is said to be wrong, and shown as the book has it, only while the
   open_entry(tab, id, :agreed)
   expect tab.has_text(css(".verdict"), "It's wrong, though.")
   expect tab.texts(css("dialog .truth")) == project.parish.lines[id].truth.list()
+}
+
+test "another reader can't be asked for when that could only be the last free expert" {
+  set_time_limit(120s)
+  var session = Session(with_only([0, 1, 12], plan: :read_too))
+  while not stages_of(session.project).has(:with_experts) { session.advance(1) }
+
+  id = stages_of(session.project).find(:with_experts) else panic("the loop found one")
+  tab = open_story(story: session.story)
+  open_entry(tab, id, :with_experts)
+  expect tab.has_text(css(".verdict"), "It's waiting for an expert.")
+  expect tab.is_disabled("Ask another reader") and not tab.is_disabled("Rush to an expert")
 }
