@@ -175,6 +175,11 @@ fn finish_page(edit project: Project, expert: VolunteerId, edit effort: Int) {
 
 // The earliest page that has lines for this reader.
 fn next_sheet(project: Project, reader: VolunteerId) -> Sheet? {
+  // Lending a line never takes its last free expert.
+  claim if result is some(sheet) and project.index.experts.has(reader) {
+    every id in sheet.entries { project.has_free_expert_besides(reader, id) }
+  }
+
   if project.team[reader].is_expert() and not project.policy.experts_read { return none }
   for page in 0..page_count {
     entries = entries_on(page).filter(id => can_lend(project, id, reader))

@@ -1,3 +1,4 @@
+import ../rules/routing { Route }
 import ./policy { Policy }
 
 fn finished_with(policy: Policy, seed: Int = 1) -> Project {
@@ -201,4 +202,39 @@ test "an expert finishes the page in hand when all the others are recalled, and 
 
   expect project.desks[14].lines_read == 12 and project.desks[14].pages_lost == 0
   expect project.desks[14].sheet is none
+}
+
+// Somebody has ruled on each entry, or still could without having read it.
+fn expect_an_expert_kept_back(project: Project) {
+  experts = project.index.experts.filter(expert => not project.is_recalled(expert))
+  for id, entry in project.index.entries {
+    expect entry.verdict is :ruled(_)
+      or experts.any(it => not entry.has_answer_from(it) and not project.desks[it].holds(id))
+  }
+}
+
+fn expect_no_wait_in_vain(project: Project) {
+  for id, need in project.needs() {
+    if need != :reader { continue }
+    expect project.team.any(it => project.desks[it.id].holds(id) or can_lend(project, id, it.id))
+  }
+}
+
+test "however small the team, an expert is kept back on every day, and it's never stuck" {
+  set_time_limit(120s)
+  (readers, experts) = (each(0..=3), each(1..=3))
+  var project = Project(3 * readers + experts)
+  project.set_policy(Policy { route: Route.all[each(0..Route.all.size)], experts_read: true })
+  for volunteer in readers..team_size - experts { project.recall(volunteer) }
+
+  while project.outcome() == :under_way {
+    project.referrals[project.day % entry_count] = :reading
+    work_a_day(edit project)
+    expect_an_expert_kept_back(project)
+    expect_no_wait_in_vain(project)
+  }
+
+  // Three years can be too few where every ruling falls to one expert.
+  may_be_too_slow = experts == 1 or (readers, experts) == (0, 2)
+  expect project.outcome() == :finished or (may_be_too_slow and project.outcome() == :out_of_time)
 }
