@@ -30,7 +30,7 @@ test "the gauges show the project's own figures" {
   story = Story { seed: 2, day: 70 }
   project = Session(story).project
   (published, wrong) = (project.index.published_count(), project.wrong_count())
-  :finishes(finish) = forecast_of(project) else panic("this project can be finished")
+  finish = forecast_of(project).finish else panic("this project can be finished")
 
   tab = open_story(story: story)
   expect tab.texts(css(".figure"))
@@ -103,7 +103,7 @@ test "the charts draw the history of their own figures" {
     expect (height * top / 10_000.0 * F64(charted[i].published) - F64(charted[i].wrong)).abs() < 0.1
   }
 
-  :finishes(finish) = forecast_of(Session(story).project) else panic("this project can be finished")
+  finish = forecast_of(Session(story).project).finish else panic("this project can be finished")
   expect heights(tab.attribute(css("#finish .future"), "points"))[1] == 100.0
   foreseen = heights(tab.attribute(css("#errors .future"), "points"))[1] * top / 100.0
   expect (foreseen - finish.error_percent).abs() < 0.01

@@ -8,7 +8,7 @@ import ./sim/session { Session, Story }
 
 pub data Outlook { story: Story, forecast: Forecast }
 
-pub fn Outlook.finish(self) -> Finish? { @forecast.finish() }
+pub fn Outlook.finish(self) -> Finish? { @forecast.finish }
 
 pub var latest: Outlook? = none
 

@@ -29,7 +29,7 @@ test "what today's decisions have done is still shown after a reload" {
 type Move = decide | step_a_day | run | reload
 
 fn likeliest_day(story: Story) -> Int {
-  forecast_of(Session(story).project).finish()?.likeliest else panic("this one can be finished")
+  forecast_of(Session(story).project).finish?.likeliest else panic("this one can be finished")
 }
 
 test "however the day was reached, the gauge compares it with and without its decisions" {

@@ -10,12 +10,23 @@ pub data Ending { outcome: Outcome, day: Int, wrong: Int }
 
 pub data Finish { earliest: Int, likeliest: Int, latest: Int, error_percent: F64 }
 
-// A forecast has no finish if the project failed to reach one in any of the rehearsals.
-pub type Forecast = finishes(Finish) | never_finishes
+// `finished` is how many of the rehearsals finish.
+pub type Forecast { pub readonly finished: Int, pub readonly finish: Finish? }
+  claim 0 <= @finished <= rehearsal_count
+  // There's a date exactly when more of them finish than don't.
+  claim (@finish is not none) == (@finished > rehearsal_count - @finished)
 
-pub fn Forecast.finish(self) -> Finish? {
-  :finishes(finish) = self else return none
-  finish
+// What to say beside the forecast. An earlier date is still on the screen for a moment after the
+// project has ended, and keeps its warning for that long.
+pub fn Forecast.warning(self, outcome: Outcome) -> Text? {
+  claim if @finish is not none or outcome == :under_way {
+    (result is not none) == (@finished < rehearsal_count)
+  } else {
+    result is none
+  }
+
+  if @finished == rehearsal_count or (outcome != :under_way and @finish is none) { return none }
+  "{@finished} of {rehearsal_count} rehearsals finish"
 }
 
 pub fn forecast_of(project: Project) -> Forecast {
@@ -30,13 +41,22 @@ fn rehearse(take project: Project, number: Int) -> Ending {
 }
 
 fn summarize(endings: [Ending]) -> Forecast {
-  if endings.any(ending => ending.outcome != :finished) { return :never_finishes }
-  days = endings.map(ending => ending.day).sorted()
-  wrong = endings.sum(ending => ending.wrong)
-  :finishes(Finish {
+  require endings.size == rehearsal_count
+  claim result.finished == endings.count(ending => ending.outcome == :finished)
+
+  finished = endings.filter(ending => ending.outcome == :finished)
+
+  // A rehearsal that fails counts as later than any that finishes, so this is the middle of all.
+  middle = rehearsal_count / 2
+  if finished.size <= middle { return Forecast { finished: finished.size, finish: none } }
+  days = finished.map(ending => ending.day).sorted()
+  wrong = finished.sum(ending => ending.wrong)
+  finish = Finish {
     earliest: days[0],
-    likeliest: days[days.size / 2],
+    likeliest: days[middle],
     latest: days[days.size - 1],
-    error_percent: 100.0 * F64(wrong) / F64(endings.size * entry_count),
-  })
+    error_percent: 100.0 * F64(wrong) / F64(finished.size * entry_count),
+  }
+
+  Forecast { finished: finished.size, finish }
 }

@@ -2,18 +2,41 @@ import ./policy { Policy }
 import ./workday { work_a_day }
 
 fn finish_of(project: Project) -> Finish {
-  :finishes(finish) = forecast_of(project) else panic("this project can be finished")
-  finish
+  forecast_of(project).finish else panic("this project can be finished")
 }
 
 fn ending(day: Int, wrong: Int) -> Ending { Ending { outcome: :finished, day, wrong } }
 
+// The rest of the eleven fail, both sooner and later than any of these, and with more errors.
+fn forecast_if_only(finished: [Ending]) -> Forecast {
+  failures = [
+    Ending { outcome: :stuck, day: 90, wrong: 500 },
+    Ending { outcome: :out_of_time, day: 1095, wrong: 500 },
+  ]
+  summarize(List.filled_by(11 - finished.size, at => failures[at % 2]) + finished)
+}
+
 test "a forecast gives the middle date, the range and the mean error rate" {
-  endings = [ending(200, 0), ending(100, 36), ending(110, 18)]
-  expect summarize(endings)
-    == :finishes(Finish { earliest: 100, likeliest: 110, latest: 200, error_percent: 2.5 })
-  expect summarize([ending(100, 0), Ending { outcome: :stuck, day: 90, wrong: 0 }])
-    == :never_finishes
+  days = [200, 100, 110, 190, 101, 102, 180, 170, 103, 160, 104]
+  endings = days.map(day => ending(day, if day == 200 { 198 } else { 0 }))
+  expect summarize(endings).finish
+    == Finish { earliest: 100, likeliest: 110, latest: 200, error_percent: 2.5 }
+}
+
+test "the date is the sixth earliest, and rehearsals that fail have no part in the figures" {
+  endings = [170, 100, 160, 110, 150, 120, 140, 130].map(day => ending(day, 18))
+  expect forecast_if_only(endings).finish
+    == Finish { earliest: 100, likeliest: 150, latest: 170, error_percent: 2.5 }
+  expect forecast_if_only(endings[..6]).finish?.likeliest == 170
+  expect forecast_if_only(endings[..5]).finish is none and forecast_if_only([]).finish is none
+}
+
+test "a forecast warns if any rehearsal fails, but after the end only beside a date" {
+  forecasts = [0, 5, 6, 11].map(count => forecast_if_only(List.filled(count, ending(100, 0))))
+  expect forecasts.map(it => it.warning(:under_way) else "")
+    == ["0 of 11 rehearsals finish", "5 of 11 rehearsals finish", "6 of 11 rehearsals finish", ""]
+  ended = each(Outcome.finished, Outcome.stuck, Outcome.out_of_time)
+  expect forecasts.map(it => it.warning(ended) else "") == ["", "", "6 of 11 rehearsals finish", ""]
 }
 
 test "the forecast of a finished project is what happened" {

@@ -30,6 +30,9 @@ view FinishGauge(finish: Finish?, before: Finish?) {
           "Not in sight"
         }
       </p>
+      if outlook.latest?.forecast.warning(console.outcome) is some(odds) {
+        <p class="status warning odds" class.stale={outlook.is_behind}>{odds}</p>
+      }
       <p class="detail">"{console.session.now().published} of {entry_count} entries published"</p>
       if finish is some(found) {
         <p

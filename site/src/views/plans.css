@@ -8,3 +8,4 @@
 }
 
 .letter { display: inline-block; width: 1.4rem }
+.odds { display: block }

@@ -7,19 +7,21 @@ import ../outlook
 import ../sim/calendar { day_text }
 import ../sim/forecast { Forecast }
 import ../sim/plan { Plan }
+import ../sim/project { Outcome }
 import ./gauges { percent_text }
 import ./scatter { Dot, Scatter }
 
-data Row { plan: Plan, letter: Text, day: Int?, error_percent: F64?, is_known: Bool }
+data Row { plan: Plan, letter: Text, day: Int?, error_percent: F64?, odds: Text?, is_known: Bool }
 Row is fields.Fields
 
-fn row_of(plan: Plan, forecast: Forecast?) -> Row {
-  finish = forecast?.finish()
+fn row_of(plan: Plan, forecast: Forecast?, outcome: Outcome) -> Row {
+  finish = forecast?.finish
   Row {
     plan,
     letter: plan.letter,
     day: finish?.likeliest,
     error_percent: finish?.error_percent,
+    odds: forecast?.warning(outcome),
     is_known: forecast is not none,
   }
 }
@@ -51,11 +53,12 @@ pub view Plans() {
     }
   }
 
-  live rows = Plan.all.map(plan => row_of(plan, @forecasts.get(Int(plan))))
+  live rows = Plan.all.map(plan => row_of(plan, @forecasts.get(Int(plan)), console.outcome))
   live dots = @rows.filter_map(row => Dot {
     letter: row.letter,
     day: try row.day,
     error_percent: try row.error_percent,
+    odds: row.odds,
     is_current: row.plan.applied_to(@policy) == @policy,
   })
 
@@ -84,7 +87,10 @@ view PlanTable(rows: List<Row>) {
       unknown = if row.is_known { "None in sight" } else { "…" }
       match field {
         "letter" => <span><b class="letter">{row.letter}</b>{row.plan.title}</span>
-        "day" => <span class="day">{row.day.map(day => day_text(day)) else unknown}</span>
+        "day" => <span>
+          <span class="day">{row.day.map(day => day_text(day)) else unknown}</span>
+          if row.odds is some(odds) { <small class="warning odds">{odds}</small> }
+        </span>
         "error_percent" => <span class="wrong">
           {row.error_percent.map(it => percent_text(it)) else "–"}
         </span>

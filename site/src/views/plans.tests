@@ -1,6 +1,7 @@
 import test_tabs { css, wait }
 
 import ../sim/session { Story }
+import ../sim/stories { with_only }
 import ../visit { open_story, show_screen }
 
 with test_tabs
@@ -13,6 +14,7 @@ test "adopting a plan brings the gauges to what was forecast for it" {
   (days, errors) = (tab.texts(css(".day")), tab.texts(css("td .wrong")))
   expect tab.count(css(".dot")) == 7 and tab.texts(css(".is-current")) == ["A"]
   expect tab.texts(css("#finish .figure")) == [days[0]] and days[0] != days[5]
+  expect tab.count(css(".odds")) == 0
 
   // F is sooner than A, and C has more errors than F.
   [a, c, f] =
@@ -28,4 +30,26 @@ test "adopting a plan brings the gauges to what was forecast for it" {
 
   tab.click("Run")
   expect tab.is_visible("Pause the clock to compare them.") and tab.count(css(".dot")) == 0
+}
+
+test "a plan's date comes with its odds, in its row and on its dot" {
+  set_time_limit(120s)
+  tab = open_story(story: with_only([2, 3, 4, 5, 6]))
+  show_screen(tab, :plans)
+  wait(200ms)
+  expect tab.texts(css("tbody tr:first-child :is(.day, .odds, .wrong)"))
+    == ["26 October", "8 of 11 rehearsals finish", "8.7%"]
+  expect tab.attribute(css(".dot", text: "A"), "data-tip")
+    == "A: 26 October, 8.7% wrong (8 of 11 rehearsals finish)"
+}
+
+test "a plan with no date has its odds too, until the project has ended" {
+  set_time_limit(120s)
+  tab = open_story(story: Story { ..with_only([12]), day: 1094 })
+  show_screen(tab, :plans)
+  wait(200ms)
+  expect tab.texts(css("td .odds")) == List.filled(7, "0 of 11 rehearsals finish")
+  tab.click("+1 day")
+  wait(200ms)
+  expect tab.texts(css(".day")) == List.filled(7, "None in sight") and tab.count(css(".odds")) == 0
 }

@@ -51,9 +51,9 @@ pub view RecallDialog(volunteer: VolunteerId) {
     <div class="forecasts">
       <p>
         <b>"If they stay: "</b>
-        {summary(if outlook.is_current { outlook.latest?.forecast } else { none })}
+        <Summary forecast={if outlook.is_current { outlook.latest?.forecast } else { none }}/>
       </p>
-      <p><b>"If they're recalled: "</b>{summary(@forecast_after)}</p>
+      <p><b>"If they're recalled: "</b><Summary forecast={@forecast_after}/></p>
     </div>
     if not @misses.is_empty() {
       <h3 class="eyebrow">"The latest tests that they missed"</h3>
@@ -66,11 +66,16 @@ pub view RecallDialog(volunteer: VolunteerId) {
   </Modal>
 }
 
-fn summary(forecast: Forecast?) -> Text {
-  match forecast {
-    none => "working it out…"
-    some(:never_finishes) => "no finish in sight."
-    some(:finishes(finish)) => "finished by about {day_text(finish.likeliest)}, with {percent_text(finish.error_percent)} wrong."
+view Summary(forecast: Forecast?) {
+  if forecast?.finish is some(finish) {
+    "finished by about {day_text(finish.likeliest)}, with {percent_text(finish.error_percent)} wrong."
+  } else if forecast is none {
+    "working it out…"
+  } else {
+    "no finish in sight."
+  }
+  if forecast?.warning(console.outcome) is some(odds) {
+    <span class="warning odds">" {odds}."</span>
   }
 }
 

@@ -1,6 +1,7 @@
 import test_tabs { css, wait }
 
 import ../sim/session { Session, Story }
+import ../sim/stories { with_only }
 import ../visit { open_story, show_screen }
 
 with test_tabs
@@ -68,4 +69,18 @@ test "the dialog shows what was typed for the latest missed test" {
   show_screen(tab, :volunteers)
   tab.click("Recall {reader.name}")
   expect tab.texts(css(".slip")).last() == "Read {miss.typed[field]} for {miss.line.truth[field]}."
+}
+
+test "both of the dialog's dates come with their odds" {
+  set_time_limit(120s)
+  tab = open_story(story: with_only([2, 3, 4, 5, 6, 12]))
+  show_screen(tab, :volunteers)
+  risky = "finished by about 26 October, with 8.7% wrong. 8 of 11 rehearsals finish."
+  tab.click("Recall Margit Tegnér")
+  wait(100ms)
+  expect tab.texts(css(".forecasts p"))[1] == "If they're recalled: {risky}"
+  tab.click("Recall their work")
+  tab.click("Recall Gunnel Ek")
+  wait(100ms)
+  expect tab.texts(css(".forecasts p"))[0] == "If they stay: {risky}"
 }

@@ -2,7 +2,18 @@
 import ../sim/calendar { day_text, goal_day, goal_error_percent }
 import ./gauges { percent_text }
 
-pub data Dot { key letter: Text, day: Int, error_percent: F64, is_current: Bool }
+pub data Dot {
+  key letter: Text,
+  day: Int,
+  error_percent: F64,
+  is_current: Bool,
+  odds: Text? = none,
+}
+
+fn Dot.tip(self) -> Text {
+  figures = "{@letter}: {day_text(@day)}, {percent_text(@error_percent)} wrong"
+  if @odds is some(odds) { "{figures} ({odds})" } else { figures }
+}
 
 data Axes { first_day: Int, last_day: Int, top: F64 }
 
@@ -44,7 +55,7 @@ pub view Scatter(dots: [Dot]) {
         class.is-current={dot.is_current}
         style.left="{@axes.across(dot.day)}%"
         style.bottom="{@axes.up(dot.error_percent)}%"
-        data-tip="{dot.letter}: {day_text(dot.day)}, {percent_text(dot.error_percent)} wrong"
+        data-tip={dot.tip()}
       >
         {dot.letter}
       </b>

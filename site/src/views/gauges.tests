@@ -1,0 +1,41 @@
+import test_tabs { css }
+
+import ../sim/project { last_day }
+import ../sim/session { Story }
+import ../sim/stories { with_only }
+import ../visit { open_story }
+
+with test_tabs
+
+test "the finish date comes with its odds, if any rehearsal fails" {
+  set_time_limit(120s)
+  (kept, date, finished, rate) =
+    each(([4, 5, 6, 7, 8], "2 November", 10, "3.0%"), ([2, 3, 4, 5, 6], "26 October", 8, "8.7%"))
+  tab = open_story(story: with_only(kept))
+  expect tab.texts(css("#finish .figure")) == [date]
+  expect tab.texts(css("#finish .odds")) == ["{finished} of 11 rehearsals finish"]
+  expect tab.texts(css("#errors .status")) == ["{rate} at the finish, goal 2%"]
+}
+
+test "when most rehearsals fail there are odds, but no date or rate" {
+  set_time_limit(120s)
+  tab = open_story(story: with_only([0, 1, 2, 3]))
+  expect tab.texts(css("#finish .figure")) == ["Not in sight"]
+  expect tab.texts(css(".gauge .status")) == ["3 of 11 rehearsals finish"]
+  expect tab.count(css(".chart .spread")) == 0
+}
+
+test "there's no word of rehearsals when they all finish" {
+  tab = open_story()
+  expect tab.texts(css("#finish .figure")) == ["13 July"]
+  expect tab.texts(css(".gauge .status"))
+    == ["18 days after Midsummer", "3.6% at the finish, goal 2%"]
+}
+
+test "nor is there once the project is stuck, or out of time" {
+  set_time_limit(120s)
+  (kept, ending) = each((0, "The project is stuck."), (12, "The parish has given up."))
+  tab = open_story(story: Story { ..with_only([kept]), day: last_day })
+  expect tab.is_visible(ending) and tab.texts(css("#finish .figure")) == ["Not in sight"]
+  expect tab.count(css(".odds")) == 0
+}
