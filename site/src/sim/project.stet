@@ -4,7 +4,7 @@ import random
 import ../rules/entry { Kind, VolunteerId }
 import ../rules/index { EntryId, Index, adds_no_answer, keeps_the_record, stands_without }
 import ../rules/routing { Need, Options }
-import ../rules/transcript { Transcript, agree }
+import ../rules/transcript { Transcript, agree, field_count }
 import ./parish { Line, Parish, all_entries, entry_count }
 import ./policy { Policy }
 import ./volunteer { Volunteer, invent_team }
@@ -229,6 +229,28 @@ pub fn Project.is_wrong(self, id: EntryId) -> Bool {
 }
 
 pub fn Project.wrong_count(self) -> Int { all_entries().count(id => @is_wrong(id)) }
+
+// Whether the entry is published and right, but has a field that none of its published texts spells
+// as the book does. No real coordinator could know this either.
+pub fn Project.has_lost_spelling(self, id: EntryId) -> Bool {
+  spec entry = @index.entries[id]
+  claim result
+    == (entry.is_published() and not @is_wrong(id) and any field in 0..field_count {
+      not entry.spellings(field).has(@parish.lines[id].truth[field])
+    })
+
+  texts = @index.entries[id].published_texts()
+  if texts.is_empty() or @is_wrong(id) { return false }
+  for field, written in @parish.lines[id].truth {
+    if texts.all(text => text[field] != written) { return true }
+  }
+
+  false
+}
+
+pub fn Project.lost_spelling_count(self) -> Int {
+  all_entries().count(id => @has_lost_spelling(id))
+}
 
 pub fn Project.record(edit self, id: EntryId, author: VolunteerId, kind: Kind, text: Transcript) {
   @index.record(id, author, kind, text)

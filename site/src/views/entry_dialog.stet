@@ -25,6 +25,9 @@ pub view EntryDialog(id: EntryId) {
     <p class="verdict stage-{@stage.name}" role="status">
       {explain(@project, id, @stage).join(" ")}
       if lens.shows_truth and @project.is_wrong(id) { <strong>" It's wrong, though."</strong> }
+      if lens.shows_truth and @project.has_lost_spelling(id) {
+        <b>" It's right, but has lost the book's spelling."</b>
+      }
     </p>
     <Comparison project={@project} id={id} shows_truth={lens.shows_truth}/>
     <footer>

@@ -111,3 +111,39 @@ test "another reader can't be asked for when that could only be the last free ex
   expect tab.has_text(css(".verdict"), "It's waiting for an expert.")
   expect tab.is_disabled("Ask another reader") and not tab.is_disabled("Rush to an expert")
 }
+
+// Births 1813, line 8, where both readers typed Katarina Karlsdotter for Catharina Carlsdotter.
+const catharina = 31
+
+// Births 1819, line 3, where one reader kept Gustaf and the other kept Eric Månsson.
+const gustaf = 98
+
+test "an entry is said to have lost the book's spelling only while the truth is shown" {
+  set_time_limit(120s)
+  tab = open_story()
+  open_entry(tab, catharina, :agreed)
+  expect not tab.has_text(css(".verdict"), "spelling")
+  tab.press("escape")
+  tab.click("Show the truth")
+  open_entry(tab, catharina, :agreed)
+  expect tab.has_text(css(".verdict"), "It's right, but has lost the book's spelling.")
+  expect not tab.has_text(css(".verdict"), "wrong")
+  tab.press("escape")
+  open_entry(tab, gustaf, :agreed)
+  expect ["Gustaf", "Gustav", "Eric Månsson", "Erik Månsson"].all(name => tab.is_visible(name))
+  expect not tab.has_text(css(".verdict"), "spelling")
+}
+
+test "an expert's ruling brings the book's spelling back" {
+  set_time_limit(120s)
+  tab = open_story()
+  tab.click("Show the truth")
+  open_entry(tab, catharina, :agreed)
+  tab.click("Rush to an expert")
+  tab.press("escape")
+  tab.click("+1 day")
+  open_entry(tab, catharina, :ruled)
+  ruling = tab.texts(css("dialog tr:nth-child(3) :is(.role, .field)"))
+  expect ruling[0] == "Ruling, published" and ruling[4] == "Catharina Carlsdotter"
+  expect not tab.has_text(css(".verdict"), "spelling")
+}

@@ -56,6 +56,7 @@ view FinishGauge(finish: Finish?, before: Finish?) {
 
 view ErrorGauge(finish: Finish?, before: Finish?) {
   live now = console.session.now()
+  live lost = console.session.project.lost_spelling_count()
 
   <section class="panel gauge" id="errors" aria-labelledby="errors-title">
     <div class="reading">
@@ -64,6 +65,11 @@ view ErrorGauge(finish: Finish?, before: Finish?) {
         if @now.error_percent() is some(rate) { {percent_text(rate)} } else { "–" }
       </p>
       <p class="detail">"{@now.wrong} of {@now.published} published are wrong"</p>
+      if @lost > 0 {
+        <p class="muted lost">
+          "{@lost.with_noun("more has", "more have")} lost the book's spelling"
+        </p>
+      }
       if finish is some(found) {
         is_on_target = found.error_percent <= F64(goal_error_percent)
         <p

@@ -1,7 +1,8 @@
 import test_tabs { css }
 
+import ../sim/parish { all_entries }
 import ../sim/project { last_day }
-import ../sim/session { Story }
+import ../sim/session { Dated, Session, Story }
 import ../sim/stories { with_only }
 import ../visit { open_story }
 
@@ -38,4 +39,30 @@ test "nor is there once the project is stuck, or out of time" {
   tab = open_story(story: Story { ..with_only([kept]), day: last_day })
   expect tab.is_visible(ending) and tab.texts(css("#finish .figure")) == ["Not in sight"]
   expect tab.count(css(".odds")) == 0
+}
+
+test "lost spellings are counted apart from the wrong entries" {
+  tab = open_story()
+  expect tab.texts(css("#errors p")) == [
+    "3.6%",
+    "7 of 196 published are wrong",
+    "5 more have lost the book's spelling",
+    "3.6% at the finish, goal 2%",
+  ]
+}
+
+test "recalling Leif Sandell leaves one lost spelling" {
+  set_time_limit(120s)
+  story = Story { decisions: [Dated { day: 28, decision: :recall(11) }] }
+  expect open_story(story: story).texts(css("#errors :is(.detail, .lost)"))
+    == ["7 of 168 published are wrong", "1 more has lost the book's spelling"]
+  project = Session(story).project
+  lost = all_entries().filter(id => project.has_lost_spelling(id))
+  expect lost.map(id => project.parish.title_of(id)) == ["Births 1815, line 11"]
+}
+
+test "there's no word of lost spellings when there are none" {
+  set_time_limit(120s)
+  tab = open_story(story: with_only([12, 13, 14]))
+  expect tab.texts(css("#errors .figure")) != ["–"] and not tab.has_text(css("#errors"), "spelling")
 }

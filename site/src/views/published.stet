@@ -53,6 +53,9 @@ pub view Published() {
           if lens.shows_truth and @project.is_wrong(record.id) {
             <span class="badge danger">"Wrong"</span>
           }
+          if lens.shows_truth and @project.has_lost_spelling(record.id) {
+            <span class="badge">"Spelling lost"</span>
+          }
         }
         else => "{@table.cell_text(record, field)}"
       }

@@ -73,3 +73,22 @@ test "the book's spelling finds an entry that both readers modernized" {
   wait(1s)
   expect tab.texts(css(".people")) == ["Hans, child of Andreas Larsson and Katarina Karlsdotter"]
 }
+
+test "a lost spelling is marked only while the truth is shown, and never in the download" {
+  set_time_limit(120s)
+  tab = open_story()
+  show_screen(tab, :index)
+  tab.type(css("input[type=search]"), "Hans Catharina Carlsdotter Linden")
+  wait(1s)
+  expect tab.count(css(".people")) == 1 and tab.count(css("td .badge")) == 0
+  tab.click("Download all")
+  tab.click("Show the truth")
+  expect tab.texts(css("td .badge")) == ["Spelling lost"]
+  tab.click("Download all")
+  [hidden, shown] = tab.downloads().map(file => file.text()) else panic("there were two downloads")
+  expect hidden == shown
+
+  tab.type(css("input[type=search]"), "1819 Gustaf Eric Månsson")
+  wait(1s)
+  expect tab.count(css(".people")) == 1 and tab.count(css("td .badge")) == 0
+}
