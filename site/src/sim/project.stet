@@ -159,6 +159,20 @@ fn Project.readers(self) -> List<VolunteerId> {
   @team.filter(it => @policy.experts_read or not it.is_expert()).map(it => it.id)
 }
 
+// Where an entry goes, and who may be lent it, don't depend on what the books really say.
+pub proof fn routing_is_blind(a: Project, b: Project, id: EntryId, reader: VolunteerId) {
+  require identical(a.index, b.index) and identical(a.team, b.team) and identical(a.desks, b.desks)
+  require a.policy == b.policy and identical(a.referrals, b.referrals)
+  require 0 <= id < entry_count
+  claim if a.need_of(id) returns first {
+    if b.need_of(id) returns second { first == second }
+  }
+
+  claim if a.may_be_lent(id, reader) returns first {
+    if b.may_be_lent(id, reader) returns second { first == second }
+  }
+}
+
 // Whether such a referral would make a difference. One to an expert also jumps the queue.
 pub fn Project.can_refer(self, id: EntryId, kind: Kind) -> Bool {
   need_then = @need_given(id, @readers(), kind)
