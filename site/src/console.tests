@@ -151,3 +151,25 @@ test "a project isn't thrown out when its save is erased or damaged" {
   tab.click("+1 day")
   expect saved_story(tab) == Story { day: 161 }
 }
+
+// This project ended on day 141 before an expert was kept back, and ends on day 111 now.
+test "an earlier version's project that now ends sooner keeps the decisions that came later" {
+  set_time_limit(120s)
+  policy = Policy { route: :third_reader, experts_read: true }
+  decisions: List<Dated> = [
+    Dated { day: 28, decision: :set_policy(policy) },
+    Dated { day: 28, decision: :recall(13) },
+    Dated { day: 28, decision: :recall(14) },
+    Dated { day: 120, decision: :set_policy(Policy { ..policy, patience: 25 }) },
+    Dated { day: 125, decision: :set_policy(Policy { ..policy, patience: 28 }) },
+    Dated { day: 130, decision: :recall(9) },
+  ]
+
+  tab = open_story(story: Story { day: 130, decisions })
+  show_screen(tab, :volunteers)
+  tab.click("Recall Astrid Lind")
+  tab.click("Recall their work")
+  kept = saved_story(tab)
+  expect kept.decisions.map(it => it.decision) == decisions.map(it => it.decision) + [:recall(0)]
+  expect kept.decisions[3..6].all(it => it.day == 111) and Session(kept).story == kept
+}

@@ -67,6 +67,9 @@ pub fn Session.new(story: Story) -> Session {
     result.project.index.recalled.has(volunteer) == recalls(story.decisions, volunteer)
   }
 
+  // Nor does it lose a decision. If the project now ends before one's date, it's made at the end.
+  claim result.story.decisions.map(it => it.decision) == story.decisions.map(it => it.decision)
+
   project = Project(story.seed)
   var session = Session {
     story: Story { seed: story.seed, day: 0 },
@@ -76,7 +79,7 @@ pub fn Session.new(story: Story) -> Session {
 
   for dated in story.decisions {
     session.advance(dated.day - session.project.day)
-    session.decide(dated.decision)
+    session.carry_out(dated.decision)
   }
 
   session.advance(story.day - session.project.day)
@@ -130,6 +133,16 @@ pub fn Session.decide(edit self, decision: Decision) {
       == (before.recalled.has(other) or (decision is :recall(named) and named == other))
   }
 
+  // Dragging a slider sets many policies in a row, and only the last has any effect.
+  replaces_last = decision is :set_policy(_)
+    and @story.decisions.last() is some(last)
+    and last.day == @story.day
+    and last.decision is :set_policy(_)
+  if replaces_last { @story.decisions.pop() }
+  @carry_out(decision)
+}
+
+fn Session.carry_out(edit self, decision: Decision) {
   match decision {
     :set_policy(policy) => @project.set_policy(policy)
     :plant_tests(volunteer) => @project.plant_tests(volunteer)
@@ -138,12 +151,5 @@ pub fn Session.decide(edit self, decision: Decision) {
   }
 
   @history[@history.size - 1] = snapshot_of(@project)
-
-  // Dragging a slider sets many policies in a row, and only the last has any effect.
-  replaces_last = decision is :set_policy(_)
-    and @story.decisions.last() is some(last)
-    and last.day == @story.day
-    and last.decision is :set_policy(_)
-  if replaces_last { @story.decisions.pop() }
   @story.decisions.push(Dated { day: @story.day, decision })
 }
