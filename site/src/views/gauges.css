@@ -8,6 +8,7 @@
 .reading { display: grid; flex: 0 0 14.5rem; min-height: 8rem; align-content: start; gap: 0.1rem }
 .figure { font: 600 2.1rem/1.15 var(--font-heading) }
 .detail { color: var(--muted-foreground) }
+.lost { font-size: 0.85rem }
 .stale { opacity: 0.45; transition: opacity 0.2s }
 .shift { color: var(--wrong); font-size: 0.85rem; font-weight: 600; white-space: nowrap }
 .shift.is-better { color: var(--published) }
