@@ -17,14 +17,8 @@ pub var session = Session(@saved.value)
 pub var is_running = false
 pub var speed = Speed.slow
 
-// After every event, the project on the screen is the one that's saved. A saved day that's past the
-// project's end stands for its last. So does a decision's, which only a replay can tell.
-tested claim if @saved.found is some(story) {
-  (@session.story == Story { ..story, day: @session.story.day }
-      and @session.story.day <= story.day
-      and (@session.story.day == story.day or @outcome != :under_way))
-    or @session.story == Session(story).story
-}
+// After every event, the project on the screen is the one that's saved.
+tested claim if @saved.found is some(story) { @session.is_saved_as(story) }
 
 pub live has_lost_the_save = @saved.is_unreadable and @session.story == Story {}
 pub live outcome = @session.project.outcome()

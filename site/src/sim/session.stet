@@ -86,6 +86,27 @@ pub fn Session.new(story: Story) -> Session {
   session
 }
 
+// Whether this is the project that was saved. Its day, or a decision's, may differ from the saved
+// one only if the project had ended before that.
+pub fn Session.is_saved_as(self, saved: Story) -> Bool {
+  if @story != Story { ..saved, day: @story.day, decisions: @story.decisions } { return false }
+  if @story.decisions.map(it => it.decision) != saved.decisions.map(it => it.decision) {
+    return false
+  }
+
+  for at, dated in @story.decisions {
+    if dated.day == saved.decisions[at].day { continue }
+    then = Session(Story { ..@story, day: dated.day, decisions: @story.decisions[..at].list() })
+    if not then.has_ended_before(saved.decisions[at].day) { return false }
+  }
+
+  @story.day == saved.day or @has_ended_before(saved.day)
+}
+
+fn Session.has_ended_before(self, day: Int) -> Bool {
+  @story.day < day and @project.outcome() != :under_way
+}
+
 fn snapshot_of(project: Project) -> Snapshot {
   Snapshot { published: project.index.published_count(), wrong: project.wrong_count() }
 }

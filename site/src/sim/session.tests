@@ -164,6 +164,34 @@ test "three experts publish every entry by themselves, and never all read the sa
   expect project.index.entries.all(entry => entry.reading_count() < 3)
 }
 
+fn recalling_on(day: Day, until: Day) -> Story {
+  Story { day: until, decisions: [Dated { day, decision: :recall(0) }] }
+}
+
+// Left alone, the first parish ends on day 172.
+test "a session passes for a save with other dates only where it had ended before them" {
+  under_way = Session(recalling_on(40, 50))
+  expect under_way.is_saved_as(recalling_on(40, 50))
+  for other in [
+    recalling_on(39, 50),
+    recalling_on(41, 50),
+    recalling_on(40, 51),
+    Story { day: 50 },
+    Story { ..recalling_on(40, 50), seed: 2 },
+  ] {
+    expect not under_way.is_saved_as(other)
+  }
+
+  // A replay moves this decision too, since it's dated before the one that it follows.
+  jumbled = Story { day: 50, decisions: under_way.story.decisions + recalling_on(30, 50).decisions }
+  expect not Session(jumbled).is_saved_as(jumbled)
+
+  ended = Session(recalling_on(175, 180))
+  expect ended.story == recalling_on(172, 180) and ended.is_saved_as(recalling_on(175, 180))
+  expect not ended.is_saved_as(recalling_on(171, 180))
+  expect Session(Story { day: 500 }).is_saved_as(Story { day: 500 })
+}
+
 // Only the story is saved, so a change to the simulation silently changes every saved project. If
 // you mean to make one, put in the new figures.
 test "a project that an earlier version saved comes back the same" {
