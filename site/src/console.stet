@@ -24,6 +24,9 @@ pub live has_lost_the_save = @saved.is_unreadable and @session.story == Story {}
 pub live outcome = @session.project.outcome()
 pub live stages = stages_of(@session.project)
 
+// The page that was last turned to may be past the end of this project's books.
+pub live open_page = min(lens.page, @session.project.parish.pages.size - 1)
+
 // The clock waits for a dialog, so that what's decided there is what was shown.
 pub live is_ticking = @is_running and lens.dialog is none
 

@@ -1,6 +1,5 @@
 // A forecast plays out the rest of the project several times, with the same volunteers and policy
 // but other luck. So it's as uncertain as the project is, and doesn't give away what will happen.
-import ./parish { entry_count }
 import ./project { Outcome, Project }
 import ./workday { work_to_the_end }
 
@@ -30,7 +29,8 @@ pub fn Forecast.warning(self, outcome: Outcome) -> Text? {
 }
 
 pub fn forecast_of(project: Project) -> Forecast {
-  summarize(List.filled_by(rehearsal_count, number => rehearse(copy project, number)))
+  endings = List.filled_by(rehearsal_count, number => rehearse(copy project, number))
+  summarize(endings, project.entry_count())
 }
 
 fn rehearse(take project: Project, number: Int) -> Ending {
@@ -40,7 +40,7 @@ fn rehearse(take project: Project, number: Int) -> Ending {
   Ending { outcome: project.outcome(), day: project.day, wrong: project.wrong_count() }
 }
 
-fn summarize(endings: [Ending]) -> Forecast {
+fn summarize(endings: [Ending], entry_count: Int) -> Forecast {
   require endings.size == rehearsal_count
   claim result.finished == endings.count(ending => ending.outcome == :finished)
 

@@ -13,13 +13,13 @@ fn forecast_if_only(finished: [Ending]) -> Forecast {
     Ending { outcome: :stuck, day: 90, wrong: 500 },
     Ending { outcome: :out_of_time, day: 1095, wrong: 500 },
   ]
-  summarize(List.filled_by(11 - finished.size, at => failures[at % 2]) + finished)
+  summarize(List.filled_by(11 - finished.size, at => failures[at % 2]) + finished, 720)
 }
 
 test "a forecast gives the middle date, the range and the mean error rate" {
   days = [200, 100, 110, 190, 101, 102, 180, 170, 103, 160, 104]
   endings = days.map(day => ending(day, if day == 200 { 198 } else { 0 }))
-  expect summarize(endings).finish
+  expect summarize(endings, 720).finish
     == Finish { earliest: 100, likeliest: 110, latest: 200, error_percent: 2.5 }
 }
 

@@ -7,10 +7,23 @@ import ../rules/transcript { Transcript, field_count }
 import ./names
 
 pub const lines_per_page = 12
-pub const page_count = 60
-pub const entry_count = page_count * lines_per_page
-const birth_pages = 40
-const first_year = 1811
+pub const most_pages = 80
+pub const first_year = 1811
+
+pub type PageCount = Int where 0 <= it <= most_pages, "A book has from 0 to 80 pages."
+
+// How many pages of each book are to be indexed.
+pub data Pages { births: PageCount = 40, marriages: PageCount = 20 }
+  where births + marriages >= 1, "There has to be at least one page in all."
+
+pub fn Pages.in_book(self, book: Book) -> PageCount {
+  match book {
+    :births => @births
+    :marriages => @marriages
+  }
+}
+
+pub fn Pages.entry_count(self) -> Int { (@births + @marriages) * lines_per_page }
 
 pub table Book | title: Str  | swedish_title: Str | event: Str {
   births       | "Births"    | "Födde"            | "Birth"
@@ -40,8 +53,6 @@ pub data Parish { pages: List<Page>, lines: List<Line> }
 
 pub fn page_of(id: EntryId) -> Int { id / lines_per_page }
 
-pub fn all_entries() -> List<EntryId> { List.filled_by(entry_count, id => id) }
-
 pub fn entries_on(page: Int) -> List<EntryId> {
   List.filled_by(lines_per_page, line => page * lines_per_page + line)
 }
@@ -52,19 +63,33 @@ pub fn Parish.title_of(self, id: EntryId) -> Text {
   "{@pages[page_of(id)].title()}, line {id % lines_per_page + 1}"
 }
 
-pub fn Parish.new(seed: Int) -> Parish {
-  var rng = random.new(seed)
-  var parish = Parish { pages: [], lines: [] }
-  for position in 0..page_count {
-    page = invent_page(position, edit rng)
-    for date in invent_dates(edit rng) {
-      parish.lines.push(invent_line(page.book, date, page.condition.smudge_chance, edit rng))
-    }
+// A parish's pages are always invented in this order, so each reads the same whichever others are
+// indexed. Saved projects rely on the first two runs.
+const runs: List<(Book, Int, Int)> = [
+  (:births, 0, 40),
+  (:marriages, 0, 20),
+  (:births, 40, most_pages),
+  (:marriages, 20, most_pages),
+]
 
-    parish.pages.push(page)
+pub fn Parish.new(seed: Int, wanted: Pages = Pages {}) -> Parish {
+  var rng = random.new(seed)
+  var written = List<(Page, List<Line>)>()
+  for (book, from, to) in runs {
+    if written.size == wanted.births + wanted.marriages { break }
+    for offset in from..to {
+      page = invent_page(book, offset, edit rng)
+      var lines = List<Line>()
+      for date in invent_dates(edit rng) {
+        lines.push(invent_line(book, date, page.condition.smudge_chance, edit rng))
+      }
+
+      if offset < wanted.in_book(book) { written.push((page, lines)) }
+    }
   }
 
-  parish
+  written.sort_by(((page, _)) => Int(page.book))
+  Parish { pages: written.map(it => it.0), lines: written.flat_map(it => it.1) }
 }
 
 // A birth whose answer the coordinator knows. It's always smudged, since an easy one would show
@@ -74,13 +99,7 @@ pub fn invent_test(edit rng: Rng) -> Line {
 }
 
 // It's a small parish, so each page holds a year.
-fn invent_page(position: Int, edit rng: Rng) -> Page {
-  (book, offset) = if position < birth_pages {
-    (Book.births, position)
-  } else {
-    (Book.marriages, position - birth_pages)
-  }
-
+fn invent_page(book: Book, offset: Int, edit rng: Rng) -> Page {
   conditions: [Condition] = [:clear, :clear, :worn, :worn, :damp]
   condition = conditions[rng.below(conditions.size)]
   Page { book, number: offset + 1, year: first_year + offset, condition }

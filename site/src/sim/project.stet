@@ -5,7 +5,8 @@ import ../rules/entry { Kind, VolunteerId }
 import ../rules/index { EntryId, Index, adds_no_answer, keeps_the_record, stands_without }
 import ../rules/routing { Need, Options }
 import ../rules/transcript { Transcript, agree, field_count }
-import ./parish { Line, Parish, all_entries, entry_count }
+import ./figures { Figures }
+import ./parish { Line, Parish }
 import ./policy { Policy }
 import ./volunteer { Volunteer, invent_team }
 
@@ -61,7 +62,7 @@ pub type Project {
   pub referrals: Map<EntryId, Kind> = Map(),
   pub journal: List<Note> = [],
 }
-  claim @index.entries.size == entry_count and @index.strictness == @policy.strictness
+  claim @index.strictness == @policy.strictness
   claim every position, member in @team { member.id == position }
   // Those who may rule are the volunteers whom the page shows as experts.
   claim every id: VolunteerId {
@@ -69,7 +70,8 @@ pub type Project {
   }
   claim every method { keeps_the_record(old @index, @index) }
 
-pub fn Project.new(seed: Int) -> Project {
+pub fn Project.new(seed: Int, figures: Figures = Figures {}) -> Project {
+  claim result.entry_count() == figures.pages.entry_count()
   claim every entry in result.index.entries { entry.answers.is_empty() }
   claim result.index.recalled.is_empty()
 
@@ -77,13 +79,17 @@ pub fn Project.new(seed: Int) -> Project {
   team = invent_team(edit rng)
   experts = team.filter(it => it.is_expert()).map(it => it.id)
   Project {
-    parish: Frozen.of(Parish(seed)),
-    index: Index(entry_count, experts, Policy {}.strictness),
+    parish: Frozen.of(Parish(seed, wanted: figures.pages)),
+    index: Index(figures.pages.entry_count(), experts, Policy {}.strictness),
     desks: List.filled(team.size, Desk {}),
     team,
     luck: seed,
   }
 }
+
+pub fn Project.entry_count(self) -> Size { @index.entries.size }
+
+pub fn Project.all_entries(self) -> List<EntryId> { List.filled_by(@entry_count(), id => id) }
 
 pub fn Project.note(edit self, event: Event) { @journal.push(Note { day: @day, event }) }
 
@@ -96,7 +102,7 @@ pub fn Project.has_lone_expert(self) -> Bool {
 // What each entry is waiting for.
 pub fn Project.needs(self) -> List<Need> {
   readers = @readers()
-  List.filled_by(entry_count, id => @need_given(id, readers, @referrals.get(id)))
+  List.filled_by(@entry_count(), id => @need_given(id, readers, @referrals.get(id)))
 }
 
 pub fn Project.need_of(self, id: EntryId) -> Need {
@@ -163,7 +169,7 @@ fn Project.readers(self) -> List<VolunteerId> {
 pub proof fn routing_is_blind(a: Project, b: Project, id: EntryId, reader: VolunteerId) {
   require identical(a.index, b.index) and identical(a.team, b.team) and identical(a.desks, b.desks)
   require a.policy == b.policy and identical(a.referrals, b.referrals)
-  require 0 <= id < entry_count
+  require 0 <= id < a.entry_count()
   claim if a.need_of(id) returns first {
     if b.need_of(id) returns second { first == second }
   }
@@ -197,7 +203,7 @@ pub fn Project.can_be_checked(self, id: EntryId) -> Bool {
 pub fn Project.spot_checks_due(self) -> Int {
   if @policy.spot_check_percent == 0 { return 0 }
   made = @team.sum(it => if @is_recalled(it.id) { 0 } else { @desks[it.id].spot_checks })
-  unchecked = all_entries().count(id => @can_be_checked(id))
+  unchecked = @all_entries().count(id => @can_be_checked(id))
   ((made + unchecked) * @policy.spot_check_percent / 100 - made).clamp(0, unchecked)
 }
 
@@ -220,14 +226,14 @@ pub fn Project.outcome(self) -> Outcome {
 
   has_work_left = @has_work_left()
   if has_work_left and @day < last_day { return :under_way }
-  if @index.published_count() == entry_count { return :finished }
+  if @index.published_count() == @entry_count() { return :finished }
   if has_work_left { :out_of_time } else { :stuck }
 }
 
 // This is asked on every day of every rehearsal, and the work that's left is mostly at the back.
 fn Project.has_work_left(self) -> Bool {
   readers = @readers()
-  for id in reverse 0..entry_count {
+  for id in reverse 0..@entry_count() {
     if @need_given(id, readers, @referrals.get(id)) is :reader | :expert { return true }
   }
 
@@ -242,7 +248,7 @@ pub fn Project.is_wrong(self, id: EntryId) -> Bool {
   @index.entries[id].published_texts().any(text => not is_right(text, @parish.lines[id].truth))
 }
 
-pub fn Project.wrong_count(self) -> Int { all_entries().count(id => @is_wrong(id)) }
+pub fn Project.wrong_count(self) -> Int { @all_entries().count(id => @is_wrong(id)) }
 
 // Whether the entry is published and right, but has a field that none of its published texts spells
 // as the book does. No real coordinator could know this either.
@@ -263,7 +269,7 @@ pub fn Project.has_lost_spelling(self, id: EntryId) -> Bool {
 }
 
 pub fn Project.lost_spelling_count(self) -> Int {
-  all_entries().count(id => @has_lost_spelling(id))
+  @all_entries().count(id => @has_lost_spelling(id))
 }
 
 pub fn Project.record(edit self, id: EntryId, author: VolunteerId, kind: Kind, text: Transcript) {
@@ -284,7 +290,7 @@ pub fn Project.recall(edit self, volunteer: VolunteerId) {
     @index.recalled.has(other) == (other == volunteer or old @index.recalled.has(other))
   }
 
-  claim every id in 0..entry_count {
+  claim every id in 0..@entry_count() {
     @index.entries[id].is_published() == stands_without(old @index.entries[id], volunteer)
   }
 

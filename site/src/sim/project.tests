@@ -1,6 +1,6 @@
 test "an entry is wrong if what's published misreads the book, but not if it modernizes it" {
   var project = Project(1)
-  id = all_entries().find_where(it => project.parish.lines[it].truth[4] == "Qvarntorp")
+  id = project.all_entries().find_where(it => project.parish.lines[it].truth[4] == "Qvarntorp")
     else panic("somebody lives there")
   var modern = copy project.parish.lines[id].truth, misread = copy modern
   modern[4] = "Kvarntorp"
@@ -20,7 +20,7 @@ test "an entry is wrong if what's published misreads the book, but not if it mod
 
 test "a spelling is lost only if no published text has it, in an entry that's right" {
   var project = Project(1)
-  id = all_entries().find_where(it => project.parish.lines[it].truth[4] == "Qvarntorp")
+  id = project.all_entries().find_where(it => project.parish.lines[it].truth[4] == "Qvarntorp")
     else panic("somebody lives there")
   truth = copy project.parish.lines[id].truth
   var modern = copy truth

@@ -6,7 +6,7 @@ import ../rules/entry { Entry }
 import ../rules/index { EntryId }
 import ../rules/spelling { known_spellings }
 import ../rules/transcript { field_count }
-import ./parish { all_entries, entry_count, page_of }
+import ./parish { page_of }
 import ./project { Project }
 
 // Where the two readers spelled a name differently, both spellings are given. `variants` is only
@@ -25,17 +25,17 @@ pub data Record {
 pub Record is fields.Fields
 
 pub fn records_of(project: Project) -> List<Record> {
-  claim every id in 0..entry_count {
+  claim every id in 0..project.entry_count() {
     (any record in result { record.id == id }) == project.index.entries[id].is_published()
   }
 
   claim every record in result {
-    0 <= record.id < entry_count and is_faithful(record, project)
+    0 <= record.id < project.entry_count() and is_faithful(record, project)
   }
 
   claim every at in 1..result.size { result[at - 1].id < result[at].id }
 
-  all_entries().filter_map(id => record_of(project, id))
+  project.all_entries().filter_map(id => record_of(project, id))
 }
 
 // The record gives its entry's page, basis and every field, as they were written.

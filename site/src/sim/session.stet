@@ -4,7 +4,6 @@ import json { Json }
 
 import ../rules/entry { Kind, VolunteerId }
 import ../rules/index { adds_no_answer, keeps_the_record, stands_without }
-import ./parish { entry_count }
 import ./policy { Policy }
 import ./project { Project, last_day }
 import ./volunteer { team_size }
@@ -18,7 +17,7 @@ pub const max_seed = 999_999
 pub type Seed = Int where 1 <= it <= max_seed
 pub type Day = Int where 0 <= it <= last_day
 pub type TeamMember = Int where 0 <= it < team_size
-pub type KnownEntry = Int where 0 <= it < entry_count
+pub type KnownEntry = Int where 0 <= it < 720
 
 pub type Decision =
   | set_policy(policy: Policy)
@@ -115,8 +114,8 @@ pub fn Session.now(self) -> Snapshot { @history[@history.size - 1] }
 
 // The day since which every entry has been published, if they all are.
 pub fn Session.all_published_since(self) -> Int? {
-  if @now().published < entry_count { return none }
-  1 + try @history.find_last_where(day => day.published < entry_count)
+  if @now().published < @project.entry_count() { return none }
+  1 + try @history.find_last_where(day => day.published < @project.entry_count())
 }
 
 pub fn Session.recall_days(self) -> List<Int> {

@@ -81,7 +81,7 @@ test "whatever is decided, a project with a few volunteers left gets finished" (
   set_time_limit(120s)
   var project = play(seed, steps).project
   work_to_the_end(edit project)
-  expect project.outcome() == :finished and project.index.published_count() == entry_count
+  expect project.outcome() == :finished and project.index.published_count() == 720
 }
 
 test "a run of policies on one day is saved as its last" {
@@ -102,7 +102,7 @@ test "the clock stops at the finish, and a recall starts it again" {
   expect session.project.outcome() == :finished and session.history.size == finish + 1
   reopened = session.project.index.resting_on(0).size
   session.decide(:recall(0))
-  expect reopened > 0 and session.now().published == entry_count - reopened
+  expect reopened > 0 and session.now().published == 720 - reopened
   session.advance(3)
   expect session.project.day == finish + 3
 }

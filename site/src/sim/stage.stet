@@ -1,7 +1,6 @@
 // Where each entry has got to, as the coordinator sees it.
 import ../rules/entry { Entry }
 import ../rules/routing { Need }
-import ./parish { all_entries }
 import ./project { Project }
 
 pub table Stage | label: Str {
@@ -16,7 +15,7 @@ pub table Stage | label: Str {
 
 pub fn stages_of(project: Project) -> List<Stage> {
   needs = project.needs()
-  all_entries().map(id => stage_of(project.index.entries[id], needs[id]))
+  project.all_entries().map(id => stage_of(project.index.entries[id], needs[id]))
 }
 
 fn stage_of(entry: Entry, need: Need) -> Stage {

@@ -6,9 +6,7 @@ import ../rules/index { EntryId, keeps_the_record }
 import ../rules/transcript { Transcript }
 import ./evidence
 import ./misreading { Eye }
-import ./parish {
-  Line, all_entries, entries_on, entry_count, invent_test, lines_per_page, page_count,
-}
+import ./parish { Line, entries_on, invent_test, lines_per_page }
 import ./project { Project, Sheet, TestResult, is_right }
 import ./volunteer { team_size }
 
@@ -24,7 +22,7 @@ pub spec fn only_adds_own_work(before: Project, after: Project) -> Bool {
     and after.policy == before.policy
     and after.index.recalled == before.index.recalled
     and keeps_the_record(before.index, after.index)
-    and every id in 0..entry_count {
+    and every id in 0..before.entry_count() {
       (earlier, later) = (before.index.entries[id], after.index.entries[id])
       (later.is_published() or not earlier.is_published())
         and every at in earlier.answers.size..later.answers.size {
@@ -85,7 +83,7 @@ pub proof fn no_two_answers_share_a_stream(
   b_id: EntryId,
 ) {
   require 0 <= a < team_size and 0 <= b < team_size
-  require 0 <= a_id < entry_count and 0 <= b_id < entry_count
+  require 0 <= a_id and 0 <= b_id
   claim (stream_of_answer(a, a_id) == stream_of_answer(b, b_id)) == (a == b and a_id == b_id)
 }
 
@@ -129,7 +127,8 @@ fn take_tests(edit project: Project, reader: VolunteerId, edit effort: Int) {
   claim only_adds_own_work(old project, project)
 
   while effort > 0 and project.desks[reader].tests_waiting > 0 {
-    var rng = chance_of_answer(project.luck, reader, entry_count + project.desks[reader].tests.size)
+    past_the_books = project.entry_count() + project.desks[reader].tests.size
+    var rng = chance_of_answer(project.luck, reader, past_the_books)
     line = invent_test(edit rng)
     typed = project.team[reader].eye.read(line, edit rng)
     is_passed = is_right(typed, line.truth)
@@ -181,7 +180,7 @@ fn next_sheet(project: Project, reader: VolunteerId) -> Sheet? {
   }
 
   if project.team[reader].is_expert() and not project.policy.experts_read { return none }
-  for page in 0..page_count {
+  for page in 0..project.parish.pages.size {
     entries = entries_on(page).filter(id => can_lend(project, id, reader))
     if not entries.is_empty() { return Sheet { page, entries, last_touched: project.day } }
   }
@@ -251,7 +250,7 @@ fn make_spot_checks(edit project: Project, expert: VolunteerId, edit effort: Int
 }
 
 fn spot_check_order(project: Project, expert: VolunteerId) -> List<EntryId> {
-  var order = all_entries().filter(id => {
+  var order = project.all_entries().filter(id => {
     project.index.entries[id].verdict is :agreed(_, _) and may_rule(project, expert, id)
   })
 

@@ -1,4 +1,6 @@
 import ../rules/routing { Route }
+import ./figures { Figures }
+import ./parish { Pages }
 import ./policy { Policy }
 
 fn finished_with(policy: Policy, seed: Int = 1) -> Project {
@@ -16,6 +18,15 @@ test "left alone, the volunteers publish every entry, and get a few wrong" {
   project = finished_with(Policy {})
   expect project.outcome() == :finished and project.index.published_count() == 720
   expect 0 < project.wrong_count() < 72
+}
+
+test "books of any size get finished, and nothing past their end is read" {
+  set_time_limit(120s)
+  (births, marriages) = each((1, 0), (0, 1), (0, 25), (80, 80))
+  var project = Project(1, figures: Figures { pages: Pages { births, marriages } })
+  work_to_the_end(edit project)
+  expect project.outcome() == :finished
+  expect project.index.published_count() == 12 * (births + marriages) == project.parish.lines.size
 }
 
 test "nobody is asked for a reading that isn't needed" {
@@ -51,7 +62,8 @@ test "a page counts only once its last line has been read" {
   read_pages(edit project, 0, 11)
   expect project.index.entries.all(entry => entry.answers.is_empty())
   read_pages(edit project, 0, 1)
-  expect all_entries().filter(id => project.index.entries[id].has_answer_from(0)) == entries_on(0)
+  expect project.all_entries().filter(id => project.index.entries[id].has_answer_from(0))
+    == entries_on(0)
 }
 
 test "a recalled reader does no more, and others make up for their work" {
@@ -174,7 +186,9 @@ test "two readers with the same eye slip on the same line no more often than cha
   }
 
   slips = [0, 1].map(
-    reader => all_entries().filter(id => own_reading(line, eye, 1, reader, id) != line.truth)
+    reader => Project(1)
+      .all_entries()
+      .filter(id => own_reading(line, eye, 1, reader, id) != line.truth)
   )
 
   // Each gets 18% of the lines wrong, which is 133 of them, and so both get about 25 wrong.
@@ -228,7 +242,7 @@ test "however small the team, an expert is kept back on every day, and it's neve
   for volunteer in readers..team_size - experts { project.recall(volunteer) }
 
   while project.outcome() == :under_way {
-    project.referrals[project.day % entry_count] = :reading
+    project.referrals[project.day % 720] = :reading
     work_a_day(edit project)
     expect_an_expert_kept_back(project)
     expect_no_wait_in_vain(project)

@@ -1,7 +1,6 @@
 import test_tabs { BrowserTab, css, wait }
 
 import ../rules/spelling { modernized }
-import ../sim/parish { all_entries }
 import ../sim/session { Dated, Session, Story }
 import ../sim/stage { stages_of }
 import ../sim/stories { with_only }
@@ -89,7 +88,8 @@ test "a ruling and a recalled reading are shown as they were spelled" {
 
 test "an entry is said to be wrong, and shown as the book has it, only while the truth is shown" {
   project = Session(Story {}).project
-  id = all_entries().first_where(it => project.is_wrong(it)) else panic("the first parish has one")
+  id = project.all_entries().first_where(it => project.is_wrong(it))
+    else panic("the first parish has one")
   tab = open_story()
   open_entry(tab, id, :agreed)
   expect not tab.has_text(css(".verdict"), "wrong") and tab.count(css("dialog .truth")) == 0

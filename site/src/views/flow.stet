@@ -20,7 +20,7 @@ view Step(title: Str, stages: [Stage]) {
     <h3 class="eyebrow">{title}</h3>
     for stage in stages {
       <p class="count stage-{stage.name}">
-        <b>"{console.stages.count(it => it == stage)}"</b>
+        <b>"{console.stages.count(it => it == stage).with_commas()}"</b>
         " {stage.label}"
       </p>
     }

@@ -3,7 +3,6 @@ import ../console
 import ../outlook
 import ../sim/calendar { day_text, goal_day, goal_error_percent }
 import ../sim/forecast { Finish }
-import ../sim/parish { entry_count }
 import ../sim/session { Session }
 import ./trend { Trend, TrendChart }
 
@@ -18,6 +17,9 @@ pub view Gauges() {
 }
 
 view FinishGauge(finish: Finish?, before: Finish?) {
+  live published = console.session.now().published
+  live entry_count = console.session.project.entry_count()
+
   <section class="panel gauge" id="finish" aria-labelledby="finish-title">
     <div class="reading">
       <h2 class="eyebrow" id="finish-title">"Finish date"</h2>
@@ -33,7 +35,9 @@ view FinishGauge(finish: Finish?, before: Finish?) {
       if outlook.latest?.forecast.warning(console.outcome) is some(odds) {
         <p class="status warning odds" class.stale={outlook.is_behind}>{odds}</p>
       }
-      <p class="detail">"{console.session.now().published} of {entry_count} entries published"</p>
+      <p class="detail">
+        "{@published.with_commas()} of {@entry_count.with_commas()} entries published"
+      </p>
       if finish is some(found) {
         <p
           class="status"
@@ -64,7 +68,7 @@ view ErrorGauge(finish: Finish?, before: Finish?) {
       <p class="figure">
         if @now.error_percent() is some(rate) { {percent_text(rate)} } else { "–" }
       </p>
-      <p class="detail">"{@now.wrong} of {@now.published} published are wrong"</p>
+      <p class="detail">"{@now.wrong} of {@now.published.with_commas()} published are wrong"</p>
       if @lost > 0 {
         <p class="muted lost">
           "{@lost.with_noun("more has", "more have")} lost the book's spelling"
@@ -94,10 +98,11 @@ view ErrorGauge(finish: Finish?, before: Finish?) {
 }
 
 fn progress_trend(session: Session, finish: Finish?) -> Trend {
+  entry_count = session.project.entry_count()
   Trend {
     values: session.history.map(day => some(F64(day.published))),
     top: F64(entry_count),
-    top_label: "{entry_count}",
+    top_label: entry_count.with_commas(),
     finish,
     final_value: F64(entry_count),
     recall_days: session.recall_days(),
@@ -105,14 +110,13 @@ fn progress_trend(session: Session, finish: Finish?) -> Trend {
 }
 
 // One mistake among the first few entries would dwarf the rest of the line, so it starts later.
+// In the smallest books, it starts halfway.
 const fewest_to_chart = 48
 
 fn error_trend(session: Session, finish: Finish?) -> Trend {
-  values = session.history.map(day => if day.published < fewest_to_chart {
-    none
-  } else {
-    day.error_percent()
-  })
+  fewest = min(fewest_to_chart, session.project.entry_count() / 2)
+  values =
+    session.history.map(day => if day.published < fewest { none } else { day.error_percent() })
 
   final_value = finish?.error_percent else 0.0
   highest = max(values.filter_map(it => it).max() else 0.0, final_value)

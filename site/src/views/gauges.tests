@@ -1,6 +1,5 @@
 import test_tabs { css }
 
-import ../sim/parish { all_entries }
 import ../sim/project { last_day }
 import ../sim/session { Dated, Session, Story }
 import ../sim/stories { with_only }
@@ -57,7 +56,7 @@ test "recalling Leif Sandell leaves one lost spelling" {
   expect open_story(story: story).texts(css("#errors :is(.detail, .lost)"))
     == ["7 of 168 published are wrong", "1 more has lost the book's spelling"]
   project = Session(story).project
-  lost = all_entries().filter(id => project.has_lost_spelling(id))
+  lost = project.all_entries().filter(id => project.has_lost_spelling(id))
   expect lost.map(id => project.parish.title_of(id)) == ["Births 1815, line 11"]
 }
 

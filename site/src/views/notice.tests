@@ -89,5 +89,7 @@ test "starting over asks first, if there's work to lose" {
   expect saved_story(tab).seed != 1 and tab.texts(css(".today")) == ["1 March"]
 }
 
-expect is_won(144, 14) and not is_won(145, 14) and not is_won(144, 15)
-expect headline(145, 14).starts_with("Accurate") and headline(144, 15).starts_with("On time")
+expect is_won(144, 14, 720) and not is_won(145, 14, 720) and not is_won(144, 15, 720)
+
+expect headline(145, 14, 720).starts_with("Accurate")
+  and headline(144, 15, 720).starts_with("On time")

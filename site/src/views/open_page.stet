@@ -3,14 +3,14 @@ import icons { Icon }
 
 import ../console
 import ../lens
-import ../sim/parish { entries_on, lines_per_page, page_count }
+import ../sim/parish { entries_on, lines_per_page }
 import ./handwriting { WrittenLine, WrittenTitle, column_edges }
 
 pub view OpenPage() {
   live parish = console.session.project.parish
-  live page = @parish.pages[lens.page]
-  live holders =
-    console.session.project.holders_of(lens.page).map(id => console.session.project.team[id].name)
+  live page = @parish.pages[console.open_page]
+  live holders = console.session.project.holders_of(console.open_page)
+    .map(id => console.session.project.team[id].name)
 
   <section class="open-page" aria-label="The open page">
     <header>
@@ -22,16 +22,16 @@ pub view OpenPage() {
       <button
         class="icon ghost small"
         aria-label="Previous page"
-        disabled={lens.page == 0}
-        on.click={lens.turn_to(lens.page - 1)}
+        disabled={console.open_page == 0}
+        on.click={lens.turn_to(console.open_page - 1)}
       >
         <Icon name={icons.chevron_left}/>
       </button>
       <button
         class="icon ghost small"
         aria-label="Next page"
-        disabled={lens.page == page_count - 1}
-        on.click={lens.turn_to(lens.page + 1)}
+        disabled={console.open_page == @parish.pages.size - 1}
+        on.click={lens.turn_to(console.open_page + 1)}
       >
         <Icon name={icons.chevron_right}/>
       </button>
@@ -44,7 +44,7 @@ pub view OpenPage() {
             <span style.left="{column_edges(@page.book)[field] / 8.4 + 1.0}%">{heading}</span>
           }
         </div>
-        for id in entries_on(lens.page) {
+        for id in entries_on(console.open_page) {
           stage = console.stages[id]
           is_wrong = lens.shows_truth and console.session.project.is_wrong(id)
           <button

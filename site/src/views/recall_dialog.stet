@@ -44,9 +44,9 @@ pub view RecallDialog(volunteer: VolunteerId) {
       "This can't be undone."
     </p>
     <dl class="effects">
-      <div><dt>"Answers withdrawn"</dt><dd>"{@touched.size}"</dd></div>
-      <div><dt>"Entries reopened"</dt><dd class="danger">"{@reopened}"</dd></div>
-      <div><dt>"Stay published on others' work"</dt><dd>"{@kept}"</dd></div>
+      <div><dt>"Answers withdrawn"</dt><dd>"{@touched.size.with_commas()}"</dd></div>
+      <div><dt>"Entries reopened"</dt><dd class="danger">"{@reopened.with_commas()}"</dd></div>
+      <div><dt>"Stay published on others' work"</dt><dd>"{@kept.with_commas()}"</dd></div>
     </dl>
     <div class="forecasts">
       <p>

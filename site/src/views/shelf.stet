@@ -1,4 +1,4 @@
-// Every page of both books, with a stroke for each entry in the color of its stage.
+// Every page of each book, with a stroke for each entry in the color of its stage.
 import ../console
 import ../lens
 import ../sim/parish { Book, entries_on, lines_per_page }
@@ -8,6 +8,7 @@ pub view Shelf() {
 
   <div class="shelf">
     for book in Book.all {
+      if @pages.all(page => page.book != book) { continue }
       <section aria-label={book.title}>
         <h3 class="eyebrow">{book.title}</h3>
         <div class="pages">
@@ -32,7 +33,7 @@ view Leaf(position: Int, title: Str) {
   <button
     class="plain leaf"
     aria-label={title}
-    aria-pressed={lens.page == position}
+    aria-pressed={console.open_page == position}
     data-tip="{title}: {@published} of {lines_per_page} published"
     on.click={lens.turn_to(position)}
   >
