@@ -1,6 +1,4 @@
 // The state of the project on one day, and what can be worked out from it.
-import random
-
 import ../rules/entry { Kind, VolunteerId }
 import ../rules/index { EntryId, Index, adds_no_answer, keeps_the_record, stands_without }
 import ../rules/routing { Need, Options }
@@ -8,7 +6,7 @@ import ../rules/transcript { Transcript, agree, field_count }
 import ./figures { Figures }
 import ./parish { Line, Parish }
 import ./policy { Policy }
-import ./volunteer { Volunteer, invent_team }
+import ./volunteer { Volunteer, starting_team }
 
 // The parish gives up after three years.
 pub const last_day = 1095
@@ -63,7 +61,13 @@ pub type Project {
   pub journal: List<Note> = [],
 }
   claim @index.strictness == @policy.strictness
-  claim every position, member in @team { member.id == position }
+  claim every position, member in @team {
+    member.id == position and 0 <= member.place < member.role.most
+  }
+  // Nobody is on the team twice.
+  claim every a in @team {
+    every b in @team { a.id == b.id or a.role != b.role or a.place != b.place }
+  }
   // Those who may rule are the volunteers whom the page shows as experts.
   claim every id: VolunteerId {
     @index.experts.has(id) == any member in @team { member.id == id and member.is_expert() }
@@ -75,8 +79,7 @@ pub fn Project.new(seed: Int, figures: Figures = Figures {}) -> Project {
   claim every entry in result.index.entries { entry.answers.is_empty() }
   claim result.index.recalled.is_empty()
 
-  var rng = random.stream(seed, 1)
-  team = invent_team(edit rng)
+  team = starting_team(seed, figures.readers, figures.experts)
   experts = team.filter(it => it.is_expert()).map(it => it.id)
   Project {
     parish: Frozen.of(Parish(seed, wanted: figures.pages)),

@@ -6,7 +6,6 @@ import ../rules/entry { Kind, VolunteerId }
 import ../rules/index { adds_no_answer, keeps_the_record, stands_without }
 import ./policy { Policy }
 import ./project { Project, last_day }
-import ./volunteer { team_size }
 import ./workday { is_own_work, only_adds_own_work, work_a_day }
 
 // The coordinator takes over four weeks in, when there's already something to go on.
@@ -16,7 +15,7 @@ pub const max_seed = 999_999
 
 pub type Seed = Int where 1 <= it <= max_seed
 pub type Day = Int where 0 <= it <= last_day
-pub type TeamMember = Int where 0 <= it < team_size
+pub type TeamMember = Int where 0 <= it < 15
 pub type KnownEntry = Int where 0 <= it < 720
 
 pub type Decision =

@@ -2,12 +2,11 @@
 import ./plan { Plan }
 import ./policy { Policy }
 import ./session { Dated, Decision, Story, takeover_day }
-import ./volunteer { team_size }
 
 // The first parish, once this plan is adopted and everyone else is recalled.
 pub fn with_only(kept: [Int], plan: Plan = :settle_all) -> Story {
   var decisions: List<Decision> = [:set_policy(plan.applied_to(Policy {}))]
-  for volunteer in 0..team_size {
+  for volunteer in 0..15 {
     if not kept.has(volunteer) { decisions.push(:recall(volunteer)) }
   }
 

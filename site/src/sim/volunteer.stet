@@ -1,5 +1,5 @@
 // The volunteers. Their names are the same in every parish, but their skills are dealt afresh.
-import random { Rng }
+import random
 
 import ../rules/entry { VolunteerId }
 import ./misreading { Eye }
@@ -16,37 +16,88 @@ pub table Temperament | label: Str | slip_chance: F64 | pace: Int | turnout: F64
   expert     | "Seasoned"   | 0.0012 | 8 | 0.24 | 0.01
 }
 
-pub data Volunteer { key id: VolunteerId, name: Text, temperament: Temperament, eye: Eye }
+pub const most_readers = 30
+pub const most_experts = 6
 
-pub fn Volunteer.is_expert(self) -> Bool { @temperament == :expert }
+pub table Role | most: Int {
+  reader       | most_readers
+  expert       | most_experts
+}
 
-const reader_names: List<Text> = [
+// A parish has one line of readers and one of experts. `place` is how many are ahead of this one.
+pub data Volunteer {
+  key id: VolunteerId,
+  role: Role,
+  place: Int,
+  name: Text,
+  temperament: Temperament,
+  eye: Eye,
+}
+
+pub fn Volunteer.is_expert(self) -> Bool { @role == :expert }
+
+const reader_names: [Str; most_readers] = [
   "Astrid Lind", "Bengt Åkesson", "Cecilia Holm", "David Nyberg", "Elsa Sjögren", "Farid Rahimi",
   "Gunnel Ek", "Håkan Berg", "Ines Wallin", "Joakim Dahl", "Kerstin Öberg", "Leif Sandell",
+  "Maud Hedlund", "Nils Ahlgren", "Olga Petrén", "Pontus Rydell", "Rut Engström", "Samir Haddad",
+  "Tove Malmberg", "Urban Kvist", "Vera Nordin", "Wilhelm Stråle", "Ylva Boman", "Åke Jernberg",
+  "Aino Virtanen", "Bo Gyllander", "Dagny Isberg", "Emil Zetterlund", "Frida Tjäder", "Gösta Uggla",
 ]
 
-const expert_names: List<Text> = ["Margit Tegnér", "Ragnar Frisk", "Ulla Cederlund"]
+const expert_names: [Str; most_experts] = [
+  "Margit Tegnér", "Ragnar Frisk", "Ulla Cederlund", "Sixten Almqvist", "Hedvig Lagerberg",
+  "Torsten Wide",
+]
 
+// Each dozen readers in the line has this mix.
 const reader_temperaments: List<Temperament> = [
   :careful, :careful, :careful, :steady, :steady, :steady, :steady, :flighty, :flighty, :shaky,
   :unreliable, :unreliable,
 ]
 
-pub const team_size = reader_names.size + expert_names.size
+// Whoever stands at this place in the parish's line. Their id has no part in their name or skill.
+pub fn Volunteer.new(seed: Int, id: VolunteerId, role: Role, place: Int) -> Volunteer {
+  require 0 <= place < role.most
+  claim result.id == id and result.role == role and result.place == place
 
-// A volunteer's id is their position in the list. The readers come first.
-pub fn invent_team(edit rng: Rng) -> List<Volunteer> {
-  var temperaments = copy reader_temperaments
-  rng.shuffle(edit temperaments)
-  temperaments.grow_by(expert_names.size, :expert)
-
-  var team = List<Volunteer>()
-  for id, name in reader_names + expert_names {
-    temperament = temperaments[id]
-    modernizing_chance = if temperament == :expert { 0.0 } else { 0.4 * rng.float().pow(2.0) }
-    eye = Eye { slip_chance: temperament.slip_chance, modernizing_chance }
-    team.push(Volunteer { id, name, temperament, eye })
+  (name, (temperament, modernizing_chance)) = match role {
+    :reader => (reader_names[place], deal_readers(seed)[place])
+    :expert => (expert_names[place], (Temperament.expert, 0.0))
   }
 
-  team
+  eye = Eye { slip_chance: temperament.slip_chance, modernizing_chance }
+  Volunteer { id, role, place, name, temperament, eye }
+}
+
+// Each reader's temperament, and their chance of modernizing a spelling.
+fn deal_readers(seed: Int) -> List<(Temperament, F64)> {
+  var rng = random.stream(seed, 1)
+  var dealt = List<(Temperament, F64)>()
+  while dealt.size < most_readers {
+    var dozen = copy reader_temperaments
+    rng.shuffle(edit dozen)
+    for temperament in dozen { dealt.push((temperament, 0.4 * rng.float().pow(2.0))) }
+  }
+
+  dealt
+}
+
+// The heads of the two lines. A volunteer's id is their position here, and the readers come first.
+pub fn starting_team(seed: Int, readers: Size, experts: Size) -> List<Volunteer> {
+  List.filled_by(readers + experts, id => if id < readers {
+    Volunteer(seed, id, :reader, id)
+  } else {
+    Volunteer(seed, id, :expert, id - readers)
+  })
+}
+
+// The stream of chance that this volunteer has for one turn, which is a day or an answer. Saved
+// projects rely on the first fifteen people's, which leave no gaps, so the rest are below zero.
+pub fn Volunteer.stream(self, turn: Int) -> Int {
+  match @role {
+    :reader if @place < 12 => turn * 15 + @place
+    :expert if @place < 3 => turn * 15 + 12 + @place
+    :reader => -(turn * 36 + @place)
+    :expert => -(turn * 36 + most_readers + @place)
+  }
 }

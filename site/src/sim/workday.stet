@@ -5,10 +5,9 @@ import ../rules/entry { Kind, VolunteerId }
 import ../rules/index { EntryId, keeps_the_record }
 import ../rules/transcript { Transcript }
 import ./evidence
-import ./misreading { Eye }
 import ./parish { Line, entries_on, invent_test, lines_per_page }
 import ./project { Project, Sheet, TestResult, is_right }
-import ./volunteer { team_size }
+import ./volunteer { Volunteer }
 
 // Effort is counted in lines read. A ruling takes longer, since the expert looks things up.
 const ruling_effort = 4
@@ -39,14 +38,13 @@ pub spec fn is_own_work(
 ) -> Bool {
   0 <= id < project.parish.lines.size
     and 0 <= author < project.team.size
-    and text
-      == own_reading(project.parish.lines[id], project.team[author].eye, project.luck, author, id)
+    and text == own_reading(project.parish.lines[id], project.team[author], project.luck, id)
 }
 
 // Readings are independent because this is given nothing that anybody has answered.
-fn own_reading(line: Line, eye: Eye, luck: Int, author: VolunteerId, id: EntryId) -> Transcript {
+fn own_reading(line: Line, author: Volunteer, luck: Int, id: EntryId) -> Transcript {
   var rng = chance_of_answer(luck, author, id)
-  eye.read(line, edit rng)
+  author.eye.read(line, edit rng)
 }
 
 // The project has to be under way.
@@ -54,37 +52,47 @@ pub fn work_a_day(edit project: Project) {
   claim only_adds_own_work(old project, project)
 
   project.day += 1
-  for volunteer in 0..team_size {
+  for volunteer in working_order(project.team) {
     if project.is_recalled(volunteer) { continue }
     attend(edit project, volunteer)
     take_back_if_silent(edit project, volunteer)
   }
 }
 
+// The readers and then the experts, so it doesn't matter which of them joined first.
+fn working_order(team: [Volunteer]) -> List<VolunteerId> {
+  team.map(it => it.id).sorted_by(id => team[id].is_expert())
+}
+
 // Each day and each answer has a stream of chance to itself. So when the coordinator changes one
 // thing, the forecast moves because of that, and not because all the dice have been rolled again.
 fn chance_of_day(project: Project, volunteer: VolunteerId) -> random.Rng {
-  random.stream(project.luck, (2 * project.day + 1) * team_size + volunteer)
+  random.stream(project.luck, stream_of_day(project.team[volunteer], project.day))
 }
 
-fn chance_of_answer(luck: Int, volunteer: VolunteerId, id: EntryId) -> random.Rng {
+fn chance_of_answer(luck: Int, volunteer: Volunteer, id: EntryId) -> random.Rng {
   random.stream(luck, stream_of_answer(volunteer, id))
 }
 
-fn stream_of_answer(volunteer: VolunteerId, id: EntryId) -> Int {
-  (2 * id + 2) * team_size + volunteer
-}
+fn stream_of_day(volunteer: Volunteer, day: Int) -> Int { volunteer.stream(2 * day + 1) }
+
+fn stream_of_answer(volunteer: Volunteer, id: EntryId) -> Int { volunteer.stream(2 * id + 2) }
 
 // Two readers who shared their luck would slip together, and so confirm each other's mistakes.
-pub proof fn no_two_answers_share_a_stream(
+// Each of `x` and `y` stands for any entry, test or day.
+pub proof fn no_two_share_a_stream(
+  project: Project,
   a: VolunteerId,
-  a_id: EntryId,
+  x: Int,
   b: VolunteerId,
-  b_id: EntryId,
+  y: Int,
 ) {
-  require 0 <= a < team_size and 0 <= b < team_size
-  require 0 <= a_id and 0 <= b_id
-  claim (stream_of_answer(a, a_id) == stream_of_answer(b, b_id)) == (a == b and a_id == b_id)
+  require 0 <= a < project.team.size and 0 <= b < project.team.size and 0 <= x and 0 <= y
+
+  spec (first, second) = (project.team[a], project.team[b])
+  claim (stream_of_answer(first, x) == stream_of_answer(second, y)) == (a == b and x == y)
+  claim (stream_of_day(first, x) == stream_of_day(second, y)) == (a == b and x == y)
+  claim stream_of_day(first, x) != stream_of_answer(second, y)
 }
 
 fn attend(edit project: Project, volunteer: VolunteerId) {
@@ -128,7 +136,7 @@ fn take_tests(edit project: Project, reader: VolunteerId, edit effort: Int) {
 
   while effort > 0 and project.desks[reader].tests_waiting > 0 {
     past_the_books = project.entry_count() + project.desks[reader].tests.size
-    var rng = chance_of_answer(project.luck, reader, past_the_books)
+    var rng = chance_of_answer(project.luck, project.team[reader], past_the_books)
     line = invent_test(edit rng)
     typed = project.team[reader].eye.read(line, edit rng)
     is_passed = is_right(typed, line.truth)
@@ -283,7 +291,7 @@ fn may_rule(project: Project, expert: VolunteerId, id: EntryId) -> Bool {
 fn answer(edit project: Project, author: VolunteerId, id: EntryId, kind: Kind) {
   claim only_adds_own_work(old project, project)
 
-  text = own_reading(project.parish.lines[id], project.team[author].eye, project.luck, author, id)
+  text = own_reading(project.parish.lines[id], project.team[author], project.luck, id)
   project.record(id, author, kind, text) catch _ {
     panic("work is only given to someone who may do it")
   }

@@ -1,5 +1,6 @@
 import ../rules/routing { Route }
 import ./figures { Figures }
+import ./misreading { Eye }
 import ./parish { Pages }
 import ./policy { Policy }
 
@@ -79,7 +80,7 @@ test "a recalled reader does no more, and others make up for their work" {
 
 test "with one reader and no experts, the project is stuck and publishes nothing" {
   var project = Project(1)
-  for volunteer in 1..team_size { project.recall(volunteer) }
+  for volunteer in 1..project.team.size { project.recall(volunteer) }
 
   work_to_the_end(edit project)
   expect project.outcome() == :stuck and project.index.published_count() == 0
@@ -185,11 +186,11 @@ test "two readers with the same eye slip on the same line no more often than cha
     quirk: 0,
   }
 
-  slips = [0, 1].map(
-    reader => Project(1)
-      .all_entries()
-      .filter(id => own_reading(line, eye, 1, reader, id) != line.truth)
-  )
+  project = Project(1, figures: Figures { readers: 30 })
+  pair = each([0, 1], [0, 15], [12, 29], [12, 30]).map(id => Volunteer { ..project.team[id], eye })
+  slips = pair.map(reader => {
+    project.all_entries().filter(id => own_reading(line, reader, 1, id) != line.truth)
+  })
 
   // Each gets 18% of the lines wrong, which is 133 of them, and so both get about 25 wrong.
   expect slips.all(ids => 100 < ids.size < 170)
@@ -239,7 +240,7 @@ test "however small the team, an expert is kept back on every day, and it's neve
   (readers, experts) = (each(0..=3), each(1..=3))
   var project = Project(3 * readers + experts)
   project.set_policy(Policy { route: Route.all[each(0..Route.all.size)], experts_read: true })
-  for volunteer in readers..team_size - experts { project.recall(volunteer) }
+  for volunteer in readers..project.team.size - experts { project.recall(volunteer) }
 
   while project.outcome() == :under_way {
     project.referrals[project.day % 720] = :reading
