@@ -14,7 +14,7 @@ import ./views/recall_dialog { RecallDialog }
 import ./views/workbench { Workbench }
 
 // Starting over throws away every answer and decision, so the coordinator has to have agreed to it.
-claim before console.start(_) {
+claim before console.start(_, _) {
   dialog.confirm returned true or console.has_anything_to_lose() returned false
 }
 

@@ -3,6 +3,7 @@ import storage
 import widgets/toasts
 
 import ./lens
+import ./sim/figures { Figures }
 import ./sim/session { Decision, Seed, Session, Story }
 import ./sim/stage { stages_of }
 
@@ -11,7 +12,8 @@ pub table Speed | label: Str | day_length: Duration {
   fast          | "Fast"     | 120ms
 }
 
-live saved = storage.slot("story", Story {}, on.outside_change: follow_another_tab())
+live saved =
+  storage.slot("story", Story {}, from_text: Story.read, on.outside_change: follow_another_tab())
 
 pub var session = Session(@saved.value)
 pub var is_running = false
@@ -21,6 +23,8 @@ pub var speed = Speed.slow
 tested claim if @saved.found is some(story) { @session.is_saved_as(story) }
 
 pub live has_lost_the_save = @saved.is_unreadable and @session.story == Story {}
+pub live figures = @session.story.figures()
+pub live opening_day = @session.story.as_it_opened().day
 pub live outcome = @session.project.outcome()
 pub live stages = stages_of(@session.project)
 
@@ -60,11 +64,11 @@ pub fn decide(decision: Decision) -> ignorable Bool {
 
 pub fn has_anything_to_lose() -> Bool {
   @saved.read_again()
-  @session.story != Story { seed: @session.story.seed }
+  @session.story != @session.story.as_it_opened()
 }
 
-pub fn start(seed: Seed) {
-  @session = Session(Story { seed })
+pub fn start(seed: Seed, own_figures: Figures?) {
+  @session = Session(Story.opening(seed, own_figures))
   @saved.set(@session.story)
 }
 

@@ -10,7 +10,10 @@ pub data Outlook { story: Story, forecast: Forecast }
 
 pub fn Outlook.finish(self) -> Finish? { @forecast.finish }
 
-pub var latest: Outlook? = none
+var worked_out: Outlook? = none
+
+// An older forecast stays until the next has come, unless it would be judged by another's figures.
+pub live latest = if @worked_out?.story.figures() == console.figures { @worked_out } else { none }
 
 // The story as it was before today's decisions, which are measured against its forecast.
 live morning = console.session.story.before_todays_decisions()
@@ -54,7 +57,7 @@ task keep_up {
 
   loop {
     (story, project) = (console.session.story, console.session.project)
-    @latest = Outlook { story, forecast: await work_out(project) }
+    @worked_out = Outlook { story, forecast: await work_out(project) }
     if not @is_due { return }
   }
 }

@@ -1,15 +1,9 @@
-// The project's days as dates, and what the parish is hoping for.
+// The project's days as dates.
 import time
 
 const first_date = time.Date { year: 2027, month: 2, day: 1 }
 
-// The parish hopes to finish by Midsummer Eve, with no more than this share of the entries wrong.
-pub const goal_day = 144
-pub const goal_error_percent = 2
-
-pub fn is_accurate_enough(wrong: Int, entry_count: Int) -> Bool {
-  wrong * 100 <= goal_error_percent * entry_count
-}
+pub fn day_of(date: time.Date) -> Int { time.days_between(first_date, date) }
 
 pub fn date_of(day: Int) -> time.Date {
   first_date.plus_days(day) else panic("a project's days are within a few years of its start")
@@ -27,6 +21,5 @@ pub fn day_text(day: Int) -> Text {
   }
 }
 
-expect day_text(0) == "1 February" and day_text(goal_day) == "25 June"
+expect day_text(0) == "1 February" and day_text(144) == "25 June"
 expect day_text(365) == "1 February 2028"
-expect is_accurate_enough(14, 720) and not is_accurate_enough(15, 720)

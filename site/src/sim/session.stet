@@ -1,11 +1,14 @@
-// A project and how it got there. The simulation repeats exactly, so a seed and a list of the
-// coordinator's decisions are all that has to be saved.
+// A project and how it got there. The simulation repeats exactly, so a seed, the figures and a list
+// of the coordinator's decisions are all that has to be saved.
 import json { Json }
 
 import ../rules/entry { Kind, VolunteerId }
 import ../rules/index { adds_no_answer, keeps_the_record, stands_without }
+import ./figures { Figures }
+import ./parish { lines_per_page, most_pages }
 import ./policy { Policy }
 import ./project { Project, last_day }
+import ./volunteer { most_experts, most_readers }
 import ./workday { is_own_work, only_adds_own_work, work_a_day }
 
 // The coordinator takes over four weeks in, when there's already something to go on.
@@ -15,8 +18,8 @@ pub const max_seed = 999_999
 
 pub type Seed = Int where 1 <= it <= max_seed
 pub type Day = Int where 0 <= it <= last_day
-pub type TeamMember = Int where 0 <= it < 15
-pub type KnownEntry = Int where 0 <= it < 720
+pub type TeamMember = Int where 0 <= it < most_readers + most_experts
+pub type KnownEntry = Int where 0 <= it < 2 * most_pages * lines_per_page
 
 pub type Decision =
   | set_policy(policy: Policy)
@@ -26,8 +29,40 @@ pub type Decision =
 
 pub data Dated { day: Day, decision: Decision }
 
-pub data Story { seed: Seed = 1, day: Day = takeover_day, decisions: List<Dated> = [] }
+pub data Story {
+  seed: Seed = 1,
+  day: Day = takeover_day,
+  decisions: List<Dated> = [],
+  own_figures: Figures? = none,
+}
+
 pub Story is Json
+
+// A project that the parish has planned itself opens with nothing read.
+pub fn Story.opening(seed: Seed, own_figures: Figures?) -> Story {
+  Story { seed, own_figures, day: if own_figures is none { takeover_day } else { 0 } }
+}
+
+pub fn Story.as_it_opened(self) -> Story { Story.opening(@seed, @own_figures) }
+
+pub fn Story.figures(self) -> Figures { @own_figures else Figures {} }
+
+// A save can't be read if it names a volunteer or an entry that its project doesn't have.
+pub fn Story.read(text: Str) -> Story? {
+  story = try json.try_decode<Story>(text)
+  figures = story.figures()
+  for dated in story.decisions {
+    fits = match dated.decision {
+      :set_policy(_) => true
+      :plant_tests(volunteer) | :recall(volunteer) => volunteer < figures.readers + figures.experts
+      :refer(entry, _) => entry < figures.pages.entry_count()
+    }
+
+    if not fits { return none }
+  }
+
+  story
+}
 
 pub fn Story.before_todays_decisions(self) -> Story {
   Story { ..self, decisions: @decisions.filter(dated => dated.day < @day) }
@@ -68,9 +103,9 @@ pub fn Session.new(story: Story) -> Session {
   // Nor does it lose a decision. If the project now ends before one's date, it's made at the end.
   claim result.story.decisions.map(it => it.decision) == story.decisions.map(it => it.decision)
 
-  project = Project(story.seed)
+  project = Project(story.seed, figures: story.figures())
   var session = Session {
-    story: Story { seed: story.seed, day: 0 },
+    story: Story { ..story, day: 0, decisions: [] },
     history: [snapshot_of(project)],
     project,
   }

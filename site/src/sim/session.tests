@@ -1,4 +1,5 @@
 import ./calendar { day_text }
+import ./parish { Pages }
 import ./stories { with_only }
 import ./workday { work_to_the_end }
 
@@ -8,7 +9,17 @@ type Step = wait(Days) | decide(Decision)
 fn take_step(edit session: Session, step: Step) {
   match step {
     :wait(days) => session.advance(days)
-    :decide(decision) => session.decide(decision)
+    :decide(decision) => session.decide(fitted(decision, session.project))
+  }
+}
+
+// A generated decision may name a volunteer or an entry that only a larger project has.
+fn fitted(decision: Decision, project: Project) -> Decision {
+  match decision {
+    :set_policy(_) => decision
+    :plant_tests(volunteer) => :plant_tests(volunteer % project.team.size)
+    :recall(volunteer) => :recall(volunteer % project.team.size)
+    :refer(entry, to) => :refer(entry % project.entry_count(), to)
   }
 }
 
@@ -82,6 +93,18 @@ test "whatever is decided, a project with a few volunteers left gets finished" (
   var project = play(seed, steps).project
   work_to_the_end(edit project)
   expect project.outcome() == :finished and project.index.published_count() == 720
+}
+
+test "a save is read only if its project has the volunteers and the entries that it names" {
+  small = Story.opening(1, Figures { pages: Pages { births: 0, marriages: 25 }, readers: 5 })
+  (story, team_size, entry_count) = each((Story {}, 15, 720), (small, 8, 300))
+  for past in [0, 1] {
+    (volunteer, entry) = (team_size - 1 + past, entry_count - 1 + past)
+    for decision in [Decision.recall(volunteer), :plant_tests(volunteer), :refer(entry, :ruling)] {
+      saved = Story { ..story, decisions: [Dated { day: story.day, decision }] }
+      expect Story.read(json.encode(saved)) == if past == 0 { some(saved) } else { none }
+    }
+  }
 }
 
 test "a run of policies on one day is saved as its last" {

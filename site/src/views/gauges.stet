@@ -1,7 +1,8 @@
 // The two figures that the coordinator is steering by.
 import ../console
 import ../outlook
-import ../sim/calendar { day_text, goal_day, goal_error_percent }
+import ../sim/calendar { day_text }
+import ../sim/figures { Figures }
 import ../sim/forecast { Finish }
 import ../sim/session { Session }
 import ./trend { Trend, TrendChart }
@@ -39,12 +40,9 @@ view FinishGauge(finish: Finish?, before: Finish?) {
         "{@published.with_commas()} of {@entry_count.with_commas()} entries published"
       </p>
       if finish is some(found) {
-        <p
-          class="status"
-          class.success={found.likeliest <= goal_day}
-          class.warning={found.likeliest > goal_day}
-        >
-          {against_midsummer(found.likeliest)}
+        is_on_time = console.figures.is_on_time(found.likeliest)
+        <p class="status" class.success={is_on_time} class.warning={not is_on_time}>
+          {against_deadline(found.likeliest, console.figures)}
         </p>
         if before is some(was) and date_shift(found.likeliest - was.likeliest) is some(shift) {
           <Shift text={shift} is_better={found.likeliest < was.likeliest}/>
@@ -75,14 +73,14 @@ view ErrorGauge(finish: Finish?, before: Finish?) {
         </p>
       }
       if finish is some(found) {
-        is_on_target = found.error_percent <= F64(goal_error_percent)
+        is_on_target = console.figures.is_on_target(found.error_percent)
         <p
           class="status"
           class.success={is_on_target}
           class.warning={not is_on_target}
           class.stale={outlook.is_behind}
         >
-          "{percent_text(found.error_percent)} at the finish, goal {goal_error_percent}%"
+          "{percent_text(found.error_percent)} at the finish, goal {console.figures.goal_text()}%"
         </p>
         if before is some(was)
             and error_shift(found.error_percent - was.error_percent) is some(shift) {
@@ -105,6 +103,7 @@ fn progress_trend(session: Session, finish: Finish?) -> Trend {
     top_label: entry_count.with_commas(),
     finish,
     final_value: F64(entry_count),
+    figures: session.story.figures(),
     recall_days: session.recall_days(),
   }
 }
@@ -120,14 +119,16 @@ fn error_trend(session: Session, finish: Finish?) -> Trend {
 
   final_value = finish?.error_percent else 0.0
   highest = max(values.filter_map(it => it).max() else 0.0, final_value)
-  top = max(highest.ceil(), 4.0)
+  figures = session.story.figures()
+  top = max(highest, figures.goal_percent() + 2.0).ceil()
   Trend {
     values,
     top,
     top_label: "{top.to_fixed(0)}%",
     finish,
     final_value,
-    goal: F64(goal_error_percent),
+    figures,
+    goal: figures.goal_percent(),
     recall_days: session.recall_days(),
   }
 }
@@ -148,15 +149,19 @@ fn error_shift(points: F64) -> Text? {
 
 pub fn percent_text(percent: F64) -> Text { "{percent.to_fixed(1)}%" }
 
-pub fn against_midsummer(day: Int) -> Text {
-  if day == goal_day { return "On Midsummer Eve" }
-  side = if day < goal_day { "before" } else { "after" }
-  "{(day - goal_day).abs().with_noun("day", "days")} {side} Midsummer"
+fn against_deadline(day: Int, figures: Figures) -> Text {
+  late = day - figures.deadline_day()
+  if late == 0 {
+    return if figures.is_due_at_midsummer() { "On Midsummer Eve" } else { "On the deadline" }
+  }
+
+  side = if late < 0 { "before" } else { "after" }
+  "{late.abs().with_noun("day", "days")} {side} {figures.deadline_name()}"
 }
 
-expect against_midsummer(143) == "1 day before Midsummer"
-expect against_midsummer(144) == "On Midsummer Eve"
-expect against_midsummer(150) == "6 days after Midsummer"
+expect against_deadline(143, Figures {}) == "1 day before Midsummer"
+expect against_deadline(144, Figures {}) == "On Midsummer Eve"
+expect against_deadline(150, Figures {}) == "6 days after Midsummer"
 
 expect date_shift(0) is none
   and date_shift(-1) == "1 day sooner"

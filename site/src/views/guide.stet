@@ -1,9 +1,12 @@
+import ../console
+import ../sim/parish { Book }
+import ../sim/project { Project }
 import ./modal { Modal }
 
 pub view Guide() {
   <Modal title="How it works" is_narrow={true}>
     <p>
-      "Twelve readers and three experts are indexing two old church books. Every line goes to two "
+      "{introduction(console.session.project)} Every line goes to two "
       "readers, who can't see each other's work. Their answers are compared field by field, and a "
       "dispute goes on to another reader or to an expert."
     </p>
@@ -27,4 +30,22 @@ pub view Guide() {
       <li>"Under " <b>"Plans"</b> ", see where the experts would do the most good."</li>
     </ul>
   </Modal>
+}
+
+fn introduction(project: Project) -> Text {
+  experts = project.index.experts.size
+  readers = in_words(project.team.size - experts, "reader")
+  books = Book.all.count(book => project.parish.pages.any(page => page.book == book))
+  "{readers[..1].upper_ascii()}{readers[1..]} and {in_words(experts, "expert")} are indexing {in_words(books, "old church book")}."
+}
+
+const number_words: List<Text> = [
+  "no", "one", "two", "three", "four", "five", "six", "seven", "eight", "nine", "ten", "eleven",
+  "twelve", "thirteen", "fourteen", "fifteen", "sixteen", "seventeen", "eighteen", "nineteen",
+  "twenty", "twenty-one", "twenty-two", "twenty-three", "twenty-four", "twenty-five", "twenty-six",
+  "twenty-seven", "twenty-eight", "twenty-nine", "thirty",
+]
+
+fn in_words(count: Int, noun: Str) -> Text {
+  "{number_words[count]} {noun}{if count == 1 { "" } else { "s" }}"
 }

@@ -5,6 +5,7 @@ import widgets/menus
 import ../console { Speed }
 import ../lens
 import ../sim/calendar { day_text }
+import ../sim/parish { Book, Pages, first_year }
 import ./restart
 
 pub view Masthead() {
@@ -13,7 +14,7 @@ pub view Masthead() {
   <header>
     <hgroup>
       <h1>"Church Book Indexing Flow"</h1>
-      <p>"Lindåsa parish · births and marriages, 1811–1850"</p>
+      <p>"Lindåsa parish · {books_text(console.figures.pages)}"</p>
     </hgroup>
     <div class="clock">
       <p class="today">{day_text(console.session.project.day)}</p>
@@ -40,9 +41,22 @@ pub view Masthead() {
       <menus.Menu aria-label="More" class="icon">
         view label() { <Icon name={icons.ellipsis}/> }
         <menus.MenuItem on.click={lens.open(:guide)}>"How it works"</menus.MenuItem>
-        <menus.MenuItem on.click={restart.same_parish()}>"Back to 1 March"</menus.MenuItem>
+        <menus.MenuItem on.click={restart.same_parish()}>
+          "Back to {day_text(console.opening_day)}"
+        </menus.MenuItem>
         <menus.MenuItem on.click={restart.new_parish()}>"New books and volunteers"</menus.MenuItem>
       </menus.Menu>
     </div>
   </header>
 }
+
+fn books_text(pages: Pages) -> Text {
+  books = Book.all.filter(book => pages.in_book(book) > 0).map(book => book.title.lower_ascii())
+  last_year = first_year + max(pages.births, pages.marriages) - 1
+  years = if last_year == first_year { "{first_year}" } else { "{first_year}–{last_year}" }
+  "{books.join(" and ")}, {years}"
+}
+
+expect books_text(Pages {}) == "births and marriages, 1811–1850"
+expect books_text(Pages { births: 0, marriages: 25 }) == "marriages, 1811–1835"
+expect books_text(Pages { births: 1, marriages: 0 }) == "births, 1811"

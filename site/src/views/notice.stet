@@ -1,8 +1,9 @@
 // The note above the gauges: the task at the start, and the verdict at the end.
 import ../console
 import ../lens
-import ../sim/calendar { day_text, goal_day, goal_error_percent, is_accurate_enough }
-import ../sim/session { Session, takeover_day }
+import ../sim/calendar { day_text }
+import ../sim/figures { Figures }
+import ../sim/session { Session }
 import ./restart
 
 pub view Notice() {
@@ -19,12 +20,12 @@ pub view Notice() {
     <section
       class="panel notice ending"
       role="status"
-      class.is-won={console.outcome == :finished and is_won(@day, @now.wrong, @entry_count)}
+      class.is-won={console.outcome == :finished and is_won(@day, @now.wrong, console.figures)}
     >
       <p>
         match console.outcome {
           :finished => <b>
-            {headline(@day, @now.wrong, @entry_count)}
+            {headline(@day, @now.wrong, console.figures)}
           </b> " {account_of(console.session)}"
           :stuck => <b>
             "The project is stuck."
@@ -37,11 +38,11 @@ pub view Notice() {
       <button on.click={restart.same_parish()}>"Try this parish again"</button>
       <button class="primary" on.click={restart.new_parish()}>"Try new books"</button>
     </section>
-  } else if @day == takeover_day {
+  } else if @day == console.opening_day {
     <section class="panel notice">
       <p>
         <b>"You're the new coordinator."</b>
-        " The parish wants its index by Midsummer, with at most {goal_error_percent}% of it wrong. "
+        " {task_of(console.figures)} "
         "Adjust the checking, find out which readers to trust, and press Run."
       </p>
       <button class="small" on.click={lens.open(:guide)}>"How it works"</button>
@@ -56,17 +57,24 @@ fn account_of(session: Session) -> Text {
   "All {session.project.entry_count().with_commas()} entries were published by {day_text(published_on)}, and {wrong} of them would mislead a family historian.{checking}"
 }
 
-fn is_won(day: Int, wrong: Int, entry_count: Int) -> Bool {
-  day <= goal_day and is_accurate_enough(wrong, entry_count)
+fn is_won(day: Int, wrong: Int, figures: Figures) -> Bool {
+  figures.is_on_time(day) and figures.is_accurate_enough(wrong)
 }
 
-fn headline(day: Int, wrong: Int, entry_count: Int) -> Str {
-  verdict(day <= goal_day, is_accurate_enough(wrong, entry_count))
+fn headline(day: Int, wrong: Int, figures: Figures) -> Str {
+  verdict(figures.is_on_time(day), figures.is_accurate_enough(wrong), figures.is_due_at_midsummer())
 }
 
-table verdict(is_on_time: Bool, is_accurate: Bool) -> Str {
-  true  | true  => "Glad midsommar! You met both goals."
-  true  | false => "On time, but with too many errors."
-  false | true  => "Accurate, but too late for Midsummer."
-  false | false => "Late, and with too many errors."
+table verdict(is_on_time: Bool, is_accurate: Bool, is_due_at_midsummer: Bool) -> Str {
+  true  | true  | true  => "Glad midsommar! You met both goals."
+  true  | true  | false => "You met both goals."
+  true  | false | _     => "On time, but with too many errors."
+  false | true  | true  => "Accurate, but too late for Midsummer."
+  false | true  | false => "Accurate, but too late for the deadline."
+  false | false | _     => "Late, and with too many errors."
+}
+
+fn task_of(figures: Figures) -> Text {
+  date = if figures.is_due_at_midsummer() { "" } else { ", {day_text(figures.deadline_day())}" }
+  "The parish wants its index by {figures.deadline_name()}{date}, with at most {figures.goal_text()}% of it wrong."
 }

@@ -1,5 +1,7 @@
 import test_tabs { css, wait }
+import time
 
+import ../sim/figures { ErrorGoal }
 import ../sim/plan { Plan }
 import ../sim/policy { Policy }
 import ../sim/session { Dated, Decision, Session, Story }
@@ -69,6 +71,24 @@ test "the first parish can be won" {
   expect tab.texts(css(".is-won b")) == ["Glad midsommar! You met both goals."]
 }
 
+test "the verdict goes by the project's own deadline and goal" {
+  set_time_limit(120s)
+  (day, error_goal, expected) = each<(Int, ErrorGoal, Str)>(
+    (31, 4.0, "You met both goals."),
+    (23, 4.0, "You met both goals."),
+    (31, 3.5, "On time, but with too many errors."),
+    (22, 4.0, "Accurate, but too late for the deadline."),
+  )
+
+  deadline = time.Date { year: 2027, month: 7, day }
+  tab = open_story(story: Story { day: 1000, own_figures: Figures { deadline, error_goal } })
+  expect tab.texts(css(".ending p")) == [
+    "{expected} All 720 entries were published by 23 July, and 26 of them would mislead a family historian.",
+  ]
+  expect tab.count(css(".is-won")) == if expected == "You met both goals." { 1 } else { 0 }
+  expect (tab.texts(css("#finish .status")) == ["On the deadline"]) == (day == 23)
+}
+
 test "with everyone recalled, nothing is published and the page says so" {
   tab = open_story(story: decided_at_takeover(List.filled_by(15, id => Decision.recall(id)), 28))
   expect tab.has_text(css(".ending"), "Nobody who is left may take the last 720 entries")
@@ -89,7 +109,9 @@ test "starting over asks first, if there's work to lose" {
   expect saved_story(tab).seed != 1 and tab.texts(css(".today")) == ["1 March"]
 }
 
-expect is_won(144, 14, 720) and not is_won(145, 14, 720) and not is_won(144, 15, 720)
+expect is_won(144, 14, Figures {})
+  and not is_won(145, 14, Figures {})
+  and not is_won(144, 15, Figures {})
 
-expect headline(145, 14, 720).starts_with("Accurate")
-  and headline(144, 15, 720).starts_with("On time")
+expect headline(145, 14, Figures {}).starts_with("Accurate")
+  and headline(144, 15, Figures {}).starts_with("On time")

@@ -34,7 +34,7 @@ pub view Plans() {
 
   // All that the forecasts depend on. Adopting a plan changes none of it.
   live basis = (
-    @story.seed,
+    @story.as_it_opened(),
     @story.day,
     Plan.settle_all.applied_to(@policy),
     @story.decisions.filter(it => it.decision is not :set_policy(_)),
@@ -67,7 +67,7 @@ pub view Plans() {
     if console.is_running { <strong>"Pause the clock to compare them."</strong> }
   </p>
   <div class="plans" aria-busy={not console.is_running and @forecasts.size < Plan.all.size}>
-    <Scatter dots={@dots}/>
+    <Scatter dots={@dots} figures={console.figures}/>
     <PlanTable rows={@rows}/>
   </div>
 }

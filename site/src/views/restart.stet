@@ -2,13 +2,15 @@
 import widgets/dialog
 
 import ../console
-import ../sim/session { Seed, max_seed }
+import ../sim/session { max_seed }
 
-pub fn same_parish() { start_over(console.session.story.seed) }
+type Start = same_parish | new_parish
 
-pub fn new_parish() { start_over(1 + Random.below(max_seed)) }
+pub fn same_parish() { start_over(:same_parish) }
 
-action start_over(seed: Seed) {
+pub fn new_parish() { start_over(:new_parish) }
+
+action start_over(start: Start) {
   skip if running
 
   console.set_running(false)
@@ -24,5 +26,12 @@ action start_over(seed: Seed) {
     }
   }
 
-  console.start(seed)
+  // Another tab may have started a project meanwhile, so this is only looked at now.
+  story = console.session.story
+  (seed, own_figures) = match start {
+    :same_parish => (story.seed, story.own_figures)
+    :new_parish => (1 + Random.below(max_seed), story.own_figures)
+  }
+
+  console.start(seed, own_figures)
 }

@@ -1,5 +1,6 @@
 // Plots each plan's finish date against its error rate. The goal is the corner at the bottom left.
-import ../sim/calendar { day_text, goal_day, goal_error_percent }
+import ../sim/calendar { day_text }
+import ../sim/figures { Figures }
 import ./gauges { percent_text }
 
 pub data Dot {
@@ -18,8 +19,9 @@ fn Dot.tip(self) -> Text {
 data Axes { first_day: Int, last_day: Int, top: F64 }
 
 // The goal is always in the picture, and there's a margin round the dots.
-fn axes_for(dots: [Dot]) -> Axes {
-  var first = goal_day - 30, last = goal_day, top = 3.0
+fn axes_for(dots: [Dot], figures: Figures) -> Axes {
+  goal_day = figures.deadline_day()
+  var first = goal_day - 30, last = goal_day, top = figures.goal_percent() + 1.0
   for dot in dots {
     first = min(first, dot.day)
     last = max(last, dot.day)
@@ -35,19 +37,25 @@ fn Axes.across(self, day: Int) -> F64 {
 
 fn Axes.up(self, percent: F64) -> F64 { 100.0 * percent / @top }
 
-pub view Scatter(dots: [Dot]) {
-  live axes = axes_for(dots)
-  live goal_height = @axes.up(F64(goal_error_percent))
+pub view Scatter(dots: [Dot], figures: Figures) {
+  live axes = axes_for(dots, figures)
+  live goal_height = @axes.up(figures.goal_percent())
 
   <div class="plot" role="img" aria-label="Each plan's finish date and error rate">
-    <div class="target" style.width="{@axes.across(goal_day)}%" style.height="{@goal_height}%">
+    <div
+      class="target"
+      style.width="{@axes.across(figures.deadline_day())}%"
+      style.height="{@goal_height}%"
+    >
       "The goal"
     </div>
     <span class="level" style.bottom="100%">"{@axes.top.to_fixed(0)}%"</span>
-    <span class="level" style.bottom="{@goal_height}%">"{goal_error_percent}%"</span>
+    <span class="level" style.bottom="{@goal_height}%">"{figures.goal_text()}%"</span>
     <span class="level" style.bottom="0%">"0%"</span>
     <span class="axis-name">"↑ More errors"</span>
-    <span class="date" style.left="{@axes.across(goal_day)}%">"Midsummer"</span>
+    <span class="date" style.left="{@axes.across(figures.deadline_day())}%">
+      {figures.deadline_label()}
+    </span>
     <span class="date first">"← Sooner"</span>
     for dot in dots {
       <b
@@ -64,11 +72,14 @@ pub view Scatter(dots: [Dot]) {
 }
 
 test "a dot is placed by its date and its error rate" {
-  axes = axes_for([
-    Dot { letter: "A", day: 110, error_percent: 7.5, is_current: false },
-    Dot { letter: "B", day: 190, error_percent: 2.0, is_current: false },
-  ])
+  axes = axes_for(
+    [
+      Dot { letter: "A", day: 110, error_percent: 7.5, is_current: false },
+      Dot { letter: "B", day: 190, error_percent: 2.0, is_current: false },
+    ],
+    Figures {},
+  )
 
   expect (axes.across(110), axes.across(190), axes.up(2.0)) == (10.0, 90.0, 25.0)
-  expect axes_for([]) == Axes { first_day: 104, last_day: 154, top: 4.0 }
+  expect axes_for([], Figures {}) == Axes { first_day: 104, last_day: 154, top: 4.0 }
 }

@@ -1,5 +1,6 @@
 // A small chart of one figure over the days, with a dashed line on to where it's forecast to end.
-import ../sim/calendar { date_of, goal_day, month_of }
+import ../sim/calendar { date_of, month_of }
+import ../sim/figures { Figures }
 import ../sim/forecast { Finish }
 
 // `values` has one for each day so far, or none for a day on which the figure had no meaning.
@@ -9,13 +10,14 @@ pub data Trend {
   top_label: Text,
   finish: Finish?,
   final_value: F64,
+  figures: Figures = Figures {},
   goal: F64? = none,
   recall_days: List<Int> = [],
 }
 
-// Midsummer is always in the picture, and so is the latest date that's forecast.
+// The deadline is always in the picture, and so is the latest date that's forecast.
 fn Trend.horizon(self) -> Int {
-  max(max(goal_day, @values.size), @finish?.latest else 0) * 21 / 20
+  max(max(@figures.deadline_day(), @values.size), @finish?.latest else 0) * 21 / 20
 }
 
 // Both axes run from 0 to 100, so that a position is also a percentage for the labels.
@@ -51,6 +53,7 @@ fn month_starts(horizon: Int) -> List<Int> {
 
 pub view TrendChart(trend: Trend, label: Str) {
   live today = trend.values.size - 1
+  live deadline = trend.x(trend.figures.deadline_day())
 
   <div class="chart" role="img" aria-label={label}>
     <svg viewBox="0 0 100 100" preserveAspectRatio="none">
@@ -59,7 +62,7 @@ pub view TrendChart(trend: Trend, label: Str) {
       if trend.goal is some(goal) {
         <line class="goal" x1="0" x2="100" y1={trend.y(goal)} y2={trend.y(goal)}/>
       } else {
-        <line class="goal" x1={trend.x(goal_day)} x2={trend.x(goal_day)} y1="0" y2="100"/>
+        <line class="goal" x1={@deadline} x2={@deadline} y1="0" y2="100"/>
       }
       for i, day in trend.recall_days key i {
         <line class="recall" x1={trend.x(day)} x2={trend.x(day)} y1="0" y2="100"/>
@@ -74,7 +77,7 @@ pub view TrendChart(trend: Trend, label: Str) {
     if trend.goal is some(goal) {
       <span class="goal-name level" style.top="{trend.y(goal)}%">"Goal"</span>
     } else {
-      <span class="goal-name date" style.left="{trend.x(goal_day)}%">"Midsummer"</span>
+      <span class="goal-name date" style.left="{@deadline}%">{trend.figures.deadline_label()}</span>
     }
     if trend.values[@today] is some(now) {
       <span class="now" style.left="{trend.x(@today)}%" style.top="{trend.y(now)}%"></span>
