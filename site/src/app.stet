@@ -10,6 +10,7 @@ import ./views/gauges { Gauges }
 import ./views/guide { Guide }
 import ./views/masthead { Masthead }
 import ./views/notice { Notice }
+import ./views/planning { Planning }
 import ./views/recall_dialog { RecallDialog }
 import ./views/workbench { Workbench }
 
@@ -32,6 +33,7 @@ view Page() {
       some(:entry(id)) => <EntryDialog id={id}/>
       some(:recall(volunteer)) => <RecallDialog volunteer={volunteer}/>
       some(:guide) => <Guide/>
+      some(:planning) => <Planning/>
     }
     <dialog.ConfirmDialog/>
     <toasts.ToastList/>

@@ -1,6 +1,6 @@
 // Helpers for the page tests.
 import json
-import test_tabs { BrowserTab, css, open_blank_tab, wait }
+import test_tabs { BrowserTab, css, open_blank_tab, role, wait }
 
 import ./lens { Screen }
 import ./sim/session { Story }
@@ -12,6 +12,16 @@ pub fn open_story(story: Story = Story {}) -> BrowserTab {
   tab.visit("/")
   wait(100ms)
   tab
+}
+
+// Opens the form from the menu, types over these fields, and sends it.
+pub fn plan_project(tab: BrowserTab, entries: [(Str, Str)]) {
+  tab.click("More")
+  tab.click(role(:menuitem, "Plan our own project…"))
+  for (label, text) in entries { tab.type(label, text) }
+
+  tab.click("Start the project")
+  wait(100ms)
 }
 
 pub fn saved_story(tab: BrowserTab) -> Story {

@@ -5,8 +5,8 @@ import ./calendar { day_of }
 import ./parish { Pages }
 import ./volunteer { most_experts, most_readers }
 
-pub const earliest_deadline = time.Date { year: 2027, month: 3, day: 1 }
-pub const latest_deadline = time.Date { year: 2030, month: 1, day: 31 }
+const earliest_deadline = time.Date { year: 2027, month: 3, day: 1 }
+const latest_deadline = time.Date { year: 2030, month: 1, day: 31 }
 const midsummer_eve = time.Date { year: 2027, month: 6, day: 25 }
 
 pub type ReaderCount = Int where 2 <= it <= most_readers, "There can be from 2 to 30 readers."

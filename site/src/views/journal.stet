@@ -11,6 +11,7 @@ pub view Journal() {
   live days = @project.journal.last_items(notes_shown).reversed().group_by(note => note.day)
 
   <div class="journal">
+    if @days.is_empty() { <p class="muted">"Nothing has happened yet."</p> }
     for day, notes in @days {
       <section>
         <h3>{day_text(day)}</h3>

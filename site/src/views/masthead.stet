@@ -41,6 +41,7 @@ pub view Masthead() {
       <menus.Menu aria-label="More" class="icon">
         view label() { <Icon name={icons.ellipsis}/> }
         <menus.MenuItem on.click={lens.open(:guide)}>"How it works"</menus.MenuItem>
+        <menus.MenuItem on.click={lens.open(:planning)}>"Plan our own project…"</menus.MenuItem>
         <menus.MenuItem on.click={restart.same_parish()}>
           "Back to {day_text(console.opening_day)}"
         </menus.MenuItem>

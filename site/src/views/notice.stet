@@ -46,6 +46,7 @@ pub view Notice() {
         "Adjust the checking, find out which readers to trust, and press Run."
       </p>
       <button class="small" on.click={lens.open(:guide)}>"How it works"</button>
+      <button class="small" on.click={lens.open(:planning)}>"Plan our own project…"</button>
     </section>
   }
 }

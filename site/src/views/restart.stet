@@ -2,13 +2,17 @@
 import widgets/dialog
 
 import ../console
+import ../lens
+import ../sim/figures { Figures }
 import ../sim/session { max_seed }
 
-type Start = same_parish | new_parish
+type Start = same_parish | new_parish | with_figures(Figures)
 
 pub fn same_parish() { start_over(:same_parish) }
 
 pub fn new_parish() { start_over(:new_parish) }
+
+pub fn with_figures(figures: Figures) { start_over(:with_figures(figures)) }
 
 action start_over(start: Start) {
   skip if running
@@ -31,7 +35,9 @@ action start_over(start: Start) {
   (seed, own_figures) = match start {
     :same_parish => (story.seed, story.own_figures)
     :new_parish => (1 + Random.below(max_seed), story.own_figures)
+    :with_figures(figures) => (story.seed, some(figures))
   }
 
+  lens.close()
   console.start(seed, own_figures)
 }
