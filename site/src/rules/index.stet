@@ -23,11 +23,12 @@ pub type Index {
     }
   }
   claim every method { keeps_the_record(old self, self) }
+  claim every method except [add_expert] { @experts == old @experts }
 
-// No answer is lost, no recall is undone, and the experts stay the same people.
+// No answer is lost, no recall is undone, and an expert stays an expert.
 pub spec fn keeps_the_record(before: Index, after: Index) -> Bool {
   keeps_every_answer(before.entries, after.entries)
-    and after.experts == before.experts
+    and (every expert in before.experts { after.experts.has(expert) })
     and every volunteer in before.recalled { after.recalled.has(volunteer) }
 }
 
@@ -150,6 +151,13 @@ pub fn Index.recall(edit self, volunteer: VolunteerId) {
 
   @recalled.push_unique(volunteer)
   for edit entry in @entries { entry.withdraw(volunteer) }
+}
+
+pub fn Index.add_expert(edit self, volunteer: VolunteerId) {
+  claim identical(self, Index { ..old self, experts: @experts })
+  claim @experts == old @experts + [volunteer]
+
+  @experts.push(volunteer)
 }
 
 // Judges every entry again, including those that are already published.

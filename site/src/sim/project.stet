@@ -6,7 +6,7 @@ import ../rules/transcript { Transcript, agree, field_count }
 import ./figures { Figures }
 import ./parish { Line, Parish }
 import ./policy { Policy }
-import ./volunteer { Volunteer, starting_team }
+import ./volunteer { Newcomers, Role, Volunteer, most_experts, most_readers, starting_team }
 
 // The parish gives up after three years.
 pub const last_day = 1095
@@ -44,11 +44,14 @@ pub type Event =
   | spot_checked(by: VolunteerId, entry: EntryId, was_corrected: Bool)
   | failed_test(by: VolunteerId)
   | recalled(volunteer: VolunteerId, reopened: Int)
+  | joined(volunteer: VolunteerId)
 
 pub data Note { day: Int, event: Event }
 
 // Other files can change the index only through the methods here, and can't replace it.
 pub type Project {
+  // The parish's lines of volunteers follow from this. A rehearsal has other luck, but keeps it.
+  pub readonly seed: Int,
   pub readonly parish: Frozen<Parish>,
   pub readonly team: List<Volunteer>,
   pub readonly index: Index,
@@ -61,9 +64,10 @@ pub type Project {
   pub journal: List<Note> = [],
 }
   claim @index.strictness == @policy.strictness
-  claim every position, member in @team {
-    member.id == position and 0 <= member.place < member.role.most
-  }
+  claim every position, member in @team { member.id == position }
+  // The team is the heads of the two lines, within their limits.
+  claim every member in @team { 0 <= member.place < headcount(@team, member.role) }
+  claim headcount(@team, :reader) <= most_readers and headcount(@team, :expert) <= most_experts
   // Nobody is on the team twice.
   claim every a in @team {
     every b in @team { a.id == b.id or a.role != b.role or a.place != b.place }
@@ -73,6 +77,15 @@ pub type Project {
     @index.experts.has(id) == any member in @team { member.id == id and member.is_expert() }
   }
   claim every method { keeps_the_record(old @index, @index) }
+  claim every method { keeps_everyone(old @team, @team) }
+
+// Nobody leaves the team, or gets another role, skill or place in their line.
+pub spec fn keeps_everyone(before: [Volunteer], after: [Volunteer]) -> Bool {
+  before.size <= after.size and every id in 0..before.size { identical(after[id], before[id]) }
+}
+
+// The recalled are counted too.
+pub fn headcount(team: [Volunteer], role: Role) -> Int { team.count(member => member.role == role) }
 
 pub fn Project.new(seed: Int, figures: Figures = Figures {}) -> Project {
   claim result.entry_count() == figures.pages.entry_count()
@@ -82,6 +95,7 @@ pub fn Project.new(seed: Int, figures: Figures = Figures {}) -> Project {
   team = starting_team(seed, figures.readers, figures.experts)
   experts = team.filter(it => it.is_expert()).map(it => it.id)
   Project {
+    seed,
     parish: Frozen.of(Parish(seed, wanted: figures.pages)),
     index: Index(figures.pages.entry_count(), experts, Policy {}.strictness),
     desks: List.filled(team.size, Desk {}),
@@ -306,4 +320,49 @@ pub fn Project.recall(edit self, volunteer: VolunteerId) {
 
 pub fn Project.plant_tests(edit self, volunteer: VolunteerId) {
   if not @is_recalled(volunteer) { @desks[volunteer].tests_waiting += test_batch }
+}
+
+pub fn Project.has_room_for(self, newcomers: Newcomers) -> Bool {
+  headcount(@team, :reader) + newcomers.readers <= most_readers
+    and headcount(@team, :expert) + newcomers.experts <= most_experts
+}
+
+pub fn Project.can_take_on(self, newcomers: Newcomers) -> Bool {
+  @has_room_for(newcomers) and @day < last_day and @outcome() != :finished
+}
+
+pub fn Project.can_anyone_join(self) -> Bool {
+  @can_take_on(Newcomers { readers: 1 }) or @can_take_on(Newcomers { experts: 1 })
+}
+
+// Today's work has been done, so a newcomer's first is tomorrow.
+pub fn Project.take_on(edit self, newcomers: Newcomers) {
+  require @has_room_for(newcomers)
+  claim only_adds_people(old self, self)
+  claim headcount(@team, :reader) == headcount(old @team, :reader) + newcomers.readers
+  claim headcount(@team, :expert) == headcount(old @team, :expert) + newcomers.experts
+
+  for _ in 0..newcomers.readers { @welcome(:reader) }
+  for _ in 0..newcomers.experts { @welcome(:expert) }
+}
+
+// No answer changes, nor anything that's published, nor anyone's role, skill or luck.
+pub spec fn only_adds_people(before: Project, after: Project) -> Bool {
+  identical(after.index.entries, before.index.entries)
+    and after.index.recalled == before.index.recalled
+    and identical(after.parish, before.parish)
+    and keeps_everyone(before.team, after.team)
+    and after.luck == before.luck
+    and after.policy == before.policy
+    and after.day == before.day
+}
+
+fn Project.welcome(edit self, role: Role) {
+  require headcount(@team, role) < role.most
+
+  id = @team.size
+  @team.push(Volunteer(@seed, id, role, headcount(@team, role)))
+  @desks.push(Desk {})
+  if role == :expert { @index.add_expert(id) }
+  @note(:joined(id))
 }

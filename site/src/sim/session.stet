@@ -7,8 +7,8 @@ import ../rules/index { adds_no_answer, keeps_the_record, stands_without }
 import ./figures { Figures }
 import ./parish { lines_per_page, most_pages }
 import ./policy { Policy }
-import ./project { Project, last_day }
-import ./volunteer { most_experts, most_readers }
+import ./project { Project, last_day, only_adds_people }
+import ./volunteer { Newcomers, most_experts, most_readers }
 import ./workday { is_own_work, only_adds_own_work, work_a_day }
 
 // The coordinator takes over four weeks in, when there's already something to go on.
@@ -26,6 +26,7 @@ pub type Decision =
   | plant_tests(volunteer: TeamMember)
   | recall(volunteer: TeamMember)
   | refer(entry: KnownEntry, to: Kind)
+  | take_on(newcomers: Newcomers)
 
 pub data Dated { day: Day, decision: Decision }
 
@@ -47,15 +48,22 @@ pub fn Story.as_it_opened(self) -> Story { Story.opening(@seed, @own_figures) }
 
 pub fn Story.figures(self) -> Figures { @own_figures else Figures {} }
 
-// A save can't be read if it names a volunteer or an entry that its project doesn't have.
+// A save can't be read if it names a volunteer or an entry that its project doesn't have by then,
+// or takes on too many.
 pub fn Story.read(text: Str) -> Story? {
   story = try json.try_decode<Story>(text)
   figures = story.figures()
+  var readers: Int = figures.readers, experts: Int = figures.experts
   for dated in story.decisions {
     fits = match dated.decision {
       :set_policy(_) => true
-      :plant_tests(volunteer) | :recall(volunteer) => volunteer < figures.readers + figures.experts
+      :plant_tests(volunteer) | :recall(volunteer) => volunteer < readers + experts
       :refer(entry, _) => entry < figures.pages.entry_count()
+      :take_on(newcomers) => {
+        readers += newcomers.readers
+        experts += newcomers.experts
+        readers <= most_readers and experts <= most_experts
+      }
     }
 
     if not fits { return none }
@@ -180,12 +188,20 @@ pub fn Session.decide(edit self, decision: Decision) {
       and @project.index.recalled == before.recalled
       and (policy.strictness != before.strictness or identical(@project.index, before))
     :plant_tests(_) | :refer(_, _) => identical(@project.index, before)
+    :take_on(newcomers) => only_adds_people(old @project, @project)
+      and if (old @project).can_take_on(newcomers) {
+        @project.team.size == old @project.team.size + newcomers.count()
+      } else {
+        identical(self, old self)
+      }
   }
 
   claim every other: VolunteerId {
     @project.index.recalled.has(other)
       == (before.recalled.has(other) or (decision is :recall(named) and named == other))
   }
+
+  if decision is :take_on(newcomers) and not @project.can_take_on(newcomers) { return }
 
   // Dragging a slider sets many policies in a row, and only the last has any effect.
   replaces_last = decision is :set_policy(_)
@@ -202,6 +218,7 @@ fn Session.carry_out(edit self, decision: Decision) {
     :plant_tests(volunteer) => @project.plant_tests(volunteer)
     :recall(volunteer) => @project.recall(volunteer)
     :refer(entry, to) => @project.referrals[entry] = to
+    :take_on(newcomers) => @project.take_on(newcomers)
   }
 
   @history[@history.size - 1] = snapshot_of(@project)

@@ -13,13 +13,15 @@ fn take_step(edit session: Session, step: Step) {
   }
 }
 
-// A generated decision may name a volunteer or an entry that only a larger project has.
+// A generated decision may name a volunteer or an entry that only a larger project has, and would
+// mostly take on more people than there's room for.
 fn fitted(decision: Decision, project: Project) -> Decision {
   match decision {
     :set_policy(_) => decision
     :plant_tests(volunteer) => :plant_tests(volunteer % project.team.size)
     :recall(volunteer) => :recall(volunteer % project.team.size)
     :refer(entry, to) => :refer(entry % project.entry_count(), to)
+    :take_on(many) => :take_on(Newcomers { readers: many.readers % 9, experts: many.experts % 3 })
   }
 }
 

@@ -24,6 +24,13 @@ pub table Role | most: Int {
   expert       | most_experts
 }
 
+pub type ReadersJoining = Int where 0 <= it <= most_readers
+pub type ExpertsJoining = Int where 0 <= it <= most_experts
+
+pub data Newcomers { readers: ReadersJoining = 0, experts: ExpertsJoining = 0 }
+
+pub fn Newcomers.count(self) -> Int { @readers + @experts }
+
 // A parish has one line of readers and one of experts. `place` is how many are ahead of this one.
 pub data Volunteer {
   key id: VolunteerId,

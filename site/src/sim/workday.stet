@@ -19,6 +19,7 @@ pub spec fn only_adds_own_work(before: Project, after: Project) -> Bool {
     and identical(after.team, before.team)
     and after.luck == before.luck
     and after.policy == before.policy
+    and after.index.experts == before.index.experts
     and after.index.recalled == before.index.recalled
     and keeps_the_record(before.index, after.index)
     and every id in 0..before.entry_count() {

@@ -3,6 +3,7 @@ import ./figures { Figures }
 import ./misreading { Eye }
 import ./parish { Pages }
 import ./policy { Policy }
+import ./volunteer { Newcomers }
 
 fn finished_with(policy: Policy, seed: Int = 1) -> Project {
   var project = Project(seed)
@@ -252,4 +253,21 @@ test "however small the team, an expert is kept back on every day, and it's neve
   // Three years can be too few where every ruling falls to one expert.
   may_be_too_slow = experts == 1 or (readers, experts) == (0, 2)
   expect project.outcome() == :finished or (may_be_too_slow and project.outcome() == :out_of_time)
+}
+
+test "an expert is kept back on every day while people join, whatever the team began with" {
+  set_time_limit(120s)
+  figures = Figures { pages: Pages { births: 6, marriages: 9 }, readers: 2, experts: each(0..=2) }
+  var project = Project(5, figures: figures)
+  project.set_policy(Policy { route: Route.all[each(0..Route.all.size)], experts_read: true })
+  project.take_on(Newcomers { experts: 1 })
+  while project.outcome() == :under_way {
+    if project.day is 10 | 20 | 30 { project.take_on(Newcomers { readers: 1, experts: 1 }) }
+    project.referrals[project.day % project.entry_count()] = :reading
+    work_a_day(edit project)
+    expect_an_expert_kept_back(project)
+    expect_no_wait_in_vain(project)
+  }
+
+  expect project.outcome() == :finished and project.day > 30
 }

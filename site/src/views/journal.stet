@@ -38,6 +38,7 @@ pub view Journal() {
 
 fn is_notable(event: Event) -> Bool {
   event is :taken_back(_, _, _) | :recalled(_, _) | :spot_checked(_, _, true) | :failed_test(_)
+    or event is :joined(_)
 }
 
 fn describe(project: Project, event: Event) -> Text {
@@ -53,6 +54,8 @@ fn describe(project: Project, event: Event) -> Text {
       finding = if was_corrected { "corrected" } else { "upheld" }
       "{team[expert].name} spot-checked {parish.title_of(id)}, and {finding} it."
     }
+    :joined(id) =>
+      "{team[id].name} joined as {if team[id].is_expert() { "an expert" } else { "a reader" }}."
     :failed_test(reader) => "{team[reader].name} missed a test entry."
     :recalled(reader, reopened) =>
       "{team[reader].name} was recalled, which reopened {reopened.with_noun("entry", "entries")}."

@@ -7,6 +7,7 @@ test "each kind of event is told in a sentence" {
   events: [Event] = [
     :handed_in(0, 1, 12, 0), :handed_in(1, 40, 1, 1), :taken_back(2, 0, 9), :settled(12, 13),
     :spot_checked(13, 0, true), :spot_checked(14, 0, false), :failed_test(3), :recalled(4, 1),
+    :joined(5), :joined(14),
   ]
 
   project = Project(1)
@@ -19,6 +20,8 @@ test "each kind of event is told in a sentence" {
     "Ulla Cederlund spot-checked Births 1811, line 1, and upheld it.",
     "David Nyberg missed a test entry.",
     "Elsa Sjögren was recalled, which reopened 1 entry.",
+    "Farid Rahimi joined as a reader.",
+    "Ulla Cederlund joined as an expert.",
   ]
 }
 
