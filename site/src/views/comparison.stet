@@ -9,6 +9,7 @@ import ../rules/spelling { Likeness, likeness }
 import ../rules/transcript { field_count }
 import ../sim/parish { page_of }
 import ../sim/project { Project }
+import ../sim/volunteer { most_experts, most_readers }
 
 type Role = reading | ruling | published_reading | withdrawn | truth
 
@@ -65,12 +66,15 @@ fn mark_of(entry: Entry, at: Int, field: Int) -> Likeness {
   likeness(answer.text[field], reference[field], entry.strictness)
 }
 
+// There's room for an answer from everyone, and for the book itself.
+const one_page = data_table.Query { page_size: most_readers + most_experts + 1 }
+
 pub view Comparison(project: Project, id: EntryId, shows_truth: Bool) {
   live headings = project.parish.pages[page_of(id)].book.headings().map(heading => Text(heading))
   live columns = [data_table.column("author", "Who", sortable: false)]
     + @headings.map(heading => data_table.column(heading, heading, has_data: false))
   live rows = rows_of(project, id, shows_truth)
-  live table = data_table.table(@rows, row => row.author, @columns)
+  live table = data_table.table(@rows, row => row.author, @columns, query: one_page)
 
   <data_table.Table
     table={@table}

@@ -1,9 +1,12 @@
 import test_tabs { BrowserTab, css, wait }
 
 import ../rules/spelling { modernized }
+import ../sim/figures { Figures }
+import ../sim/parish { Pages }
 import ../sim/session { Dated, Session, Story }
 import ../sim/stage { stages_of }
 import ../sim/stories { with_only }
+import ../sim/volunteer { Newcomers }
 import ../visit { open_story, saved_story }
 
 with test_tabs
@@ -146,4 +149,21 @@ test "an expert's ruling brings the book's spelling back" {
   ruling = tab.texts(css("dialog tr:nth-child(3) :is(.role, .field)"))
   expect ruling[0] == "Ruling, published" and ruling[4] == "Catharina Carlsdotter"
   expect not tab.has_text(css(".verdict"), "spelling")
+}
+
+test "every answer is listed, even when 29 readers have each been recalled in turn" {
+  set_time_limit(120s)
+  figures = Figures { pages: Pages { births: 1, marriages: 0 }, readers: 2, experts: 0 }
+  var session = Session(Story.opening(1, figures))
+  session.decide(:recall(0))
+  for reader in 1..30 {
+    session.advance(1000)
+    session.decide(:recall(reader))
+    session.decide(:take_on(Newcomers { readers: 1 }))
+  }
+
+  expect session.project.index.entries[0].answers.size == 29
+  tab = open_story(story: session.story)
+  tab.click(css(".entry:first-of-type"))
+  expect tab.count(css(".answers .author")) == 29
 }

@@ -27,9 +27,7 @@ pub view Notice() {
           :finished => <b>
             {headline(@day, @now.wrong, console.figures)}
           </b> " {account_of(console.session)}"
-          :stuck => <b>
-            "The project is stuck."
-          </b> " Nobody who is left may take the last {(@entry_count - @now.published).with_noun("entry", "entries")}, and nothing is published on one person's reading."
+          :stuck => <b>"The project is stuck."</b> " {why_stuck(console.session)}"
           else => <b>
             "The parish has given up."
           </b> " After three years, {@now.published.with_commas()} of {@entry_count.with_commas()} entries are published."
@@ -49,6 +47,17 @@ pub view Notice() {
       <button class="small" on.click={lens.open(:planning)}>"Plan our own project…"</button>
     </section>
   }
+}
+
+fn why_stuck(session: Session) -> Text {
+  missing = session.project.entry_count() - session.now().published
+  advice = if session.project.can_anyone_join() {
+    " A newcomer would help, and you can take one on under Volunteers."
+  } else {
+    ""
+  }
+
+  "Nobody who is left may take the last {missing.with_noun("entry", "entries")}, and nothing is published on one person's reading.{advice}"
 }
 
 fn account_of(session: Session) -> Text {

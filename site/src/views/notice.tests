@@ -96,6 +96,15 @@ test "with everyone recalled, nothing is published and the page says so" {
   expect tab.texts(css(".count")).last() == "720 Nobody left to ask"
 }
 
+test "a stuck project isn't told that a newcomer would help if there's no room for one" {
+  readers = each(29, 30)
+  var session = Session(Story.opening(1, Figures { readers, experts: 6 }))
+  for volunteer in 0..readers + 6 { session.decide(:recall(volunteer)) }
+
+  expect session.project.outcome() == :stuck
+  expect why_stuck(session).contains("newcomer") == (readers == 29)
+}
+
 test "starting over asks first, if there's work to lose" {
   set_time_limit(120s)
   tab = open_story(story: Story { day: 40 })

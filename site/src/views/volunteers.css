@@ -2,6 +2,9 @@
 .roster :global(td) { padding-block: 0.25rem }
 .roster :global(:is(td, th)) { padding-inline: 0.4rem }
 
+.joining { display: flex; flex-wrap: wrap; align-items: center; gap: 0.4rem 1.2rem; margin-bottom: 0.5rem }
+.joining small { margin-inline-start: 0.4rem }
+
 .person { display: flex; align-items: center; gap: 0.6rem }
 .person b { margin-inline-end: 0.4rem; font-weight: 600 }
 

@@ -2,13 +2,14 @@
 import avatar { Avatar }
 import fields
 import extra/data_table
+import widgets/toasts
 
 import ../console
 import ../lens
 import ../rules/entry { VolunteerId }
 import ../sim/evidence { Tally }
-import ../sim/project { Project, test_batch }
-import ../sim/volunteer { Volunteer }
+import ../sim/project { Project, headcount, last_day, test_batch }
+import ../sim/volunteer { Newcomers, Role, Volunteer, most_experts, most_readers }
 
 type Standing = reader | expert | doubtful | recalled
 
@@ -64,6 +65,9 @@ fn activity_of(project: Project, id: VolunteerId) -> Text {
 }
 
 pub view Volunteers() {
+  // The whole team is on one page, however large it is.
+  var query = data_table.Query { page_size: most_readers + most_experts }
+
   live project = console.session.project
   live rows = @project.team.map(volunteer => row_of(@project, volunteer))
   live columns = [
@@ -75,13 +79,19 @@ pub view Volunteers() {
     data_table.column("overruled", "Overruled"),
     data_table.actions_column("Actions", width: 200),
   ]
-  live table = data_table.table(@rows, row => "{row.id}", @columns)
+  live table =
+    data_table.table(@rows, row => "{row.id}", @columns, query: @query, on.query: @query = value)
 
   <p class="muted lead">
     "Test entries are smudged lines whose answers are known, so even a sound reader misses about one "
     "in five. A reader is overruled when an entry is published with something other than what they read. "
     "Dropped counts the pages that had to be taken back."
   </p>
+  <div class="joining">
+    <TakeOn label="Take on a reader" role={:reader} newcomer={Newcomers { readers: 1 }}/>
+    <TakeOn label="Take on an expert" role={:expert} newcomer={Newcomers { experts: 1 }}/>
+    <p class="muted">{joining_hint(@project)}</p>
+  </div>
   <data_table.Table table={@table} label="Volunteers" class="in-pane roster">
     view cell(row, field) {
       match field {
@@ -93,6 +103,36 @@ pub view Volunteers() {
       }
     }
   </data_table.Table>
+}
+
+fn joining_hint(project: Project) -> Str {
+  if project.can_anyone_join() { return "A newcomer can work from tomorrow." }
+  if project.outcome() == :finished { return "Nobody can join a finished project." }
+  if project.day >= last_day { "The three years are over." } else { "The team is full." }
+}
+
+view TakeOn(label: Str, role: Role, newcomer: Newcomers) {
+  live project = console.session.project
+
+  <span>
+    <button
+      class="small"
+      disabled={not @project.can_take_on(newcomer)}
+      on.click={take_on(newcomer)}
+    >
+      {label}
+    </button>
+    <small class="muted">"{headcount(@project.team, role)} of {role.most}"</small>
+  </span>
+}
+
+pub fn take_on(newcomers: Newcomers) {
+  size_before = console.session.project.team.size
+  if not console.decide(:take_on(newcomers)) { return }
+  match console.session.project.team[size_before..] {
+    [only] => toasts.show("{only.name} has joined.")
+    else => toasts.show("{newcomers.count()} volunteers have joined.")
+  }
 }
 
 view Person(row: Row) {

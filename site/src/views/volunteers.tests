@@ -1,8 +1,11 @@
-import test_tabs { css }
+import test_tabs { css, open_tab, wait }
 
+import ../sim/figures { Figures }
+import ../sim/parish { Pages }
 import ../sim/project { Sheet }
 import ../sim/session { Session, Story }
-import ../visit { open_story, show_screen }
+import ../sim/stories { with_only }
+import ../visit { open_story, plan_project, saved_story, show_screen }
 
 test "each row has that volunteer's own figures" with test_tabs {
   story = Story { day: 90 }
@@ -61,4 +64,112 @@ test "the doubtful are flagged and counted, until they're recalled" with test_ta
   tab.click("Recall Joakim Dahl")
   tab.click("Recall their work")
   expect tab.texts(css(".doubts")) == ["1 doubtful"] and tab.count(css("#finish .recall")) == 1
+}
+
+test "newcomers have done nothing yet, and a recall of one is like any other" with test_tabs {
+  set_time_limit(180s)
+  tab = open_story()
+  tab.click("Show the truth")
+  show_screen(tab, :volunteers)
+  for button in ["Take on an expert", "Take on a reader", "Take on a reader"] { tab.click(button) }
+
+  wait(100ms)
+  expect tab.is_visible("7 of 196 published are wrong") and tab.count(css("#finish .shift")) == 1
+  expect tab.texts(css(".joining small")) == ["14 of 30", "4 of 6"]
+  expect tab.texts(css("td:nth-child(2)"))[15..] == ["0", "0", "0"]
+  expect tab.texts(css(".person small"))[15..] == List.filled(3, "No page in hand")
+  larger = Project(1, figures: Figures { readers: 14, experts: 4 }).team
+  same = [larger[17], larger[12], larger[13]]
+  expect tab.texts(css(".person b"))[15..] == same.map(it => it.name)
+  expect tab.texts(css(".temperament"))[15..] == same.map(it => Text(it.temperament.label))
+  show_screen(tab, :journal)
+  expect tab.texts(css(".journal .note"))[..3] == [
+    "Nils Ahlgren joined as a reader.",
+    "Maud Hedlund joined as a reader.",
+    "Sixten Almqvist joined as an expert.",
+  ]
+
+  for _ in 0..4 { tab.click("+1 week") }
+
+  before = Session(saved_story(tab)).project.index
+  resting = before.resting_on(15)
+  show_screen(tab, :volunteers)
+  tab.click("Recall Sixten Almqvist")
+  expect tab.texts(css(".effects .danger")) == ["{resting.size}"] and resting.size > 0
+  tab.click("Recall their work")
+  wait(100ms)
+  after = Session(saved_story(tab)).project
+  expect resting == after.all_entries().filter(id => {
+    before.entries[id].is_published() != after.index.entries[id].is_published()
+  })
+
+  shown = tab.texts(css(".gauge p, .person b, .person small"))
+  expect shown.has("{before.published_count() - resting.size} of 720 entries published")
+  tab.reload()
+  show_screen(tab, :volunteers)
+  wait(100ms)
+  expect tab.texts(css(".gauge p, .person b, .person small")) == shown
+}
+
+test "a newcomer is there after a reload and in another tab, until starting over" with test_tabs {
+  set_time_limit(120s)
+  figures = Figures {
+    pages: Pages { births: 0, marriages: 25 },
+    readers: 5,
+    experts: 1,
+    error_goal: 1.0,
+  }
+
+  (tab, other) = (open_story(story: Story.opening(1, figures)), open_tab("/"))
+  tab.click("+1 week")
+  show_screen(tab, :volunteers)
+  tab.click("Take on a reader")
+  expect tab.is_visible("Farid Rahimi has joined.")
+  team = tab.texts(css(".person"))
+  expect team.size == 7 and tab.texts(css(".person b"))[6] == "Farid Rahimi"
+  tab.reload()
+  for each_tab in [tab, other] {
+    show_screen(each_tab, :volunteers)
+    expect each_tab.texts(css(".person")) == team
+    expect each_tab.texts(css(".today")) == ["8 February"]
+  }
+
+  tab.click("More")
+  tab.click("Back to 1 February")
+  tab.click("Start over")
+  expect tab.texts(css(".today, #finish .detail, .joining small"))
+    == ["1 February", "0 of 300 entries published", "5 of 30", "1 of 6"]
+}
+
+test "the largest team is all listed, and nobody can join it even after a recall" with test_tabs {
+  set_time_limit(240s)
+  tab = open_story()
+  plan_project(tab, [
+    ("Pages of births", "80"), ("Pages of marriages", "80"), ("Readers", "30"), ("Experts", "6"),
+  ])
+
+  show_screen(tab, :volunteers)
+  expect tab.texts(css("#finish .detail")) == ["0 of 1,920 entries published"]
+  expect Set.of(tab.texts(css(".person b"))).size == 36
+  tab.click(css("th button", text: "Volunteer"))
+  expect tab.count(css(".person b")) == 36 and tab.texts(css(".person b"))[0] == "Aino Virtanen"
+  tab.click("Recall Gösta Uggla")
+  tab.click("Recall their work")
+  expect tab.is_disabled("Take on a reader") and tab.is_disabled("Take on an expert")
+  expect tab.is_visible("The team is full.")
+}
+
+test "a stuck project says that a newcomer would help, and goes on to finish" with test_tabs {
+  set_time_limit(120s)
+  tab = open_story(story: Story { ..with_only([0, 1, 2, 3]), day: last_day })
+  expect tab.texts(css(".today, #finish .detail")) == ["4 December", "718 of 720 entries published"]
+  expect tab.has_text(css(".ending"), "A newcomer would help") and tab.is_disabled("Run")
+  show_screen(tab, :volunteers)
+  tab.click("Take on an expert")
+  expect tab.count(css(".ending")) == 0
+  tab.click("Run")
+  wait(30s)
+  expect tab.texts(css("#finish .detail")) == ["720 of 720 entries published"]
+  expect tab.is_disabled("Take on a reader") and tab.is_disabled("Take on an expert")
+  expect tab.is_visible("Nobody can join a finished project.")
 }
