@@ -9,6 +9,7 @@ import ../sim/forecast { Forecast }
 import ../sim/plan { Plan }
 import ../sim/project { Outcome }
 import ./gauges { percent_text }
+import ./people_needed { PeopleNeeded }
 import ./scatter { Dot, Scatter }
 
 data Row { plan: Plan, letter: Text, day: Int?, error_percent: F64?, odds: Text?, is_known: Bool }
@@ -70,6 +71,7 @@ pub view Plans() {
     <Scatter dots={@dots} figures={console.figures}/>
     <PlanTable rows={@rows}/>
   </div>
+  <PeopleNeeded/>
 }
 
 view PlanTable(rows: List<Row>) {
