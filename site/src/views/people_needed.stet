@@ -13,7 +13,7 @@ import ./volunteers { take_on }
 
 data Row {
   newcomers: Newcomers,
-  count: Int,
+  title: Text,
   day: Int?,
   finished: Int?,
   error_percent: F64?,
@@ -26,7 +26,7 @@ fn row_of(newcomers: Newcomers, forecast: Forecast?, is_marked: Bool) -> Row {
   finish = forecast?.finish
   Row {
     newcomers,
-    count: newcomers.count(),
+    title: newcomers_text(newcomers),
     day: finish?.likeliest,
     finished: forecast?.finished,
     error_percent: finish?.error_percent,
@@ -78,19 +78,19 @@ pub view PeopleNeeded() {
 
 view NewcomerTable(rows: List<Row>) {
   live columns = [
-    data_table.column("count", "Newcomers"),
+    data_table.column("title", "Newcomers"),
     data_table.column("day", "Finish"),
     data_table.column("finished", "Odds"),
     data_table.column("error_percent", "Wrong"),
     data_table.actions_column("Take on", width: 100),
   ]
-  live table = data_table.table(rows, row => "{row.count}", @columns)
+  live table = data_table.table(rows, row => row.title, @columns)
 
   <data_table.Table table={@table} label="Newcomers">
     view cell(row, field) {
       match field {
-        "count" => <span>
-          <span class="newcomers">{newcomers_text(row.newcomers)}</span>
+        "title" => <span>
+          <span class="newcomers">{row.title}</span>
           if row.is_marked {
             " " <span class="badge success">"Fewest that meet both goals"</span>
           }
@@ -109,12 +109,8 @@ view NewcomerTable(rows: List<Row>) {
         "error_percent" => <span class="rate">
           {row.error_percent.map(it => percent_text(it)) else "–"}
         </span>
-        else => if row.count > 0 {
-          <button
-            class="small"
-            aria-label="Take on {newcomers_text(row.newcomers)}"
-            on.click={take_on(row.newcomers)}
-          >
+        else => if row.newcomers.count() > 0 {
+          <button class="small" aria-label="Take on {row.title}" on.click={take_on(row.newcomers)}>
             "Take on"
           </button>
         }

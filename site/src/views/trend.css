@@ -14,7 +14,7 @@ span { position: absolute; color: var(--muted-foreground); font-size: 0.75rem; l
 .top { bottom: 100%; left: 0 }
 .month { top: 100%; padding-top: 0.15rem }
 .level { right: 0 }
-.date { bottom: 100%; translate: -70% }
+.date { bottom: 100%; white-space: nowrap; translate: -70% }
 
 .now {
   width: 8px;

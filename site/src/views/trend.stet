@@ -77,7 +77,10 @@ pub view TrendChart(trend: Trend, label: Str) {
     if trend.goal is some(goal) {
       <span class="goal-name level" style.top="{trend.y(goal)}%">"Goal"</span>
     } else {
-      <span class="goal-name date" style.left="{@deadline}%">{trend.figures.deadline_label()}</span>
+      // An early deadline's name is kept clear of the label in the corner.
+      <span class="goal-name date" style.left="max({@deadline}%, 5.5rem)">
+        {trend.figures.deadline_label()}
+      </span>
     }
     if trend.values[@today] is some(now) {
       <span class="now" style.left="{trend.x(@today)}%" style.top="{trend.y(now)}%"></span>
