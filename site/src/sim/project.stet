@@ -6,7 +6,7 @@ import ../rules/transcript { Transcript, agree, field_count }
 import ./figures { Figures }
 import ./parish { Line, Parish }
 import ./policy { Policy }
-import ./volunteer { Newcomers, Role, Volunteer, most_experts, most_readers, starting_team }
+import ./volunteer { Newcomers, Role, Volunteer, most_experts, most_readers }
 
 // The parish gives up after three years.
 pub const last_day = 1095
@@ -68,6 +68,10 @@ pub type Project {
   // The team is the heads of the two lines, within their limits.
   claim every member in @team { 0 <= member.place < headcount(@team, member.role) }
   claim headcount(@team, :reader) <= most_readers and headcount(@team, :expert) <= most_experts
+  // Someone's name and skill follow from their place in their line, whenever they joined.
+  claim every member in @team {
+    identical(member, Volunteer(@seed, member.id, member.role, member.place))
+  }
   // Nobody is on the team twice.
   claim every a in @team {
     every b in @team { a.id == b.id or a.role != b.role or a.place != b.place }
@@ -91,17 +95,21 @@ pub fn Project.new(seed: Int, figures: Figures = Figures {}) -> Project {
   claim result.entry_count() == figures.pages.entry_count()
   claim every entry in result.index.entries { entry.answers.is_empty() }
   claim result.index.recalled.is_empty()
+  claim headcount(result.team, :reader) == figures.readers
+  claim headcount(result.team, :expert) == figures.experts
 
-  team = starting_team(seed, figures.readers, figures.experts)
-  experts = team.filter(it => it.is_expert()).map(it => it.id)
-  Project {
+  var project = Project {
     seed,
     parish: Frozen.of(Parish(seed, wanted: figures.pages)),
-    index: Index(figures.pages.entry_count(), experts, Policy {}.strictness),
-    desks: List.filled(team.size, Desk {}),
-    team,
+    index: Index(figures.pages.entry_count(), [], Policy {}.strictness),
+    desks: [],
+    team: [],
     luck: seed,
   }
+
+  project.enlist(:reader, figures.readers)
+  project.enlist(:expert, figures.experts)
+  project
 }
 
 pub fn Project.entry_count(self) -> Size { @index.entries.size }
@@ -328,6 +336,14 @@ pub fn Project.has_room_for(self, newcomers: Newcomers) -> Bool {
 }
 
 pub fn Project.can_take_on(self, newcomers: Newcomers) -> Bool {
+  claim if result { @day < last_day and @outcome() != :finished }
+
+  // Until the three years are up, a project that's missing an entry is refused only for want of
+  // room.
+  claim if @day < last_day and any entry in @index.entries { not entry.is_published() } {
+    result == @has_room_for(newcomers)
+  }
+
   @has_room_for(newcomers) and @day < last_day and @outcome() != :finished
 }
 
@@ -342,8 +358,10 @@ pub fn Project.take_on(edit self, newcomers: Newcomers) {
   claim headcount(@team, :reader) == headcount(old @team, :reader) + newcomers.readers
   claim headcount(@team, :expert) == headcount(old @team, :expert) + newcomers.experts
 
-  for _ in 0..newcomers.readers { @welcome(:reader) }
-  for _ in 0..newcomers.experts { @welcome(:expert) }
+  first = @team.size
+  @enlist(:reader, newcomers.readers)
+  @enlist(:expert, newcomers.experts)
+  for id in first..@team.size { @note(:joined(id)) }
 }
 
 // No answer changes, nor anything that's published, nor anyone's role, skill or luck.
@@ -357,12 +375,22 @@ pub spec fn only_adds_people(before: Project, after: Project) -> Bool {
     and after.day == before.day
 }
 
-fn Project.welcome(edit self, role: Role) {
+// Adds the next people in one of the lines. A volunteer's id is their position on the team.
+fn Project.enlist(edit self, role: Role, count: Size) {
+  require headcount(@team, role) + count <= role.most
+  claim only_adds_people(old self, self) and @team.size == old @team.size + count
+  claim every kind: Role {
+    headcount(@team, kind) == headcount(old @team, kind) + if kind == role { count } else { 0 }
+  }
+
+  for _ in 0..count { @enlist_one(role) }
+}
+
+fn Project.enlist_one(edit self, role: Role) {
   require headcount(@team, role) < role.most
 
   id = @team.size
   @team.push(Volunteer(@seed, id, role, headcount(@team, role)))
   @desks.push(Desk {})
   if role == :expert { @index.add_expert(id) }
-  @note(:joined(id))
 }

@@ -89,6 +89,9 @@ pub type Session {
   pub readonly history: List<Snapshot>,
 }
   claim every method { keeps_the_record(old @project.index, @project.index) }
+  claim every method { @story.own_figures == old @story.own_figures }
+  // A verdict goes by the story's figures, so they have to be those of the index.
+  claim @project.entry_count() == @story.figures().pages.entry_count()
   // However the project got here, each answer is its author's own reading of that line.
   claim every id, entry in @project.index.entries {
     every answer in entry.answers { is_own_work(@project, id, answer.author, answer.text) }
@@ -110,6 +113,7 @@ pub fn Session.new(story: Story) -> Session {
 
   // Nor does it lose a decision. If the project now ends before one's date, it's made at the end.
   claim result.story.decisions.map(it => it.decision) == story.decisions.map(it => it.decision)
+  claim result.story.own_figures == story.own_figures
 
   project = Project(story.seed, figures: story.figures())
   var session = Session {

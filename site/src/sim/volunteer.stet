@@ -89,15 +89,6 @@ fn deal_readers(seed: Int) -> List<(Temperament, F64)> {
   dealt
 }
 
-// The heads of the two lines. A volunteer's id is their position here, and the readers come first.
-pub fn starting_team(seed: Int, readers: Size, experts: Size) -> List<Volunteer> {
-  List.filled_by(readers + experts, id => if id < readers {
-    Volunteer(seed, id, :reader, id)
-  } else {
-    Volunteer(seed, id, :expert, id - readers)
-  })
-}
-
 // The stream of chance that this volunteer has for one turn, which is a day or an answer. Saved
 // projects rely on the first fifteen people's, which leave no gaps, so the rest are below zero.
 pub fn Volunteer.stream(self, turn: Int) -> Int {

@@ -1,4 +1,15 @@
+import ./figures { Figures }
+import ./parish { Pages }
+import ./project { Project }
 import ./session { Seed }
+
+fn starting_team(seed: Seed, readers: Int, experts: Int) -> List<Volunteer> {
+  Project(seed, figures: Figures {
+    pages: Pages { births: 1, marriages: 0 },
+    readers,
+    experts,
+  }).team
+}
 
 test "the largest team has thirty-six different names" {
   expect Set.of(starting_team(1, 30, 6).map(it => it.name)).size == 36
