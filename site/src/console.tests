@@ -4,6 +4,7 @@ import test_tabs { BrowserTab, css, open_blank_tab, open_tab, wait }
 import ./sim/calendar { day_text }
 import ./sim/policy { Policy }
 import ./sim/session { Dated }
+import ./sim/volunteer { Newcomers }
 import ./visit { open_story, saved_story, show_screen }
 
 with test_tabs
@@ -21,7 +22,7 @@ test "a recall outlasts a click in a tab that was opened before it" {
   expect first.texts(css(".today")) == ["2 March"]
 }
 
-type Move = step_a_day | run_a_day | switch_reading | plant_tests | recall | reload
+type Move = step_a_day | run_a_day | switch_reading | plant_tests | recall | take_on | reload
 
 // Makes the move on the Volunteers screen, and the same move in a model of the project.
 fn make(move: Move, tab: BrowserTab, edit model: Session) {
@@ -53,6 +54,10 @@ fn make(move: Move, tab: BrowserTab, edit model: Session) {
       tab.click("Recall {member.name}")
       tab.click("Recall their work")
       model.decide(:recall(member.id))
+    }
+    :take_on => {
+      tab.click("Take on a reader")
+      model.decide(:take_on(Newcomers { readers: 1 }))
     }
     :reload => {
       tab.reload()

@@ -1,4 +1,5 @@
 import ./calendar { day_text }
+import ./figures { ExpertCount, ReaderCount }
 import ./parish { Pages }
 import ./stories { with_only }
 import ./workday { work_to_the_end }
@@ -85,6 +86,23 @@ test "a saved story brings back the same project" (seed: Seed, steps: [Step; 8])
   expect restored.story == session.story and restored.history == session.history
   expect restored.project.index == session.project.index
   expect restored.project.desks == session.project.desks
+}
+
+test "so it does with any figures, and nobody holds work that they may not do" (
+  pages: Pages,
+  readers: ReaderCount,
+  experts: ExpertCount,
+  steps: [Step; 6],
+) {
+  set_time_limit(240s)
+  var session = Session(Story.opening(1, Figures { pages, readers, experts }))
+  for step in steps { take_step(edit session, step) }
+
+  expect_desks_in_order(session.project)
+  restored = Session(Story.read(json.encode(session.story)) else panic("it was just saved"))
+  expect restored.story == session.story and restored.history == session.history
+  expect restored.project.index == session.project.index
+  expect restored.project.team == session.project.team
 }
 
 test "whatever is decided, a project with a few volunteers left gets finished" (

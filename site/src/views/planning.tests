@@ -113,13 +113,17 @@ test "a bad figure is explained beside its field, and starts nothing" {
   tab = open_story(story: small)
   plan_project(tab, [(labels[at], text)])
   expect tab.texts(css(".field-error")) == [reason] and tab.value(labels[at]) == text
-  if (at, text) == (1, "0") {
-    expect tab.texts(css("fieldset .field-error, fieldset + .field-error")) == [reason]
-  } else {
-    expect tab.texts(css(".pair > div:has(.field-error) label")) == [labels[at]]
-  }
-
+  expect tab.texts(css(".pair > div:has(.field-error) label")) == [labels[at]]
   expect saved_story(tab) == small and not tab.is_visible("Start over?")
+}
+
+test "having no pages at all can be mended in either book's field" {
+  set_time_limit(120s)
+  tab = open_story(story: Story { ..small, day: 0 })
+  plan_project(tab, [("Pages of marriages", "0")])
+  tab.type(labels[each(0, 1)], "2")
+  tab.click("Start the project")
+  expect tab.texts(css("#finish .detail")) == ["0 of 24 entries published"]
 }
 
 test "a new plan asks before work is lost, and is in the same parish" {

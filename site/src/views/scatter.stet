@@ -59,7 +59,7 @@ fn Spot.has_room_for_a_letter(self) -> Bool {
 }
 
 // Each letter goes on its own point, or else on the nearest free place in a grid round that. The
-// plot has at least seventy such places, and a letter is in the way of at most four.
+// plot has at least sixty such places, and a letter is in the way of at most four.
 fn place_letters(points: [Spot]) -> List<Spot> {
   steps = List
     .filled_by(19 * 19, at => (at / 19 - 9, at % 19 - 9))

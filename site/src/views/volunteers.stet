@@ -130,6 +130,7 @@ pub fn take_on(newcomers: Newcomers) {
   size_before = console.session.project.team.size
   if not console.decide(:take_on(newcomers)) { return }
   match console.session.project.team[size_before..] {
+    [] => {}
     [only] => toasts.show("{only.name} has joined.")
     else => toasts.show("{newcomers.count()} volunteers have joined.")
   }
