@@ -122,7 +122,11 @@ pub fn Session.new(story: Story) -> Session {
     project,
   }
 
-  for dated in story.decisions {
+  for at, dated in story.decisions {
+    invariant every volunteer: VolunteerId {
+      session.project.index.recalled.has(volunteer) == recalls(story.decisions[..at], volunteer)
+    }
+
     session.advance(dated.day - session.project.day)
     session.carry_out(dated.decision)
   }
