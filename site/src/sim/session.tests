@@ -270,3 +270,24 @@ test "so does one in which experts never read pages, and only one of them is lef
   expect session.project.desks.map(desk => desk.lines_read)
     == [87, 126, 130, 113, 134, 145, 306, 154, 118, 116, 183, 107, 0, 0, 0]
 }
+
+test "so does one with its own figures, and newcomers who joined in a mixed order" {
+  saved = concat([
+    `{"seed":11,"day":70,"own_figures":{"pages":{"births":30,"marriages":12},"readers":5,`,
+    `"experts":1,"deadline":"2028-03-01","error_goal":1.5},"decisions":[`,
+    `{"day":0,"decision":{"set_policy":{"route":"by_size","strictness":"known_variants",`,
+    `"tests_per_page":1,"spot_check_percent":10,"checks_riskiest_first":true,`,
+    `"experts_read":true,"patience":9}}},`,
+    `{"day":10,"decision":{"take_on":{"readers":0,"experts":1}}},`,
+    `{"day":10,"decision":{"take_on":{"readers":2,"experts":1}}},`,
+    `{"day":30,"decision":{"take_on":{"readers":1,"experts":0}}},`,
+    `{"day":45,"decision":{"recall":7}}]}`,
+  ])
+
+  session = Session(Story.read(saved.utf8_lossy()) else panic("it was read then"))
+  expect session.now() == Snapshot { published: 324, wrong: 1 }
+  expect session.project.index.entries.sum(entry => entry.answers.size) == 896
+  expect session.project.journal.size == 180
+  expect session.project.desks.map(desk => desk.lines_read)
+    == [94, 99, 82, 204, 88, 57, 44, 36, 92, 27, 24]
+}
