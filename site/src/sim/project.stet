@@ -66,19 +66,22 @@ pub type Project {
   claim @index.strictness == @policy.strictness
   claim every position, member in @team { member.id == position }
   // The team is the heads of the two lines, within their limits.
-  claim every member in @team { 0 <= member.place < headcount(@team, member.role) }
+  claim every member in @team { 0 <= member.place < headcount(@team, member.joined_as) }
   claim headcount(@team, :reader) <= most_readers and headcount(@team, :expert) <= most_experts
   // Someone's name and skill follow from their place in their line, whenever they joined.
   claim every member in @team {
-    identical(member, Volunteer(@seed, member.id, member.role, member.place))
+    identical(member, Volunteer(@seed, member.id, member.joined_as, member.place))
   }
   // Nobody is on the team twice.
   claim every a in @team {
-    every b in @team { a.id == b.id or a.role != b.role or a.place != b.place }
+    every b in @team {
+      a.id == b.id or a.joined_as != b.joined_as or a.place != b.place
+    }
   }
   // Those who may rule are the volunteers whom the page shows as experts.
   claim every id: VolunteerId {
-    @index.experts.has(id) == any member in @team { member.id == id and member.is_expert() }
+    @index.experts.has(id)
+      == any member in @team { member.id == id and member.joined_as == :expert }
   }
   claim every method { keeps_the_record(old @index, @index) }
   claim every method { keeps_everyone(old @team, @team) }
@@ -88,8 +91,10 @@ pub spec fn keeps_everyone(before: [Volunteer], after: [Volunteer]) -> Bool {
   before.size <= after.size and every id in 0..before.size { identical(after[id], before[id]) }
 }
 
-// The recalled are counted too.
-pub fn headcount(team: [Volunteer], role: Role) -> Int { team.count(member => member.role == role) }
+// How many have joined from this line. The recalled are counted too.
+pub fn headcount(team: [Volunteer], role: Role) -> Int {
+  team.count(member => member.joined_as == role)
+}
 
 pub fn Project.new(seed: Int, figures: Figures = Figures {}) -> Project {
   claim result.entry_count() == figures.pages.entry_count()
@@ -120,6 +125,8 @@ pub fn Project.note(edit self, event: Event) { @journal.push(Note { day: @day, e
 
 pub fn Project.is_recalled(self, volunteer: VolunteerId) -> Bool { @index.recalled.has(volunteer) }
 
+pub fn Project.is_expert(self, volunteer: VolunteerId) -> Bool { @index.experts.has(volunteer) }
+
 pub fn Project.has_lone_expert(self) -> Bool {
   @index.experts.count(expert => not @is_recalled(expert)) == 1
 }
@@ -143,7 +150,7 @@ fn Project.need_given(self, id: EntryId, readers: [VolunteerId], referral: Kind?
   claim if result == :reader {
     any member in @team {
       @index.refusal(id, member.id, :reading) is none
-        and (not member.is_expert()
+        and (not @is_expert(member.id)
           or @desks[member.id].holds(id)
           or (@policy.experts_read and @has_free_expert_besides(member.id, id)))
     }
@@ -187,7 +194,7 @@ spec fn Project.has_nobody_for(self, id: EntryId) -> Bool {
 fn Project.readers(self) -> List<VolunteerId> {
   claim every member in @team { result.has(member.id) or @index.experts.has(member.id) }
 
-  @team.filter(it => @policy.experts_read or not it.is_expert()).map(it => it.id)
+  @team.filter(it => @policy.experts_read or not @is_expert(it.id)).map(it => it.id)
 }
 
 // Where an entry goes, and who may be lent it, don't depend on what the books really say.

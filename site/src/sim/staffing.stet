@@ -51,7 +51,7 @@ pub fn fewest_needed(prospects: [Prospect], figures: Figures) -> Prospect? {
 // The names of the readers who are still at work, though the evidence casts doubt on them.
 pub fn doubtful_readers(project: Project) -> List<Text> {
   project.team
-    .filter(it => not it.is_expert() and not project.is_recalled(it.id))
+    .filter(it => not project.is_expert(it.id) and not project.is_recalled(it.id))
     .filter(it => evidence.casts_doubt_on(project, it.id))
     .map(it => it.name)
 }

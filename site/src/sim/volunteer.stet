@@ -32,16 +32,15 @@ pub data Newcomers { readers: ReadersJoining = 0, experts: ExpertsJoining = 0 }
 pub fn Newcomers.count(self) -> Int { @readers + @experts }
 
 // A parish has one line of readers and one of experts. `place` is how many are ahead of this one.
+// Who is an expert today is for the project to say.
 pub data Volunteer {
   key id: VolunteerId,
-  role: Role,
+  joined_as: Role,
   place: Int,
   name: Text,
   temperament: Temperament,
   eye: Eye,
 }
-
-pub fn Volunteer.is_expert(self) -> Bool { @role == :expert }
 
 const reader_names: [Str; most_readers] = [
   "Astrid Lind", "Bengt Åkesson", "Cecilia Holm", "David Nyberg", "Elsa Sjögren", "Farid Rahimi",
@@ -65,7 +64,7 @@ const reader_temperaments: List<Temperament> = [
 // Whoever stands at this place in the parish's line. Their id has no part in their name or skill.
 pub fn Volunteer.new(seed: Int, id: VolunteerId, role: Role, place: Int) -> Volunteer {
   require 0 <= place < role.most
-  claim result.id == id and result.role == role and result.place == place
+  claim result.id == id and result.joined_as == role and result.place == place
 
   (name, (temperament, modernizing_chance)) = match role {
     :reader => (reader_names[place], deal_readers(seed)[place])
@@ -73,7 +72,7 @@ pub fn Volunteer.new(seed: Int, id: VolunteerId, role: Role, place: Int) -> Volu
   }
 
   eye = Eye { slip_chance: temperament.slip_chance, modernizing_chance }
-  Volunteer { id, role, place, name, temperament, eye }
+  Volunteer { id, joined_as: role, place, name, temperament, eye }
 }
 
 // Each reader's temperament, and their chance of modernizing a spelling.
@@ -92,7 +91,7 @@ fn deal_readers(seed: Int) -> List<(Temperament, F64)> {
 // The stream of chance that this volunteer has for one turn, which is a day or an answer. Saved
 // projects rely on the first fifteen people's, which leave no gaps, so the rest are below zero.
 pub fn Volunteer.stream(self, turn: Int) -> Int {
-  match @role {
+  match @joined_as {
     :reader if @place < 12 => turn * 15 + @place
     :expert if @place < 3 => turn * 15 + 12 + @place
     :reader => -(turn * 36 + @place)

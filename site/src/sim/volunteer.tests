@@ -30,7 +30,7 @@ test "each full dozen readers has the same mix of skills, and only experts are s
     expect counts == [3, 4, 2, 1, 2, 0]
   }
 
-  expect team.all(it => it.is_expert() == (it.temperament == :expert))
+  expect team.all(it => (it.joined_as == :expert) == (it.temperament == :expert))
 }
 
 test "a volunteer is the same person in a team of any size" (seed: Seed) {

@@ -53,7 +53,7 @@ pub fn work_a_day(edit project: Project) {
   claim only_adds_own_work(old project, project)
 
   project.day += 1
-  for volunteer in working_order(project.team) {
+  for volunteer in working_order(project) {
     if project.is_recalled(volunteer) { continue }
     attend(edit project, volunteer)
     take_back_if_silent(edit project, volunteer)
@@ -61,8 +61,8 @@ pub fn work_a_day(edit project: Project) {
 }
 
 // The readers and then the experts, so it doesn't matter which of them joined first.
-fn working_order(team: [Volunteer]) -> List<VolunteerId> {
-  team.map(it => it.id).sorted_by(id => team[id].is_expert())
+fn working_order(project: Project) -> List<VolunteerId> {
+  project.team.map(it => it.id).sorted_by(id => project.is_expert(id))
 }
 
 // Each day and each answer has a stream of chance to itself. So when the coordinator changes one
@@ -109,7 +109,7 @@ fn attend(edit project: Project, volunteer: VolunteerId) {
 
   var effort = temperament.pace
   take_tests(edit project, volunteer, edit effort)
-  if temperament == :expert {
+  if project.is_expert(volunteer) {
     if project.has_lone_expert() { finish_page(edit project, volunteer, edit effort) }
     settle_disputes(edit project, volunteer, edit effort)
     make_spot_checks(edit project, volunteer, edit effort)
@@ -188,7 +188,7 @@ fn next_sheet(project: Project, reader: VolunteerId) -> Sheet? {
     every id in sheet.entries { project.has_free_expert_besides(reader, id) }
   }
 
-  if project.team[reader].is_expert() and not project.policy.experts_read { return none }
+  if project.is_expert(reader) and not project.policy.experts_read { return none }
   for page in 0..project.parish.pages.size {
     entries = entries_on(page).filter(id => can_lend(project, id, reader))
     if not entries.is_empty() { return Sheet { page, entries, last_touched: project.day } }

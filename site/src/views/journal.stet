@@ -54,8 +54,7 @@ fn describe(project: Project, event: Event) -> Text {
       finding = if was_corrected { "corrected" } else { "upheld" }
       "{team[expert].name} spot-checked {parish.title_of(id)}, and {finding} it."
     }
-    :joined(id) =>
-      "{team[id].name} joined as {if team[id].is_expert() { "an expert" } else { "a reader" }}."
+    :joined(id) => "{team[id].name} joined as {if team[id].joined_as == :expert { "an expert" } else { "a reader" }}."
     :failed_test(reader) => "{team[reader].name} missed a test entry."
     :recalled(reader, reopened) =>
       "{team[reader].name} was recalled, which reopened {reopened.with_noun("entry", "entries")}."

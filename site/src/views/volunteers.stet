@@ -40,7 +40,7 @@ fn row_of(project: Project, volunteer: Volunteer) -> Row {
     standing: standing_of(project, volunteer),
     activity: activity_of(project, id),
     readings: project.desks[id].lines_read,
-    rulings: if volunteer.is_expert() { rulings } else { none },
+    rulings: if project.is_expert(id) { rulings } else { none },
     pages_lost: project.desks[id].pages_lost,
     tests_missed: evidence.test_tally(project, id).miss_percent(),
     overruled: evidence.overruled_tally(project, id).miss_percent(),
@@ -52,7 +52,7 @@ fn row_of(project: Project, volunteer: Volunteer) -> Row {
 fn standing_of(project: Project, volunteer: Volunteer) -> Standing {
   if project.is_recalled(volunteer.id) { return :recalled }
   if evidence.casts_doubt_on(project, volunteer.id) { return :doubtful }
-  if volunteer.is_expert() { :expert } else { :reader }
+  if project.is_expert(volunteer.id) { :expert } else { :reader }
 }
 
 // The coordinator can't tell an abandoned page from a slow one, and only sees the silence.
