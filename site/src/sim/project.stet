@@ -45,6 +45,7 @@ pub type Event =
   | failed_test(by: VolunteerId)
   | recalled(volunteer: VolunteerId, reopened: Int)
   | joined(volunteer: VolunteerId)
+  | promoted(volunteer: VolunteerId)
 
 pub data Note { day: Int, event: Event }
 
@@ -67,7 +68,8 @@ pub type Project {
   claim every position, member in @team { member.id == position }
   // The team is the heads of the two lines, within their limits.
   claim every member in @team { 0 <= member.place < headcount(@team, member.joined_as) }
-  claim headcount(@team, :reader) <= most_readers and headcount(@team, :expert) <= most_experts
+  claim headcount(@team, :reader) <= most_readers
+  claim headcount(@team, :expert) <= @index.experts.size <= most_experts
   // Someone's name and skill follow from their place in their line, whenever they joined.
   claim every member in @team {
     identical(member, Volunteer(@seed, member.id, member.joined_as, member.place))
@@ -78,15 +80,16 @@ pub type Project {
       a.id == b.id or a.joined_as != b.joined_as or a.place != b.place
     }
   }
-  // Those who may rule are the volunteers whom the page shows as experts.
-  claim every id: VolunteerId {
-    @index.experts.has(id)
-      == any member in @team { member.id == id and member.joined_as == :expert }
+  // Those who may rule are on the team, and are counted once each. All who joined as experts may.
+  claim every expert in @index.experts { 0 <= expert < @team.size }
+  claim every later in 0..@index.experts.size {
+    every earlier in 0..later { @index.experts[earlier] != @index.experts[later] }
   }
+  claim every member in @team { member.joined_as == :reader or @index.experts.has(member.id) }
   claim every method { keeps_the_record(old @index, @index) }
   claim every method { keeps_everyone(old @team, @team) }
 
-// Nobody leaves the team, or gets another role, skill or place in their line.
+// Nobody leaves the team, or gets another name, skill or place in the lines.
 pub spec fn keeps_everyone(before: [Volunteer], after: [Volunteer]) -> Bool {
   before.size <= after.size and every id in 0..before.size { identical(after[id], before[id]) }
 }
@@ -101,7 +104,8 @@ pub fn Project.new(seed: Int, figures: Figures = Figures {}) -> Project {
   claim every entry in result.index.entries { entry.answers.is_empty() }
   claim result.index.recalled.is_empty()
   claim headcount(result.team, :reader) == figures.readers
-  claim headcount(result.team, :expert) == figures.experts
+  claim headcount(result.team, :expert) == figures.experts == result.index.experts.size
+  claim every member in result.team { result.is_expert(member.id) == (member.joined_as == :expert) }
 
   var project = Project {
     seed,
@@ -337,9 +341,17 @@ pub fn Project.plant_tests(edit self, volunteer: VolunteerId) {
   if not @is_recalled(volunteer) { @desks[volunteer].tests_waiting += test_batch }
 }
 
+// A promoted reader counts toward both limits.
+pub fn Project.places_taken(self, role: Role) -> Int {
+  match role {
+    :reader => headcount(@team, :reader)
+    :expert => @index.experts.size
+  }
+}
+
 pub fn Project.has_room_for(self, newcomers: Newcomers) -> Bool {
-  headcount(@team, :reader) + newcomers.readers <= most_readers
-    and headcount(@team, :expert) + newcomers.experts <= most_experts
+  @places_taken(:reader) + newcomers.readers <= most_readers
+    and @places_taken(:expert) + newcomers.experts <= most_experts
 }
 
 pub fn Project.can_take_on(self, newcomers: Newcomers) -> Bool {
@@ -377,6 +389,14 @@ pub spec fn only_adds_people(before: Project, after: Project) -> Bool {
     and after.index.recalled == before.index.recalled
     and identical(after.parish, before.parish)
     and keeps_everyone(before.team, after.team)
+    and (every id in 0..after.team.size {
+      after.is_expert(id)
+        == if id < before.team.size {
+          before.is_expert(id)
+        } else {
+          after.team[id].joined_as == :expert
+        }
+    })
     and after.luck == before.luck
     and after.policy == before.policy
     and after.day == before.day
@@ -384,20 +404,66 @@ pub spec fn only_adds_people(before: Project, after: Project) -> Bool {
 
 // Adds the next people in one of the lines. A volunteer's id is their position on the team.
 fn Project.enlist(edit self, role: Role, count: Size) {
-  require headcount(@team, role) + count <= role.most
+  require @places_taken(role) + count <= role.most
   claim only_adds_people(old self, self) and @team.size == old @team.size + count
   claim every kind: Role {
     headcount(@team, kind) == headcount(old @team, kind) + if kind == role { count } else { 0 }
   }
 
+  claim @index.experts.size == old @index.experts.size + if role == :expert { count } else { 0 }
+
   for _ in 0..count { @enlist_one(role) }
 }
 
 fn Project.enlist_one(edit self, role: Role) {
-  require headcount(@team, role) < role.most
+  require @places_taken(role) < role.most
 
   id = @team.size
   @team.push(Volunteer(@seed, id, role, headcount(@team, role)))
   @desks.push(Desk {})
   if role == :expert { @index.add_expert(id) }
+}
+
+pub fn Project.can_promote(self, volunteer: VolunteerId) -> Bool {
+  spec is_eligible = not @index.experts.has(volunteer)
+    and not @index.recalled.has(volunteer)
+    and @index.experts.size < 6
+    and @day < last_day
+  claim if result { is_eligible and @outcome() != :finished }
+
+  // A project that's missing an entry is refused for no other reason.
+  claim if any entry in @index.entries { not entry.is_published() } { result == is_eligible }
+
+  not @is_expert(volunteer)
+    and not @is_recalled(volunteer)
+    and @can_take_on(Newcomers { experts: 1 })
+}
+
+// Today's work has been done, so their first as an expert is tomorrow.
+pub fn Project.promote(edit self, reader: VolunteerId) {
+  require 0 <= reader < @team.size and not @is_expert(reader) and not @is_recalled(reader)
+  require @places_taken(:expert) < most_experts
+  claim only_promotes(old self, self, reader)
+
+  @index.add_expert(reader)
+  @desks[reader].sheet = none
+  @note(:promoted(reader))
+}
+
+// One reader becomes an expert, and gives up the page in hand. No answer changes, nor anything
+// that's published, nor anyone's name, skill, luck or record, nor who is next in either line.
+pub spec fn only_promotes(before: Project, after: Project, reader: VolunteerId) -> Bool {
+  after.index.experts == before.index.experts + [reader]
+    and identical(after.index.entries, before.index.entries)
+    and after.index.recalled == before.index.recalled
+    and identical(after.parish, before.parish)
+    and identical(after.team, before.team)
+    and after.seed == before.seed
+    and after.luck == before.luck
+    and after.policy == before.policy
+    and after.day == before.day
+    and after.desks.size == before.desks.size
+    and every id, desk in before.desks {
+      identical(after.desks[id], if id == reader { Desk { ..desk, sheet: none } } else { desk })
+    }
 }

@@ -7,7 +7,7 @@ import ../rules/index { adds_no_answer, keeps_the_record, stands_without }
 import ./figures { Figures }
 import ./parish { lines_per_page, most_pages }
 import ./policy { Policy }
-import ./project { Project, last_day, only_adds_people }
+import ./project { Project, last_day, only_adds_people, only_promotes }
 import ./volunteer { Newcomers, most_experts, most_readers }
 import ./workday { is_own_work, only_adds_own_work, work_a_day }
 
@@ -27,6 +27,7 @@ pub type Decision =
   | recall(volunteer: TeamMember)
   | refer(entry: KnownEntry, to: Kind)
   | take_on(newcomers: Newcomers)
+  | promote(volunteer: TeamMember)
 
 pub data Dated { day: Day, decision: Decision }
 
@@ -49,24 +50,32 @@ pub fn Story.as_it_opened(self) -> Story { Story.opening(@seed, @own_figures) }
 pub fn Story.figures(self) -> Figures { @own_figures else Figures {} }
 
 // A save can't be read if it names a volunteer or an entry that its project doesn't have by then,
-// or takes on too many.
+// takes on too many, or promotes somebody who couldn't be.
 pub fn Story.read(text: Str) -> Story? {
   story = try json.try_decode<Story>(text)
   figures = story.figures()
   var readers: Int = figures.readers, experts: Int = figures.experts
+  var team_size = readers + experts, promotable = List.filled_by(readers, id => id)
   for dated in story.decisions {
     fits = match dated.decision {
       :set_policy(_) => true
-      :plant_tests(volunteer) | :recall(volunteer) => volunteer < readers + experts
+      :plant_tests(volunteer) | :recall(volunteer) => volunteer < team_size
       :refer(entry, _) => entry < figures.pages.entry_count()
       :take_on(newcomers) => {
+        promotable += List.filled_by(newcomers.readers, at => team_size + at)
+        team_size += newcomers.count()
         readers += newcomers.readers
         experts += newcomers.experts
         readers <= most_readers and experts <= most_experts
       }
+      :promote(volunteer) => {
+        experts += 1
+        promotable.has(volunteer) and experts <= most_experts
+      }
     }
 
     if not fits { return none }
+    if dated.decision is :recall(named) | :promote(named) { promotable.retain(id => id != named) }
   }
 
   story
@@ -100,15 +109,32 @@ pub type Session {
   claim every volunteer: VolunteerId {
     @project.index.recalled.has(volunteer) == recalls(@story.decisions, volunteer)
   }
+  // The experts are those who joined as experts, and those whose promotions are in that story.
+  claim every volunteer: VolunteerId {
+    is_promoted(@project, volunteer) == promotes(@story.decisions, volunteer)
+  }
 
 spec fn recalls(decisions: [Dated], volunteer: VolunteerId) -> Bool {
   any dated in decisions { dated.decision is :recall(named) and named == volunteer }
+}
+
+spec fn promotes(decisions: [Dated], volunteer: VolunteerId) -> Bool {
+  any dated in decisions { dated.decision is :promote(named) and named == volunteer }
+}
+
+spec fn is_promoted(project: Project, id: VolunteerId) -> Bool {
+  0 <= id < project.team.size and project.team[id].joined_as == :reader and project.is_expert(id)
 }
 
 pub fn Session.new(story: Story) -> Session {
   // A reload neither undoes a recall nor makes one.
   claim every volunteer: VolunteerId {
     result.project.index.recalled.has(volunteer) == recalls(story.decisions, volunteer)
+  }
+
+  // The same goes for a promotion.
+  claim every volunteer: VolunteerId {
+    is_promoted(result.project, volunteer) == promotes(story.decisions, volunteer)
   }
 
   // Nor does it lose a decision. If the project now ends before one's date, it's made at the end.
@@ -202,6 +228,11 @@ pub fn Session.decide(edit self, decision: Decision) {
       } else {
         identical(self, old self)
       }
+    :promote(volunteer) => if (old @project).can_promote(volunteer) {
+      only_promotes(old @project, @project, volunteer)
+    } else {
+      identical(self, old self)
+    }
   }
 
   claim every other: VolunteerId {
@@ -210,6 +241,7 @@ pub fn Session.decide(edit self, decision: Decision) {
   }
 
   if decision is :take_on(newcomers) and not @project.can_take_on(newcomers) { return }
+  if decision is :promote(volunteer) and not @project.can_promote(volunteer) { return }
 
   // Dragging a slider sets many policies in a row, and only the last has any effect.
   replaces_last = decision is :set_policy(_)
@@ -227,6 +259,7 @@ fn Session.carry_out(edit self, decision: Decision) {
     :recall(volunteer) => @project.recall(volunteer)
     :refer(entry, to) => @project.referrals[entry] = to
     :take_on(newcomers) => @project.take_on(newcomers)
+    :promote(volunteer) => @project.promote(volunteer)
   }
 
   @history[@history.size - 1] = snapshot_of(@project)

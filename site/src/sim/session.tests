@@ -21,6 +21,7 @@ fn fitted(decision: Decision, project: Project) -> Decision {
     :set_policy(_) => decision
     :plant_tests(volunteer) => :plant_tests(volunteer % project.team.size)
     :recall(volunteer) => :recall(volunteer % project.team.size)
+    :promote(volunteer) => :promote(volunteer % project.team.size)
     :refer(entry, to) => :refer(entry % project.entry_count(), to)
     :take_on(many) => :take_on(Newcomers { readers: many.readers % 9, experts: many.experts % 3 })
   }

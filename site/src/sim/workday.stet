@@ -60,9 +60,11 @@ pub fn work_a_day(edit project: Project) {
   }
 }
 
-// The readers and then the experts, so it doesn't matter which of them joined first.
+// The readers, the promoted and then the other experts, so it doesn't matter who joined first.
 fn working_order(project: Project) -> List<VolunteerId> {
-  project.team.map(it => it.id).sorted_by(id => project.is_expert(id))
+  project.team
+    .map(it => it.id)
+    .sorted_by(id => (project.is_expert(id), project.team[id].joined_as == :expert))
 }
 
 // Each day and each answer has a stream of chance to itself. So when the coordinator changes one

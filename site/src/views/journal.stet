@@ -38,7 +38,7 @@ pub view Journal() {
 
 fn is_notable(event: Event) -> Bool {
   event is :taken_back(_, _, _) | :recalled(_, _) | :spot_checked(_, _, true) | :failed_test(_)
-    or event is :joined(_)
+    or event is :joined(_) | :promoted(_)
 }
 
 fn describe(project: Project, event: Event) -> Text {
@@ -55,6 +55,7 @@ fn describe(project: Project, event: Event) -> Text {
       "{team[expert].name} spot-checked {parish.title_of(id)}, and {finding} it."
     }
     :joined(id) => "{team[id].name} joined as {if team[id].joined_as == :expert { "an expert" } else { "a reader" }}."
+    :promoted(reader) => "{team[reader].name} was made an expert."
     :failed_test(reader) => "{team[reader].name} missed a test entry."
     :recalled(reader, reopened) =>
       "{team[reader].name} was recalled, which reopened {reopened.with_noun("entry", "entries")}."

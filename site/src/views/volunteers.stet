@@ -8,7 +8,7 @@ import ../console
 import ../lens
 import ../rules/entry { VolunteerId }
 import ../sim/evidence { Tally }
-import ../sim/project { Project, headcount, last_day, test_batch }
+import ../sim/project { Project, last_day, test_batch }
 import ../sim/volunteer { Newcomers, Role, Volunteer, most_experts, most_readers }
 
 type Standing = reader | expert | doubtful | recalled
@@ -122,7 +122,7 @@ view TakeOn(label: Str, role: Role, newcomer: Newcomers) {
     >
       {label}
     </button>
-    <small class="muted">"{headcount(@project.team, role)} of {role.most}"</small>
+    <small class="muted">"{@project.places_taken(role)} of {role.most}"</small>
   </span>
 }
 
