@@ -11,6 +11,7 @@ import ./views/guide { Guide }
 import ./views/masthead { Masthead }
 import ./views/notice { Notice }
 import ./views/planning { Planning }
+import ./views/promotion_dialog { PromotionDialog }
 import ./views/recall_dialog { RecallDialog }
 import ./views/workbench { Workbench }
 
@@ -32,6 +33,7 @@ view Page() {
       none => {}
       some(:entry(id)) => <EntryDialog id={id}/>
       some(:recall(volunteer)) => <RecallDialog volunteer={volunteer}/>
+      some(:promotion(volunteer)) => <PromotionDialog volunteer={volunteer}/>
       some(:guide) => <Guide/>
       some(:planning) => <Planning/>
     }

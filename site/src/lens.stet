@@ -10,7 +10,7 @@ pub table Screen | label: Str {
   journal        | "Journal"
 }
 
-pub type Dialog = entry(EntryId) | recall(VolunteerId) | guide | planning
+pub type Dialog = entry(EntryId) | recall(VolunteerId) | promotion(VolunteerId) | guide | planning
 
 pub var screen = Screen.books
 pub var dialog: Dialog? = none

@@ -5,8 +5,9 @@
 .joining { display: flex; flex-wrap: wrap; align-items: center; gap: 0.4rem 1.2rem; margin-bottom: 0.5rem }
 .joining small { margin-inline-start: 0.4rem }
 
-.person { display: flex; align-items: center; gap: 0.6rem }
-.person b { margin-inline-end: 0.4rem; font-weight: 600 }
+.person { display: flex; align-items: center; gap: 0.6rem; white-space: normal }
+.badge + .badge { margin-inline-start: 0.3rem }
+.person b { display: inline-block; margin-inline-end: 0.4rem; font-weight: 600 }
 
 .person small {
   display: block;
@@ -31,7 +32,7 @@
 
 .meter span { background: var(--wrong) }
 
-.actions { display: flex; justify-content: end; gap: 0.3rem }
+.actions { display: flex; flex-wrap: wrap; justify-content: end; gap: 0.1rem 0.3rem }
 .plant { min-width: 6.5rem }
 
 @media (width < 32rem) {

@@ -11,12 +11,13 @@ import ../sim/evidence { Tally }
 import ../sim/project { Project, last_day, test_batch }
 import ../sim/volunteer { Newcomers, Role, Volunteer, most_experts, most_readers }
 
-type Standing = reader | expert | doubtful | recalled
+type Standing = trusted | doubtful | recalled
 
 data Row {
   id: VolunteerId,
   name: Text,
   standing: Standing,
+  is_expert: Bool,
   activity: Text,
   readings: Int,
   rulings: Int?,
@@ -38,6 +39,7 @@ fn row_of(project: Project, volunteer: Volunteer) -> Row {
     id,
     name: volunteer.name,
     standing: standing_of(project, volunteer),
+    is_expert: project.is_expert(id),
     activity: activity_of(project, id),
     readings: project.desks[id].lines_read,
     rulings: if project.is_expert(id) { rulings } else { none },
@@ -51,8 +53,7 @@ fn row_of(project: Project, volunteer: Volunteer) -> Row {
 
 fn standing_of(project: Project, volunteer: Volunteer) -> Standing {
   if project.is_recalled(volunteer.id) { return :recalled }
-  if evidence.casts_doubt_on(project, volunteer.id) { return :doubtful }
-  if project.is_expert(volunteer.id) { :expert } else { :reader }
+  if evidence.casts_doubt_on(project, volunteer.id) { :doubtful } else { :trusted }
 }
 
 // The coordinator can't tell an abandoned page from a slow one, and only sees the silence.
@@ -141,9 +142,9 @@ view Person(row: Row) {
     <Avatar name={row.name}/>
     <div>
       <b>{row.name}</b>
+      if row.is_expert and row.standing != :recalled { <span class="badge hue-1">"Expert"</span> }
       match row.standing {
-        :reader => {}
-        :expert => <span class="badge hue-1">"Expert"</span>
+        :trusted => {}
         :doubtful => <span class="badge danger">"Doubtful"</span>
         :recalled => <span class="badge">"Recalled"</span>
       }
@@ -186,6 +187,16 @@ view Actions(row: Row) {
       >
         "Recall…"
       </button>
+      if not row.is_expert {
+        <button
+          class="small ghost promote"
+          aria-label="Make an expert of {row.name}"
+          disabled={not console.session.project.can_promote(row.id)}
+          on.click={lens.open(:promotion(row.id))}
+        >
+          "Make an expert…"
+        </button>
+      }
     }
   </div>
 }
