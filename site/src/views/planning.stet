@@ -5,6 +5,8 @@ import ./modal { Modal }
 import ./restart
 
 pub view Planning() {
+  var goal = console.figures.goal_text()
+
   live figures = console.figures
 
   <Modal title="Plan our own project" is_narrow={true}>
@@ -35,7 +37,13 @@ pub view Planning() {
         <div>
           <label>
             "Error goal, in percent"
-            <input name="error_goal" inputmode="decimal" value={@figures.goal_text()}/>
+            // A comma is the decimal point in Swedish, whatever the browser's language is.
+            <input
+              name="error_goal"
+              inputmode="decimal"
+              value={edit @goal}
+              form-value={@goal.replace(",", ".")}
+            />
           </label>
         </div>
       </div>

@@ -1,4 +1,5 @@
-import test_tabs { BrowserTab, css, wait }
+import json
+import test_tabs { BrowserTab, css, open_blank_tab, wait }
 
 import ../lens { Screen }
 import ../sim/figures { Figures }
@@ -107,6 +108,9 @@ test "a bad figure is explained beside its field, and starts nothing" {
     (4, "", "This is required."),
     (5, "0", halves),
     (5, "2.2", halves),
+    (5, "2,2", halves),
+    (5, "10,5", halves),
+    (5, "", "This is required."),
     (5, "10.5", halves),
   )
 
@@ -115,6 +119,18 @@ test "a bad figure is explained beside its field, and starts nothing" {
   expect tab.texts(css(".field-error")) == [reason] and tab.value(labels[at]) == text
   expect tab.texts(css(".pair > div:has(.field-error) label")) == [labels[at]]
   expect saved_story(tab) == small and not tab.is_visible("Start over?")
+}
+
+test "the goal's decimal point may be a comma, whatever the browser's language" {
+  set_time_limit(120s)
+  tab = open_blank_tab()
+  tab.set_language(each("en-US", "sv-SE", "de-DE"))
+  tab.store(:local, "story", json.encode(Story { ..small, day: 0 }))
+  tab.visit("/")
+  for (typed, goal) in [("2,5", "2.5"), ("3.5", "3.5"), (" 4,0 ", "4")] {
+    plan_project(tab, [(labels[5], typed)])
+    expect saved_story(tab).figures().goal_text() == goal
+  }
 }
 
 test "having no pages at all can be mended in either book's field" {
