@@ -3,7 +3,7 @@ import test_tabs { css }
 import ../sim/project { last_day }
 import ../sim/session { Dated, Session, Story }
 import ../sim/stories { with_only }
-import ../visit { open_story }
+import ../visit { open_story, plan_project }
 
 with test_tabs
 
@@ -64,4 +64,22 @@ test "there's no word of lost spellings when there are none" {
   set_time_limit(120s)
   tab = open_story(story: with_only([12, 13, 14]))
   expect tab.texts(css("#errors .figure")) != ["–"] and not tab.has_text(css("#errors"), "spelling")
+}
+
+test "before anything is published, the error rate's dashed line is level at the forecast" {
+  set_time_limit(240s)
+  tab = open_story()
+  plan_project(tab, [
+    ("Pages of births", "80"), ("Pages of marriages", "80"), ("Readers", "8"), ("Experts", "2"),
+    ("Deadline", "2029-12-31"), ("Error goal, in percent", "1,5"),
+  ])
+
+  expect tab.texts(css("#errors :is(.status, .top)")) == ["2.9% at the finish, goal 1.5%", "4%"]
+
+  // Heights are in percent from the top, where 4% is. So the goal is at 62.5, and 2.9% is near
+  // 27.5.
+  points = (tab.attribute(css("#errors .future"), "points") else "").split(' ').list()
+  heights = points.filter_map(point => try (try point.cut(',').1).to_float())
+  expect heights.size == 2 and heights[0] == heights[1] and (heights[0] - 27.5).abs() <= 1.25
+  expect tab.attribute(css("#errors .goal"), "y1") == "62.5"
 }

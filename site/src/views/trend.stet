@@ -38,11 +38,11 @@ fn Trend.past(self) -> Text {
   points.join(" ")
 }
 
-// A line from today through each of these finishing days.
+// A line from today through each of these finishing days. It's level if today has no point yet.
 fn Trend.future(self, days: [Int]) -> Text {
   today = @values.size - 1
   ends = days.map(day => @point(max(day, today), @final_value))
-  "{@point(today, @values[today] else 0.0)} {ends.join(" ")}"
+  "{@point(today, @values[today] else @final_value)} {ends.join(" ")}"
 }
 
 // The days on which months begin, thinned out to about six.

@@ -7,5 +7,7 @@ fn sample() -> Trend {
 
 expect sample().past() == "0.5,75.0 1.0,0.0"
 expect sample().future([105, 147]) == "1.0,0.0 50.0,50.0 70.0,50.0"
+expect Trend { ..sample(), values: [none] }.future([105]) == "0.0,50.0 50.0,50.0"
+expect Trend { ..sample(), values: [8.0, 8.0, none] }.future([105]) == "1.0,50.0 50.0,50.0"
 expect month_starts(151) == [0, 28, 59, 89, 120]
 expect month_starts(1100).size == 6
