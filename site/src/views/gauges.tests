@@ -1,5 +1,8 @@
-import test_tabs { css }
+import test_tabs { BrowserTab, css }
+import time
 
+import ../sim/figures { Figures }
+import ../sim/parish { Pages }
 import ../sim/project { last_day }
 import ../sim/session { Dated, Session, Story }
 import ../sim/stories { with_only }
@@ -66,7 +69,7 @@ test "there's no word of lost spellings when there are none" {
   expect tab.texts(css("#errors .figure")) != ["–"] and not tab.has_text(css("#errors"), "spelling")
 }
 
-test "before anything is published, the error rate's dashed line is level at the forecast" {
+test "before anything is published, a long project has a level dashed line, and years" {
   set_time_limit(240s)
   tab = open_story()
   plan_project(tab, [
@@ -82,4 +85,59 @@ test "before anything is published, the error rate's dashed line is level at the
   heights = points.filter_map(point => try (try point.cut(',').1).to_float())
   expect heights.size == 2 and heights[0] == heights[1] and (heights[0] - 27.5).abs() <= 1.25
   expect tab.attribute(css("#errors .goal"), "y1") == "62.5"
+  expect_axes(tab, ["2027", "2028", "2029", "2030"])
+}
+
+// The charts are narrowest at 920 pixels, where the two gauges only just fit side by side.
+fn expect_axes(tab: BrowserTab, labels: List<Text>) {
+  for width in [320, 390, 920, 1280] {
+    tab.resize(width, 800)
+    for gauge in ["#finish", "#errors"] {
+      expect tab.texts(css("{gauge} :is(.month, .year)")) == labels
+      expect (width, misplaced_labels(tab, gauge)) == (width, [])
+    }
+  }
+}
+
+// Those that overlap another, or stick out of the gauge.
+fn misplaced_labels(tab: BrowserTab, gauge: Str) -> List<Text> {
+  frame = tab.bounding_box(css(gauge))
+  texts = tab.texts(css("{gauge} .chart span:not(.now)"))
+  boxes = List.filled_by(texts.size, at => {
+    tab.bounding_box(css("{gauge} .chart :nth-child({at + 1} of span:not(.now))"))
+  })
+
+  var misplaced = List<Text>()
+  for at, a in boxes {
+    overlaps = boxes[..at].any(b => {
+      a.x < b.x + b.width and b.x < a.x + a.width and a.y < b.y + b.height and b.y < a.y + a.height
+    })
+
+    if overlaps or a.x + a.width > frame.x + frame.width { misplaced.push(texts[at]) }
+  }
+
+  misplaced
+}
+
+test "an axis that goes past 2027 shows the years, clear of each other and of a low goal" {
+  set_time_limit(120s)
+  (deadline, labels) = each<(Str, List<Text>)>(
+    ("2027-12-17", ["2027", "May", "Sep", "2028"]),
+    ("2028-02-17", ["2027", "May", "Sep", "2028"]),
+    ("2028-10-22", ["2027", "Jul", "2028", "Jul"]),
+    ("2029-11-12", ["2027", "2028", "2029", "2030"]),
+  )
+
+  figures = Figures {
+    pages: Pages { births: 4, marriages: 0 },
+    deadline: time.Date.parse(deadline) else panic("it's a date"),
+    error_goal: 0.5,
+  }
+
+  expect_axes(open_story(story: Story.opening(1, figures)), labels)
+}
+
+test "a first visit's axes have months alone" {
+  set_time_limit(120s)
+  expect_axes(open_story(), ["Feb", "Mar", "Apr", "May", "Jun", "Jul"])
 }

@@ -12,8 +12,9 @@ line, polyline { fill: none; stroke-linejoin: round; vector-effect: non-scaling-
 
 span { position: absolute; color: var(--muted-foreground); font-size: 0.75rem; line-height: 1.3 }
 .top { bottom: 100%; left: 0 }
-.month { top: 100%; padding-top: 0.15rem }
+.month, .year { top: 100%; padding-top: 0.15rem }
 .level { right: 0 }
+.level.is-low { translate: 0 -100% }
 .date { bottom: 100%; white-space: nowrap; translate: -70% }
 
 .now {

@@ -51,6 +51,22 @@ fn month_starts(horizon: Int) -> List<Int> {
   starts.chunks(starts.size.ceil_div(6)).list().map(run => run[0])
 }
 
+// An axis that goes past the first year is labeled with the start of each year, and with as many
+// months between as have room in the narrowest chart.
+fn labeled_days(horizon: Int) -> List<Int> {
+  if not spans_years(horizon) { return month_starts(horizon) }
+  months_apart = if horizon <= 400 { 4 } else if horizon <= 660 { 6 } else { 12 }
+  List.filled_by(horizon + 1, day => day).filter(day => {
+    date = date_of(day)
+    begins_a_year(day)
+      or (date.day == 1 and (date.month - 1) % months_apart == 0 and day < horizon * 19 / 20)
+  })
+}
+
+fn spans_years(horizon: Int) -> Bool { date_of(horizon).year > date_of(0).year }
+
+fn begins_a_year(day: Int) -> Bool { day == 0 or date_of(day).year > date_of(day - 1).year }
+
 pub view TrendChart(trend: Trend, label: Str) {
   live today = trend.values.size - 1
   live deadline = trend.x(trend.figures.deadline_day())
@@ -75,7 +91,14 @@ pub view TrendChart(trend: Trend, label: Str) {
     </svg>
     <span class="top">{trend.top_label}</span>
     if trend.goal is some(goal) {
-      <span class="goal-name level" style.top="{trend.y(goal)}%">"Goal"</span>
+      // A low goal's name goes above its line, clear of the dates.
+      <span
+        class="goal-name level"
+        class.is-low={trend.y(goal) > 80.0}
+        style.top="{trend.y(goal)}%"
+      >
+        "Goal"
+      </span>
     } else {
       // An early deadline's name is kept clear of the label in the corner.
       <span class="goal-name date" style.left="max({@deadline}%, 5.5rem)">
@@ -85,8 +108,15 @@ pub view TrendChart(trend: Trend, label: Str) {
     if trend.values[@today] is some(now) {
       <span class="now" style.left="{trend.x(@today)}%" style.top="{trend.y(now)}%"></span>
     }
-    for day in month_starts(trend.horizon()) {
-      <span class="month" style.left="{trend.x(day)}%">{month_of(day).first_bytes(3)}</span>
+    for day in labeled_days(trend.horizon()) {
+      if spans_years(trend.horizon()) and begins_a_year(day) {
+        // A year that begins at the very end is kept within the gauge.
+        <span class="year" style.left="min({trend.x(day)}%, 100% - 1rem)">
+          "{date_of(day).year}"
+        </span>
+      } else {
+        <span class="month" style.left="{trend.x(day)}%">{month_of(day).first_bytes(3)}</span>
+      }
     }
   </div>
 }
