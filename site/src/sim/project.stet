@@ -160,7 +160,16 @@ fn Project.need_given(self, id: EntryId, readers: [VolunteerId], referral: Kind?
     }
   }
 
+  // Every expert is one of the team.
+  prove every expert in @index.experts { @team[expert].id == expert }
   holders = @experts_holding(id)
+  prove every holder in holders { @team[holder].id == holder and @desks[holder].holds(id) }
+  prove every reader in readers {
+    0 <= reader < @team.size
+      and @team[reader].id == reader
+      and (@policy.experts_read or not @is_expert(reader))
+  }
+
   routing.need_of(@index, id, Options { route: @policy.route, readers, referral, holders })
 }
 
@@ -444,6 +453,9 @@ pub fn Project.promote(edit self, reader: VolunteerId) {
   require 0 <= reader < @team.size and not @is_expert(reader) and not @is_recalled(reader)
   require @places_taken(:expert) < most_experts
   claim only_promotes(old self, self, reader)
+
+  // Losing a reader this way never leaves an entry with nobody to take it.
+  claim every id in 0..@entry_count() { @has_nobody_for(id) == (old self).has_nobody_for(id) }
 
   @index.add_expert(reader)
   @desks[reader].sheet = none

@@ -153,6 +153,10 @@ pub fn Session.new(story: Story) -> Session {
       session.project.index.recalled.has(volunteer) == recalls(story.decisions[..at], volunteer)
     }
 
+    invariant every volunteer: VolunteerId {
+      is_promoted(session.project, volunteer) == promotes(story.decisions[..at], volunteer)
+    }
+
     session.advance(dated.day - session.project.day)
     session.carry_out(dated.decision)
   }
