@@ -1,5 +1,9 @@
-import test_tabs { css, wait }
+import test_tabs { BrowserTab, css, open_tab, wait }
+import time
 
+import ./sim/figures { Figures }
+import ./sim/parish { Pages }
+import ./sim/project { last_day }
 import ./visit { open_story, saved_story }
 
 with test_tabs
@@ -55,5 +59,48 @@ test "however the day was reached, the gauge compares it with and without its de
     shift = "{days.abs().with_noun("day", "days")} {if days < 0 { "sooner" } else { "later" }}"
     expect tab.texts(css("#finish .shift")).join("")
       == if days == 0 { "" } else { "Today's decisions: {shift}" }
+  }
+}
+
+// All that the gauges say or draw of a forecast.
+fn forecast_on(tab: BrowserTab) -> List<Text> {
+  tab.texts(css("#finish .figure, .gauge :is(.status, .shift)"))
+    + List.filled(tab.count(css(".gauge .future")), "a dashed line")
+}
+
+const waiting: List<Text> = ["…"]
+
+fn at_its_end(pages: Pages) -> Story {
+  deadline = time.Date { year: 2030, month: 1, day: 31 }
+  Story { day: last_day, own_figures: Figures { pages, readers: 22, experts: 1, deadline } }
+}
+
+test "a parish that's tried again isn't forecast to end as it did" {
+  set_time_limit(240s)
+  tab = open_story(story: at_its_end(Pages { births: 70, marriages: 70 }))
+  expect tab.texts(css(".today, #finish .figure")) == ["1 December 2029", "1 December 2029"]
+  tab.click("Try this parish again")
+  tab.click("Start over")
+  expect forecast_on(tab) == waiting
+  wait(100ms)
+  expect forecast_on(tab) == ["Not in sight", "3 of 11 rehearsals finish"]
+}
+
+test "nor is it in another tab" {
+  set_time_limit(240s)
+  tabs = [open_story(story: at_its_end(Pages { births: 70, marriages: 65 })), open_tab("/")]
+  wait(100ms)
+  for tab in tabs { expect forecast_on(tab)[0] == "12 October 2029" }
+
+  tabs[0].click("More")
+  tabs[0].click("Back to 1 February")
+  tabs[0].click("Start over")
+  for tab in tabs {
+    expect tab.texts(css(".today")) == ["1 February"] and forecast_on(tab) == waiting
+  }
+
+  wait(100ms)
+  for tab in tabs {
+    expect forecast_on(tab)[..2] == ["7 January 2030", "9 of 11 rehearsals finish"]
   }
 }
