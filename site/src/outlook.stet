@@ -15,6 +15,14 @@ var worked_out: Outlook? = none
 // An older forecast stays until the next has come, unless it would be judged by another's figures.
 pub live latest = if @worked_out?.story.figures() == console.figures { @worked_out } else { none }
 
+// The forecast on the screen was made in this parish, on a day that this run has been through.
+tested claim if @latest is some(shown) {
+  shown.story.as_it_opened() == console.session.story.as_it_opened()
+    and shown.story.day <= console.session.story.day
+    and shown.story.before_todays_decisions().decisions
+      == console.session.story.decisions.filter(dated => dated.day < shown.story.day)
+}
+
 // The story as it was before today's decisions, which are measured against its forecast.
 live morning = console.session.story.before_todays_decisions()
 

@@ -1,10 +1,13 @@
+import json
 import test_tabs { BrowserTab, css, open_tab, wait }
 import time
 
 import ./sim/figures { Figures }
 import ./sim/parish { Pages }
+import ./sim/policy { Policy }
 import ./sim/project { last_day }
-import ./visit { open_story, saved_story }
+import ./sim/session { Dated }
+import ./visit { open_story, plan_project, saved_story, show_screen }
 
 with test_tabs
 
@@ -102,5 +105,76 @@ test "nor is it in another tab" {
   wait(100ms)
   for tab in tabs {
     expect forecast_on(tab)[..2] == ["7 January 2030", "9 of 11 rehearsals finish"]
+  }
+}
+
+const small = Story.opening(1, Figures { pages: Pages { births: 2, marriages: 0 }, readers: 4 })
+
+fn third_reader_on(day: Int) -> Dated {
+  Dated { day, decision: :set_policy(Policy { route: :third_reader }) }
+}
+
+// Every forecast on the page, with Plans open.
+fn forecasts_on(tab: BrowserTab) -> List<Text> {
+  forecast_on(tab) + tab.texts(css(".dot, td :is(.day, .wrong, .finish, .chances, .rate)"))
+}
+
+// Until its forecasts come, the tab shows none, and then it has just what a reload gives.
+fn expect_to_start_afresh(tab: BrowserTab) {
+  expect forecasts_on(tab).filter(text => text != "–").all(text => text == "…")
+  wait(200ms)
+  shown = forecasts_on(tab)
+  tab.reload()
+  show_screen(tab, :plans)
+  wait(200ms)
+  expect forecasts_on(tab) == shown and not shown.has("…")
+}
+
+type Way = back | new_books | same_figures
+
+test "however a run is thrown away, in whichever tab, none of its forecasts is shown" {
+  set_time_limit(120s)
+  story = each(Story { ..small, day: 3 }, Story { ..small, decisions: [third_reader_on(0)] })
+  tabs = [open_story(story: story), open_tab("/")]
+  watched = tabs[each(0, 1)]
+  show_screen(watched, :plans)
+  wait(200ms)
+  expect not forecasts_on(watched).has("…")
+  way = Way.all[each(0..Way.all.size)]
+  if way == :same_figures {
+    plan_project(tabs[0], [])
+  } else {
+    tabs[0].click("More")
+    tabs[0].click(if way == :back { "Back to 1 February" } else { "New books and volunteers" })
+  }
+
+  tabs[0].click("Start over")
+
+  // The new run may soon look much like the old one.
+  tabs[0].click("Up to five readers")
+  expect_to_start_afresh(watched)
+}
+
+test "nor is one shown by a tab that only hears of the new run once it has got as far" {
+  set_time_limit(120s)
+  tab = open_story(story: Story { ..small, day: 3, decisions: [third_reader_on(1)] })
+  show_screen(tab, :plans)
+  wait(200ms)
+  decisions = each<List<Dated>>([], [third_reader_on(2)], [third_reader_on(1), third_reader_on(2)])
+  tab.store(:local, "story", json.encode(Story { ..small, day: each(3, 5), decisions }))
+  expect_to_start_afresh(tab)
+}
+
+test "within a run, every tab keeps the last forecast until the next has come" {
+  set_time_limit(120s)
+  tabs = [open_story(story: small), open_tab("/")]
+  for control in ["A third reader", "Up to five readers", "+1 day", "A third reader"] {
+    wait(100ms)
+    before = tabs[0].texts(css("#finish .figure"))
+    tabs[0].click(control)
+    for tab in tabs {
+      expect tab.texts(css("#finish .figure")) == before and before != waiting
+      expect tab.count(css(".figure.stale")) == if control == "+1 day" { 0 } else { 1 }
+    }
   }
 }
