@@ -16,6 +16,8 @@ live saved =
   storage.slot("story", Story {}, from_text: Story.read, on.outside_change: follow_another_tab())
 
 pub var session = Session(@saved.value)
+// This goes up whenever the project is started over, here or in another tab.
+pub var run_number = 0
 pub var is_running = false
 pub var speed = Speed.slow
 
@@ -69,6 +71,7 @@ pub fn has_anything_to_lose() -> Bool {
 
 pub fn start(seed: Seed, own_figures: Figures?) {
   @session = Session(Story.opening(seed, own_figures))
+  @run_number += 1
   @saved.set(@session.story)
 }
 
@@ -89,7 +92,9 @@ fn follow_another_tab() {
     // A replay for each tick of the other tab's clock would be too slow.
     @session.advance(days)
   } else {
+    shown = copy @session.story
     @session = Session(story)
+    if not shown.leads_to(@session.story) { @run_number += 1 }
     lens.close()  // A dialog may be about a volunteer or a parish that has gone.
   }
 }

@@ -6,14 +6,14 @@ import ./sim/forecast { Finish, Forecast, forecast_of }
 import ./sim/project { Project }
 import ./sim/session { Session, Story }
 
-pub data Outlook { story: Story, forecast: Forecast }
+pub data Outlook { run_number: Int, story: Story, forecast: Forecast }
 
 pub fn Outlook.finish(self) -> Finish? { @forecast.finish }
 
 var worked_out: Outlook? = none
 
-// An older forecast stays until the next has come, unless it would be judged by another's figures.
-pub live latest = if @worked_out?.story.figures() == console.figures { @worked_out } else { none }
+// An older forecast stays until the next has come, unless its run has been thrown away.
+pub live latest = if @worked_out?.run_number == console.run_number { @worked_out } else { none }
 
 // The forecast on the screen was made in this parish, on a day that this run has been through.
 tested claim if @latest is some(shown) {
@@ -34,15 +34,17 @@ pub live baseline = if is_of_today(@before_deciding) and is_of_today(@latest) {
   none
 }
 
-fn is_of_today(outlook: Outlook?) -> Bool { outlook?.story.before_todays_decisions() == @morning }
+fn is_of_today(outlook: Outlook?) -> Bool {
+  outlook?.run_number == console.run_number and outlook?.story.before_todays_decisions() == @morning
+}
 
 task look_back {
   run while console.session.story != @morning
-  restart on @morning
+  restart on console.run_number, @morning
 
-  story = copy @morning
+  (run_number, story) = (console.run_number, copy @morning)
   forecast = await worker.run(() => forecast_after(story)) else forecast_after(story)
-  @before_deciding = Outlook { story, forecast }
+  @before_deciding = Outlook { run_number, story, forecast }
 }
 
 fn forecast_after(story: Story) -> Forecast { forecast_of(Session(story).project) }
@@ -50,8 +52,7 @@ fn forecast_after(story: Story) -> Forecast { forecast_of(Session(story).project
 pub live is_current = @latest?.story == console.session.story
 
 // Whether the coordinator has decided something that the forecast doesn't know of yet.
-pub live is_behind = @latest?.story.seed != console.session.story.seed
-  or @latest?.story.decisions != console.session.story.decisions
+pub live is_behind = @latest?.story.decisions != console.session.story.decisions
 
 // While the days are going by, a new forecast each week is enough.
 live is_due = if console.is_ticking and not @is_behind {
@@ -62,10 +63,12 @@ live is_due = if console.is_ticking and not @is_behind {
 
 task keep_up {
   run while @is_due
+  restart on console.run_number
 
   loop {
-    (story, project) = (console.session.story, console.session.project)
-    @worked_out = Outlook { story, forecast: await work_out(project) }
+    (run_number, story) = (console.run_number, console.session.story)
+    project = console.session.project
+    @worked_out = Outlook { run_number, story, forecast: await work_out(project) }
     if not @is_due { return }
   }
 }

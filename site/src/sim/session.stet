@@ -85,6 +85,30 @@ pub fn Story.before_todays_decisions(self) -> Story {
   Story { ..self, decisions: @decisions.filter(dated => dated.day < @day) }
 }
 
+// Dragging a slider sets many policies in a row, and only the last has any effect. So the next
+// policy takes the place of such a one.
+fn Story.ends_with_todays_policy(self) -> Bool {
+  @decisions.last() is some(last) and last.day == @day and last.decision is :set_policy(_)
+}
+
+// Whether that story goes on from this one, by more days and decisions, or by one more move of a
+// slider. If not, the project has been started over.
+pub fn Story.leads_to(self, later: Story) -> Bool {
+  count = @decisions.size
+  if later.as_it_opened() != @as_it_opened() or later.day < @day or later.decisions.size < count {
+    return false
+  }
+
+  if later.day == @day
+      and later.decisions.size == count
+      and @ends_with_todays_policy()
+      and later.ends_with_todays_policy() {
+    return later.decisions[..count - 1] == @decisions[..count - 1]
+  }
+
+  later.decisions[..count] == @decisions and later.decisions[count..].all(it => it.day >= @day)
+}
+
 pub data Snapshot { published: Int, wrong: Int }
 
 pub fn Snapshot.error_percent(self) -> F64? {
@@ -247,12 +271,7 @@ pub fn Session.decide(edit self, decision: Decision) {
   if decision is :take_on(newcomers) and not @project.can_take_on(newcomers) { return }
   if decision is :promote(volunteer) and not @project.can_promote(volunteer) { return }
 
-  // Dragging a slider sets many policies in a row, and only the last has any effect.
-  replaces_last = decision is :set_policy(_)
-    and @story.decisions.last() is some(last)
-    and last.day == @story.day
-    and last.decision is :set_policy(_)
-  if replaces_last { @story.decisions.pop() }
+  if decision is :set_policy(_) and @story.ends_with_todays_policy() { @story.decisions.pop() }
   @carry_out(decision)
 }
 

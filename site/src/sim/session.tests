@@ -80,6 +80,19 @@ test "so it stays on every day, while experts read and people are recalled" {
   }
 }
 
+test "each step leads on from the last, and none leads back" (steps: [Step; 8]) {
+  set_time_limit(120s)
+  var session = Session(Story.opening(1, Figures { pages: Pages { births: 3, marriages: 0 } }))
+  for step in steps {
+    before = copy session.story
+    take_step(edit session, step)
+    expect before.leads_to(session.story)
+    if session.story.day > before.day or session.story.decisions.size > before.decisions.size {
+      expect not session.story.leads_to(before)
+    }
+  }
+}
+
 test "a saved story brings back the same project" (seed: Seed, steps: [Step; 8]) {
   set_time_limit(120s)
   session = play(seed, steps)

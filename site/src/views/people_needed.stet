@@ -40,7 +40,7 @@ pub view PeopleNeeded() {
   live choices = choices_for(console.session.project)
 
   task rehearse_each {
-    restart on console.session.story, console.is_running
+    restart on console.run_number, console.session.story, console.is_running
 
     @prospects = []
     if console.is_running { return }

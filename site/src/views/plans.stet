@@ -35,7 +35,7 @@ pub view Plans() {
 
   // All that the forecasts depend on. Adopting a plan changes none of it.
   live basis = (
-    @story.as_it_opened(),
+    console.run_number,
     @story.day,
     Plan.settle_all.applied_to(@policy),
     @story.decisions.filter(it => it.decision is not :set_policy(_)),
