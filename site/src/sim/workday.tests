@@ -271,3 +271,16 @@ test "an expert is kept back on every day while people join, whatever the team b
 
   expect project.outcome() == :finished and project.day > 30
 }
+
+// The form's own figures, with "Read pages when idle" on from 1 February.
+fn with_experts_reading(until: Int) -> Project {
+  var project = Project(1)
+  project.set_policy(Policy { experts_read: true })
+  while project.day < until { work_a_day(edit project) }
+
+  project
+}
+
+test "three busy experts have dropped no page by 8 March" {
+  expect with_experts_reading(35).desks[12..].map(desk => desk.pages_lost) == [0, 0, 0]
+}
