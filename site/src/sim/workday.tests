@@ -1,8 +1,9 @@
 import ../rules/routing { Route }
-import ./figures { Figures }
+import ./figures { ExpertCount, Figures }
 import ./misreading { Eye }
 import ./parish { Pages }
 import ./policy { Policy }
+import ./session { Seed }
 import ./volunteer { Newcomers }
 
 fn finished_with(policy: Policy, seed: Int = 1) -> Project {
@@ -283,4 +284,64 @@ fn with_experts_reading(until: Int) -> Project {
 
 test "three busy experts have dropped no page by 8 March" {
   expect with_experts_reading(35).desks[12..].map(desk => desk.pages_lost) == [0, 0, 0]
+}
+
+// A small project in which experts read, one of whom may have been a reader, on each of its days.
+fn each_day_of(
+  seed: Seed,
+  experts: ExpertCount,
+  policy: Policy,
+  promotes: Bool,
+  check: fn(Project, Project),
+) {
+  figures = Figures { pages: Pages { births: 12, marriages: 0 }, readers: 5, experts }
+  var project = Project(seed, figures: figures)
+  project.set_policy(Policy { ..policy, experts_read: true })
+  if promotes and project.can_promote(4) { project.promote(4) }
+  while project.outcome() == :under_way and project.day < 90 {
+    if project.day % 10 == 9 {
+      project.plant_tests((seed + project.day) % project.team.size)
+    }
+
+    if project.day % 7 == 6 { project.referrals[(seed + project.day) % 60] = :ruling }
+    morning = copy project
+    work_a_day(edit project)
+    check(morning, project)
+  }
+}
+
+fn answer_count(project: Project, volunteer: VolunteerId, kind: Kind) -> Int {
+  project.index.entries.sum(it => it.answers.count(a => a.author == volunteer and a.kind == kind))
+}
+
+// It grows with each line that's read, each test that's taken, and each ruling or check.
+fn work_done(project: Project, volunteer: VolunteerId) -> Int {
+  desk = project.desks[volunteer]
+  in_hand = desk.sheet?.lines_done else 0
+  desk.lines_read + in_hand + desk.tests.size + answer_count(project, volunteer, :ruling)
+}
+
+test "a day of work is never silent, and an expert's page comes before any ruling or check" (
+  seed: Seed,
+  experts: ExpertCount,
+  policy: Policy,
+  promotes: Bool,
+) {
+  set_time_limit(120s)
+  each_day_of(seed, experts, policy, promotes, (morning, evening) => {
+    for id, desk in evening.desks {
+      before = morning.desks[id]
+      has_ruled = answer_count(evening, id, :ruling) > answer_count(morning, id, :ruling)
+      if has_ruled and before.sheet is some(sheet) {
+        expect sheet.entries.all(it => evening.index.entries[it].has_answer_from(id))
+      }
+
+      if has_ruled
+          or desk.tests != before.tests
+          or work_done(evening, id) > work_done(morning, id) {
+        expect desk.pages_lost == before.pages_lost
+        if desk.sheet is some(sheet) { expect sheet.last_touched == evening.day }
+      }
+    }
+  })
 }
