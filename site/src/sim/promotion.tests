@@ -49,9 +49,13 @@ test "a promotion shelves the page in hand, and changes nothing else today" {
 test "the promoted rule and make spot checks, and read pages only if experts do" {
   (reader, experts_read) = (each(bengt, cecilia), each(false, true))
   var session = Session(Story {})
-  session.decide(:set_policy(Policy { route: :third_reader, spot_check_percent: 10, experts_read }))
   session.decide(:promote(reader))
   read_before = session.project.desks[reader].lines_read
+
+  // One ruling or check takes Bengt's whole evening, so he's only idle while those are few.
+  session.decide(:set_policy(Policy { route: :more_readers, experts_read }))
+  session.advance(21)
+  session.decide(:set_policy(Policy { route: :third_reader, spot_check_percent: 10, experts_read }))
   session.advance(last_day)
   project = session.project
   expect project.outcome() == :finished

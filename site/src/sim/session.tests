@@ -252,20 +252,38 @@ test "a session passes for a save with other dates only where it had ended befor
 // Only the story is saved, so a change to the simulation silently changes every saved project. If
 // you mean to make one, put in the new figures.
 test "a project that an earlier version saved comes back the same" {
+  (experts_read, now, answers, notes, lines_read) = each(
+    (
+      false,
+      Snapshot { published: 608, wrong: 22 },
+      1595,
+      340,
+      [79, 105, 110, 118, 122, 127, 265, 102, 111, 122, 136, 73, 0, 0, 0],
+    ),
+    (
+      true,
+      Snapshot { published: 621, wrong: 23 },
+      1617,
+      339,
+      [79, 98, 110, 118, 122, 127, 265, 102, 111, 131, 136, 73, 0, 24, 0],
+    ),
+  )
+
   saved = concat([
     `{"seed":7,"day":90,"decisions":[{"day":28,"decision":{"set_policy":{"route":"by_size",`,
     `"strictness":"known_variants","tests_per_page":1,"spot_check_percent":10,`,
-    `"checks_riskiest_first":true,"experts_read":true,"patience":9}}},`,
+    `"checks_riskiest_first":true,"experts_read":`,
+    "{experts_read}",
+    `,"patience":9}}},`,
     `{"day":30,"decision":{"plant_tests":4}},{"day":45,"decision":{"recall":3}},`,
     `{"day":45,"decision":{"refer":[700,"ruling"]}}]}`,
   ])
 
   session = Session(json.decode<Story>(saved))
-  expect session.now() == Snapshot { published: 607, wrong: 19 }
-  expect session.project.index.entries.sum(entry => entry.answers.size) == 1608
-  expect session.project.journal.size == 341
-  expect session.project.desks.map(desk => desk.lines_read)
-    == [80, 105, 110, 118, 122, 127, 265, 102, 111, 122, 136, 73, 0, 12, 0]
+  expect session.now() == now
+  expect session.project.index.entries.sum(entry => entry.answers.size) == answers
+  expect session.project.journal.size == notes
+  expect session.project.desks.map(desk => desk.lines_read) == lines_read
 }
 
 test "so does one in which experts never read pages, and only one of them is left" {
@@ -286,12 +304,31 @@ test "so does one in which experts never read pages, and only one of them is lef
 }
 
 test "so does one with its own figures, and newcomers who joined in a mixed order" {
+  (experts_read, now, answers, notes, lines_read) = each(
+    (
+      false,
+      Snapshot { published: 264, wrong: 9 },
+      762,
+      150,
+      [90, 97, 79, 207, 88, 0, 0, 43, 95, 0, 24],
+    ),
+    (
+      true,
+      Snapshot { published: 342, wrong: 9 },
+      902,
+      176,
+      [92, 105, 75, 202, 89, 84, 28, 29, 87, 30, 27],
+    ),
+  )
+
   saved = concat([
     `{"seed":11,"day":70,"own_figures":{"pages":{"births":30,"marriages":12},"readers":5,`,
     `"experts":1,"deadline":"2028-03-01","error_goal":1.5},"decisions":[`,
     `{"day":0,"decision":{"set_policy":{"route":"by_size","strictness":"known_variants",`,
     `"tests_per_page":1,"spot_check_percent":10,"checks_riskiest_first":true,`,
-    `"experts_read":true,"patience":9}}},`,
+    `"experts_read":`,
+    "{experts_read}",
+    `,"patience":9}}},`,
     `{"day":10,"decision":{"take_on":{"readers":0,"experts":1}}},`,
     `{"day":10,"decision":{"take_on":{"readers":2,"experts":1}}},`,
     `{"day":30,"decision":{"take_on":{"readers":1,"experts":0}}},`,
@@ -299,9 +336,8 @@ test "so does one with its own figures, and newcomers who joined in a mixed orde
   ])
 
   session = Session(Story.read(saved.utf8_lossy()) else panic("it was read then"))
-  expect session.now() == Snapshot { published: 324, wrong: 1 }
-  expect session.project.index.entries.sum(entry => entry.answers.size) == 896
-  expect session.project.journal.size == 180
-  expect session.project.desks.map(desk => desk.lines_read)
-    == [94, 99, 82, 204, 88, 57, 44, 36, 92, 27, 24]
+  expect session.now() == now
+  expect session.project.index.entries.sum(entry => entry.answers.size) == answers
+  expect session.project.journal.size == notes
+  expect session.project.desks.map(desk => desk.lines_read) == lines_read
 }

@@ -112,7 +112,7 @@ fn attend(edit project: Project, volunteer: VolunteerId) {
   var effort = temperament.pace
   take_tests(edit project, volunteer, edit effort)
   if project.is_expert(volunteer) {
-    if project.has_lone_expert() { finish_page(edit project, volunteer, edit effort) }
+    finish_page(edit project, volunteer, edit effort)
     settle_disputes(edit project, volunteer, edit effort)
     make_spot_checks(edit project, volunteer, edit effort)
   }
@@ -172,8 +172,7 @@ fn read_pages(edit project: Project, reader: VolunteerId, effort: Int) {
   }
 }
 
-// A lone expert gets every ruling, and those would crowd out the page in hand until it was taken
-// back. So that page comes first.
+// Rulings and checks would crowd out the page in hand until it was taken back, so it comes first.
 fn finish_page(edit project: Project, expert: VolunteerId, edit effort: Int) {
   claim only_adds_own_work(old project, project)
 
