@@ -18,6 +18,7 @@ const an_expert = Decision.take_on(Newcomers { experts: 1 })
 // Readers of the first parish, and its first expert.
 const bengt = 1
 const cecilia = 2
+const elsa = 4
 const margit = 12
 
 fn answer_count(project: Project, author: VolunteerId, kind: Kind) -> Int {
@@ -61,6 +62,21 @@ test "the promoted rule and make spot checks, and read pages only if experts do"
   expect project.outcome() == :finished
   expect answer_count(project, reader, :ruling) > project.desks[reader].spot_checks > 0
   expect (answer_count(project, reader, :reading) > read_before) == experts_read
+}
+
+test "Elsa takes no page while disputes are waiting for her" {
+  var session = Session(Story {})
+  session.decide(:set_policy(Policy { experts_read: true }))
+  session.decide(:promote(elsa))
+  session.advance(3)
+  expect day_text(session.project.day) == "4 March" and session.project.desks[elsa].sheet is none
+  expect answer_count(session.project, elsa, :ruling) == 1
+  session.advance(24)
+  expect answer_count(session.project, elsa, :ruling) == 8
+  session.advance(last_day)
+  expect day_text(session.project.day) == "16 June" and session.now().wrong == 41
+  desk = session.project.desks[elsa]
+  expect desk.lines_read == 36 and desk.pages_lost == 0
 }
 
 test "a ruling is what its author would have read as a reader, slips and all" {

@@ -286,6 +286,24 @@ test "three busy experts have dropped no page by 8 March" {
   expect with_experts_reading(35).desks[12..].map(desk => desk.pages_lost) == [0, 0, 0]
 }
 
+test "Ulla rules and takes no page, and Margit hands hers in before her first ruling" {
+  (margit, ulla) = (12, 14)
+  twelfth = with_experts_reading(11)
+  expect twelfth.journal.count(it => it.day == 11 and it.event is :settled(by, _) and by == ulla)
+    == 1
+  expect twelfth.desks[ulla].sheet is none
+
+  project = with_experts_reading(35)
+  ruled = project.journal.find_where(it => it.event is :settled(by, _) and by == margit)
+    else panic("she has ruled")
+  before = project.journal[ruled - 1]
+  expect project.journal[ruled].day == 24 and before.day == 24
+  expect before.event is :handed_in(by, page, _, _)
+    and by == margit
+    and project.parish.pages[page].title() == "Births 1818"
+  expect project.desks[12..].map(desk => desk.lines_read) == [24, 24, 12]
+}
+
 // A small project in which experts read, one of whom may have been a reader, on each of its days.
 fn each_day_of(
   seed: Seed,
