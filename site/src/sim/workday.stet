@@ -189,6 +189,13 @@ fn next_sheet(project: Project, reader: VolunteerId) -> Sheet? {
     every id in sheet.entries { project.has_free_expert_besides(reader, id) }
   }
 
+  // Nor does it keep an expert from an entry that's waiting for them.
+  claim if result is not none {
+    every id in 0..project.entry_count() {
+      project.need_of(id) != :expert or not may_rule(project, reader, id)
+    }
+  }
+
   if project.is_expert(reader) and not project.policy.experts_read { return none }
   for page in 0..project.parish.pages.size {
     entries = entries_on(page).filter(id => can_lend(project, id, reader))

@@ -363,3 +363,26 @@ test "a day of work is never silent, and an expert's page comes before any rulin
     }
   })
 }
+
+test "an expert takes new lines exactly when there are some, and nothing waits for their ruling" (
+  seed: Seed,
+  experts: ExpertCount,
+  policy: Policy,
+  promotes: Bool,
+) {
+  set_time_limit(120s)
+  each_day_of(seed, experts, policy, promotes, (_, project) => {
+    needs = project.needs()
+    for expert in project.index.experts {
+      if project.desks[expert].sheet is not none { continue }
+      is_awaited = project.all_entries().any(id => {
+        needs[id] == :expert and not project.index.entries[id].has_answer_from(expert)
+      })
+
+      has_lines = project.all_entries().any(id => can_lend(project, id, expert))
+      var later = copy project
+      read_pages(edit later, expert, 1)
+      expect (later.desks[expert] != project.desks[expert]) == (has_lines and not is_awaited)
+    }
+  })
+}
