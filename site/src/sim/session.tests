@@ -314,10 +314,10 @@ test "so does one with its own figures, and newcomers who joined in a mixed orde
     ),
     (
       true,
-      Snapshot { published: 342, wrong: 9 },
-      902,
-      176,
-      [92, 105, 75, 202, 89, 84, 28, 29, 87, 30, 27],
+      Snapshot { published: 348, wrong: 9 },
+      909,
+      178,
+      [95, 105, 75, 205, 84, 82, 26, 36, 88, 39, 24],
     ),
   )
 

@@ -196,13 +196,17 @@ fn next_sheet(project: Project, reader: VolunteerId) -> Sheet? {
     }
   }
 
-  if project.is_expert(reader) and not project.policy.experts_read { return none }
+  if project.is_expert(reader) and not is_idle_reader(project, reader) { return none }
   for page in 0..project.parish.pages.size {
     entries = entries_on(page).filter(id => can_lend(project, id, reader))
     if not entries.is_empty() { return Sheet { page, entries, last_touched: project.day } }
   }
 
   none
+}
+
+fn is_idle_reader(project: Project, expert: VolunteerId) -> Bool {
+  project.policy.experts_read and waiting_for(project, expert).is_empty()
 }
 
 // An unread line is lent to two readers at once, and any other to one at a time.
@@ -238,17 +242,17 @@ fn hand_in(edit project: Project, reader: VolunteerId, sheet: Sheet) {
 fn settle_disputes(edit project: Project, expert: VolunteerId, edit effort: Int) {
   claim only_adds_own_work(old project, project)
 
-  var queue = List<EntryId>()
-  for id, need in project.needs() {
-    if need == :expert and may_rule(project, expert, id) { queue.push(id) }
-  }
-
-  for id in queue.sorted_by(it => project.referrals.get(it) != :ruling) {
+  for id in waiting_for(project, expert).sorted_by(it => project.referrals.get(it) != :ruling) {
     if effort < ruling_effort { return }
     effort -= ruling_effort
     answer(edit project, expert, id, :ruling)
     project.note(:settled(expert, id))
   }
+}
+
+fn waiting_for(project: Project, expert: VolunteerId) -> List<EntryId> {
+  needs = project.needs()
+  project.all_entries().filter(id => needs[id] == :expert and may_rule(project, expert, id))
 }
 
 fn make_spot_checks(edit project: Project, expert: VolunteerId, edit effort: Int) {
