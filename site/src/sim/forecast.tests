@@ -1,4 +1,8 @@
+import ./calendar { day_text }
+import ./figures { Figures }
+import ./parish { Pages }
 import ./policy { Policy }
+import ./staffing { choices_for }
 import ./workday { work_a_day }
 
 fn finish_of(project: Project) -> Finish {
@@ -75,4 +79,21 @@ test "a forecast doesn't know the project's own luck, and its rehearsals differ"
   finish = finish_of(project)
   project.luck = 2
   expect finish_of(project) == finish and finish.earliest < finish.likeliest < finish.latest
+}
+
+// The time limit is the point of this test, which should take about two seconds.
+test "the largest books with too few experts have all their newcomers forecast in good time" {
+  set_time_limit(30s)
+  figures = Figures { pages: Pages { births: 80, marriages: 80 }, readers: 22, experts: 1 }
+  project = Project(1, figures: figures)
+  forecasts = choices_for(project).map(newcomers => {
+    var larger = copy project
+    larger.take_on(newcomers)
+    forecast_of(larger)
+  })
+
+  expect forecasts.size == 8 and forecasts[..2].map(it => it.finished) == [0, 11]
+  finish = forecasts[1].finish else panic("one more expert is enough")
+  expect day_text(finish.likeliest) == "24 November 2028"
+    and finish.error_percent.to_fixed(1) == "3.9"
 }
