@@ -341,3 +341,22 @@ test "so does one with its own figures, and newcomers who joined in a mixed orde
   expect session.project.journal.size == notes
   expect session.project.desks.map(desk => desk.lines_read) == lines_read
 }
+
+test "whatever was decided, a rehearsal's way to the end is the same as a day at a time" (
+  readers: ReaderCount,
+  experts: ExpertCount,
+  policy: Policy,
+  steps: [Step; 6],
+) {
+  set_time_limit(120s)
+  figures = Figures { pages: Pages { births: 8, marriages: 0 }, readers, experts }
+  var session = Session(Story.opening(1, figures))
+  session.decide(:set_policy(policy))
+  for step in steps { take_step(edit session, step) }
+
+  var rehearsed = copy session.project
+  work_to_the_end(edit rehearsed)
+  session.advance(last_day)
+  expect rehearsed.journal == session.project.journal and rehearsed.desks == session.project.desks
+  expect rehearsed.index == session.project.index and rehearsed.day == session.project.day
+}

@@ -3,6 +3,7 @@ import ./figures { ExpertCount, Figures }
 import ./misreading { Eye }
 import ./parish { Pages }
 import ./policy { Policy }
+import ./project { Event }
 import ./session { Seed }
 import ./volunteer { Newcomers }
 
@@ -383,6 +384,32 @@ test "an expert takes new lines exactly when there are some, and nothing waits f
       var later = copy project
       read_pages(edit later, expert, 1)
       expect (later.desks[expert] != project.desks[expert]) == (has_lines and not is_awaited)
+    }
+  })
+}
+
+test "an expert rules on the referrals first, and then in the order of the books" (
+  seed: Seed,
+  experts: ExpertCount,
+  policy: Policy,
+  promotes: Bool,
+) {
+  set_time_limit(120s)
+  each_day_of(seed, experts, policy, promotes, (_, project) => {
+    needs = project.needs()
+    for expert in project.index.experts {
+      in_hand = project.desks[expert].sheet?.entries else []
+      waiting = project.all_entries().filter(id => {
+        needs[id] == :expert
+          and not project.index.entries[id].has_answer_from(expert)
+          and not in_hand.has(id)
+      })
+
+      in_order = waiting.sorted_by(id => project.referrals.get(id) != :ruling)
+      var later = copy project, effort = 11
+      settle_disputes(edit later, expert, edit effort)
+      expect later.journal[project.journal.size..].map(note => note.event)
+        == in_order.first_items(2).map(id => Event.settled(expert, id))
     }
   })
 }
