@@ -16,6 +16,7 @@ live saved =
   storage.slot("story", Story {}, from_text: Story.read, on.outside_change: follow_another_tab())
 
 pub var session = Session(@saved.value)
+
 // This goes up whenever the project is started over, here or in another tab.
 pub var run_number = 0
 pub var is_running = false

@@ -47,7 +47,10 @@ pub fn risk(project: Project, id: EntryId) -> F64 {
   entry = project.index.entries[id]
   :agreed(first, second) = entry.verdict else return 0.0
   agreed = entry.answers[first].text
-  has_dissent = entry.answers.any(it => it.stands_as(:reading) and not is_right(it.text, agreed))
+
+  // Comparing is slow, and there's no need to if the agreeing pair are the only answers.
+  has_dissent = entry.answers.size > 2
+    and entry.answers.any(it => it.stands_as(:reading) and not is_right(it.text, agreed))
   dissent = if has_dissent { 4.0 } else { 1.0 }
   dissent * project.parish.pages[page_of(id)].condition.smudge_chance
     * likely_miss_rate(test_tally(project, entry.answers[first].author))

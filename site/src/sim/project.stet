@@ -4,7 +4,7 @@ import ../rules/index { EntryId, Index, adds_no_answer, keeps_the_record, stands
 import ../rules/routing { Need, Options }
 import ../rules/transcript { Transcript, agree, field_count }
 import ./figures { Figures }
-import ./parish { Line, Parish }
+import ./parish { Line, Parish, page_of }
 import ./policy { Policy }
 import ./volunteer { Newcomers, Role, Volunteer, most_experts, most_readers }
 
@@ -125,6 +125,8 @@ pub fn Project.entry_count(self) -> Size { @index.entries.size }
 
 pub fn Project.all_entries(self) -> List<EntryId> { List.filled_by(@entry_count(), id => id) }
 
+pub fn Project.all_pages(self) -> List<Int> { List.filled_by(@parish.pages.size, page => page) }
+
 pub fn Project.note(edit self, event: Event) { @journal.push(Note { day: @day, event }) }
 
 pub fn Project.is_recalled(self, volunteer: VolunteerId) -> Bool { @index.recalled.has(volunteer) }
@@ -159,6 +161,8 @@ fn Project.need_given(self, id: EntryId, readers: [VolunteerId], referral: Kind?
           or (@policy.experts_read and @has_free_expert_besides(member.id, id)))
     }
   }
+
+  if referral is none and @index.entries[id].is_published() { return :nothing }
 
   // Every expert is one of the team.
   prove every expert in @index.experts { @team[expert].id == expert }
@@ -233,7 +237,55 @@ pub fn Project.can_refer(self, id: EntryId, kind: Kind) -> Bool {
   }
 }
 
-pub fn Desk.holds(self, id: EntryId) -> Bool { @sheet is some(sheet) and sheet.entries.has(id) }
+// An expert who is partway through reading a line may not rule on it either.
+pub fn Project.may_rule(self, expert: VolunteerId, id: EntryId) -> Bool {
+  @index.refusal(id, expert, :ruling) is none and not @desks[expert].holds(id)
+}
+
+// The first few entries that are waiting for a ruling that this expert may give. The coordinator's
+// referrals come first, and then the rest in the order of the books.
+pub fn Project.waiting_for(self, expert: VolunteerId, most: Size) -> List<EntryId> {
+  // An expert is never told that nothing is waiting when something is.
+  claim if most > 0 and result.is_empty() {
+    every id in 0..@entry_count() { @need_of(id) != :expert or not @may_rule(expert, id) }
+  }
+
+  var queue = @referrals.keys().sorted().filter(id => {
+    @referrals.get(id) == :ruling and @need_of(id) == :expert and @may_rule(expert, id)
+  })
+
+  readers = @readers()
+  has_a_reader = readers.any(id => not @is_expert(id) and not @is_recalled(id))
+  for id, entry in @index.entries {
+    invariant if queue.is_empty() {
+      every earlier in 0..id {
+        @need_of(earlier) != :expert or not @may_rule(expert, earlier)
+      }
+    }
+
+    invariant if queue.is_empty() {
+      every other in 0..@entry_count() {
+        @referrals.get(other) != :ruling
+          or @need_of(other) != :expert
+          or not @may_rule(expert, other)
+      }
+    }
+
+    if queue.size >= most { break }
+
+    // Most entries are published or unread, and only a referral sends those to an expert.
+    if entry.is_published() or (has_a_reader and entry.answers.is_empty()) { continue }
+    if @need_given(id, readers, @referrals.get(id)) == :expert and @may_rule(expert, id) {
+      queue.push_unique(id)
+    }
+  }
+
+  queue.first_items(most).list()
+}
+
+pub fn Desk.holds(self, id: EntryId) -> Bool {
+  @sheet is some(sheet) and sheet.page == page_of(id) and sheet.entries.has(id)
+}
 
 pub fn Project.holders_of(self, page: Int) -> List<VolunteerId> {
   @team.map(it => it.id).filter(id => @desks[id].sheet?.page == page)

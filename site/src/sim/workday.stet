@@ -52,10 +52,17 @@ fn own_reading(line: Line, author: Volunteer, luck: Int, id: EntryId) -> Transcr
 pub fn work_a_day(edit project: Project) {
   claim only_adds_own_work(old project, project)
 
+  work_on(edit project, project.all_pages())
+}
+
+// Lines to read are only looked for on these pages.
+fn work_on(edit project: Project, pages: [Int]) {
+  claim only_adds_own_work(old project, project)
+
   project.day += 1
   for volunteer in working_order(project) {
     if project.is_recalled(volunteer) { continue }
-    attend(edit project, volunteer)
+    attend(edit project, volunteer, pages)
     take_back_if_silent(edit project, volunteer)
   }
 }
@@ -98,7 +105,7 @@ pub proof fn no_two_share_a_stream(
   claim stream_of_day(first, x) != stream_of_answer(second, y)
 }
 
-fn attend(edit project: Project, volunteer: VolunteerId) {
+fn attend(edit project: Project, volunteer: VolunteerId, pages: [Int]) {
   claim only_adds_own_work(old project, project)
 
   temperament = project.team[volunteer].temperament
@@ -117,7 +124,7 @@ fn attend(edit project: Project, volunteer: VolunteerId) {
     make_spot_checks(edit project, volunteer, edit effort)
   }
 
-  read_pages(edit project, volunteer, effort)
+  read_pages(edit project, volunteer, effort, pages)
 }
 
 fn take_back_if_silent(edit project: Project, volunteer: VolunteerId) {
@@ -154,12 +161,13 @@ fn take_tests(edit project: Project, reader: VolunteerId, edit effort: Int) {
   }
 }
 
-fn read_pages(edit project: Project, reader: VolunteerId, effort: Int) {
+fn read_pages(edit project: Project, reader: VolunteerId, effort: Int, pages: [Int]) {
   claim only_adds_own_work(old project, project)
 
   var effort_left = effort
   while effort_left > 0 {
-    var sheet = project.desks[reader].sheet.take() else next_sheet(project, reader) else return
+    var sheet =
+      project.desks[reader].sheet.take() else next_sheet(project, reader, pages) else return
     lines = min(effort_left, sheet.entries.size - sheet.lines_done)
     effort_left -= lines
     sheet.lines_done += lines
@@ -179,11 +187,11 @@ fn finish_page(edit project: Project, expert: VolunteerId, edit effort: Int) {
   sheet = project.desks[expert].sheet else return
   lines = min(effort, sheet.entries.size - sheet.lines_done)
   effort -= lines
-  read_pages(edit project, expert, lines)
+  read_pages(edit project, expert, lines, [])
 }
 
-// The earliest page that has lines for this reader.
-fn next_sheet(project: Project, reader: VolunteerId) -> Sheet? {
+// The earliest of these pages that has lines for this reader.
+fn next_sheet(project: Project, reader: VolunteerId, pages: [Int]) -> Sheet? {
   // Lending a line never takes its last free expert.
   claim if result is some(sheet) and project.index.experts.has(reader) {
     every id in sheet.entries { project.has_free_expert_besides(reader, id) }
@@ -192,12 +200,12 @@ fn next_sheet(project: Project, reader: VolunteerId) -> Sheet? {
   // Nor does it keep an expert from an entry that's waiting for them.
   claim if result is not none {
     every id in 0..project.entry_count() {
-      project.need_of(id) != :expert or not may_rule(project, reader, id)
+      project.need_of(id) != :expert or not project.may_rule(reader, id)
     }
   }
 
   if project.is_expert(reader) and not is_idle_reader(project, reader) { return none }
-  for page in 0..project.parish.pages.size {
+  for page in pages {
     entries = entries_on(page).filter(id => can_lend(project, id, reader))
     if not entries.is_empty() { return Sheet { page, entries, last_touched: project.day } }
   }
@@ -206,7 +214,7 @@ fn next_sheet(project: Project, reader: VolunteerId) -> Sheet? {
 }
 
 fn is_idle_reader(project: Project, expert: VolunteerId) -> Bool {
-  project.policy.experts_read and waiting_for(project, expert).is_empty()
+  project.policy.experts_read and project.waiting_for(expert, 1).is_empty()
 }
 
 // An unread line is lent to two readers at once, and any other to one at a time.
@@ -214,8 +222,8 @@ fn can_lend(project: Project, id: EntryId, reader: VolunteerId) -> Bool {
   entry = project.index.entries[id]
   if entry.is_published() { return false }
   wanted = if entry.reading_count() == 0 { 2 } else { 1 }
-  project.may_be_lent(id, reader)
-    and project.desks.count(desk => desk.holds(id)) < wanted
+  project.desks.count(desk => desk.holds(id)) < wanted
+    and project.may_be_lent(id, reader)
     and project.need_of(id) == :reader
 }
 
@@ -238,26 +246,20 @@ fn hand_in(edit project: Project, reader: VolunteerId, sheet: Sheet) {
   desk.tests_waiting += desk.lines_read * rate / lines_per_page - tests_earned_before
 }
 
-// The coordinator's referrals come first, and then the rest in the order of the books.
 fn settle_disputes(edit project: Project, expert: VolunteerId, edit effort: Int) {
   claim only_adds_own_work(old project, project)
 
-  for id in waiting_for(project, expert).sorted_by(it => project.referrals.get(it) != :ruling) {
-    if effort < ruling_effort { return }
+  for id in project.waiting_for(expert, effort / ruling_effort) {
     effort -= ruling_effort
     answer(edit project, expert, id, :ruling)
     project.note(:settled(expert, id))
   }
 }
 
-fn waiting_for(project: Project, expert: VolunteerId) -> List<EntryId> {
-  needs = project.needs()
-  project.all_entries().filter(id => needs[id] == :expert and may_rule(project, expert, id))
-}
-
 fn make_spot_checks(edit project: Project, expert: VolunteerId, edit effort: Int) {
   claim only_adds_own_work(old project, project)
 
+  if effort < ruling_effort { return }
   count = min(effort / ruling_effort, project.spot_checks_due())
   if count == 0 { return }
   for id in spot_check_order(project, expert).first_items(count) {
@@ -272,7 +274,7 @@ fn make_spot_checks(edit project: Project, expert: VolunteerId, edit effort: Int
 
 fn spot_check_order(project: Project, expert: VolunteerId) -> List<EntryId> {
   var order = project.all_entries().filter(id => {
-    project.index.entries[id].verdict is :agreed(_, _) and may_rule(project, expert, id)
+    project.index.entries[id].verdict is :agreed(_, _) and project.may_rule(expert, id)
   })
 
   if project.policy.checks_riskiest_first {
@@ -296,11 +298,6 @@ pub proof fn ranking_is_blind(a: Project, b: Project, expert: VolunteerId) {
   }
 }
 
-// An expert who is partway through reading a line may not rule on it either.
-fn may_rule(project: Project, expert: VolunteerId, id: EntryId) -> Bool {
-  project.index.refusal(id, expert, :ruling) is none and not project.desks[expert].holds(id)
-}
-
 fn answer(edit project: Project, author: VolunteerId, id: EntryId, kind: Kind) {
   claim only_adds_own_work(old project, project)
 
@@ -315,5 +312,18 @@ fn answer(edit project: Project, author: VolunteerId, id: EntryId, kind: Kind) {
 pub fn work_to_the_end(edit project: Project) {
   claim only_adds_own_work(old project, project)
 
-  while project.outcome() == :under_way { work_a_day(edit project) }
+  var pages = project.all_pages()
+  while project.outcome() == :under_way {
+    pages.retain(page => may_need_readers(project, page))
+    work_on(edit project, pages)
+  }
+}
+
+// If nobody has a page in hand and none of its lines waits for a reader, all that can happen to it
+// is rulings. So it has nothing to lend until the coordinator decides something.
+fn may_need_readers(project: Project, page: Int) -> Bool {
+  // Keeping a page is always safe, and this is quick to see.
+  if project.index.entries[page * lines_per_page].answers.is_empty() { return true }
+  project.desks.any(desk => desk.sheet?.page == page)
+    or entries_on(page).any(id => project.need_of(id) == :reader)
 }

@@ -63,9 +63,9 @@ test "an abandoned page is taken back on the day that patience runs out, and non
 
 test "a page counts only once its last line has been read" {
   var project = Project(1)
-  read_pages(edit project, 0, 11)
+  read_pages(edit project, 0, 11, project.all_pages())
   expect project.index.entries.all(entry => entry.answers.is_empty())
-  read_pages(edit project, 0, 1)
+  read_pages(edit project, 0, 1, project.all_pages())
   expect project.all_entries().filter(id => project.index.entries[id].has_answer_from(0))
     == entries_on(0)
 }
@@ -204,7 +204,7 @@ test "of the last two experts, neither is lent a page that the other has in hand
   var project = Project(1)
   project.set_policy(Policy { experts_read: true })
   project.recall(14)
-  for expert in [12, 13] { read_pages(edit project, expert, 1) }
+  for expert in [12, 13] { read_pages(edit project, expert, 1, project.all_pages()) }
 
   expect project.holders_of(0) == [12] and project.holders_of(1) == [13]
 }
@@ -212,7 +212,7 @@ test "of the last two experts, neither is lent a page that the other has in hand
 test "an expert finishes the page in hand when all the others are recalled, and is lent no more" {
   var project = Project(1)
   project.set_policy(Policy { experts_read: true })
-  read_pages(edit project, 14, 1)
+  read_pages(edit project, 14, 1, project.all_pages())
   for volunteer in 0..14 { project.recall(volunteer) }
 
   expect project.need_of(0) == :reader and project.need_of(12) == :expert
@@ -382,7 +382,7 @@ test "an expert takes new lines exactly when there are some, and nothing waits f
 
       has_lines = project.all_entries().any(id => can_lend(project, id, expert))
       var later = copy project
-      read_pages(edit later, expert, 1)
+      read_pages(edit later, expert, 1, project.all_pages())
       expect (later.desks[expert] != project.desks[expert]) == (has_lines and not is_awaited)
     }
   })
