@@ -1,5 +1,7 @@
-import test_tabs { css, wait }
+import test_tabs { BrowserTab, css, wait }
 
+import ../sim/figures { Figures }
+import ../sim/parish { Pages }
 import ../sim/session { Story }
 import ../sim/stories { with_only }
 import ../visit { open_story, show_screen }
@@ -52,4 +54,33 @@ test "a plan with no date has its odds too, until the project has ended" {
   tab.click("+1 day")
   wait(200ms)
   expect tab.texts(css(".day")) == List.filled(7, "None in sight") and tab.count(css(".odds")) == 0
+}
+
+// The chart's dots, and the figures in both tables.
+fn forecasts_on(tab: BrowserTab) -> List<Text> {
+  tab.texts(css(".dot, td :is(.day, .odds, .wrong, .finish, .chances, .rate)"))
+}
+
+fn is_waiting(texts: [Text]) -> Bool { texts.all(text => text is "…" | "–") }
+
+test "a large parish's rows outlast a look at Volunteers, but not a newcomer" {
+  set_time_limit(600s)
+  figures = Figures { pages: Pages { births: 80, marriages: 80 }, readers: 22, experts: 1 }
+  tab = open_story(story: Story.opening(1, figures))
+  show_screen(tab, :plans)
+  wait(200ms)
+  expect tab.texts(css("td :is(.finish, .chances, .rate)"))[..6] == [
+    "None in sight", "0 of 11 rehearsals finish", "–",
+    "24 November 2028", "11 of 11 rehearsals finish", "3.9%",
+  ]
+
+  shown = forecasts_on(tab)
+  expect not shown.has("…") and tab.count(css(".dot")) > 0
+  show_screen(tab, :volunteers)
+  show_screen(tab, :plans)
+  expect forecasts_on(tab) == shown
+  show_screen(tab, :volunteers)
+  tab.click("Take on a reader")
+  show_screen(tab, :plans)
+  expect is_waiting(forecasts_on(tab))
 }
