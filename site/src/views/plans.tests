@@ -84,3 +84,60 @@ test "a large parish's rows outlast a look at Volunteers, but not a newcomer" {
   show_screen(tab, :plans)
   expect is_waiting(forecasts_on(tab))
 }
+
+const small = Story {
+  day: 5,
+  own_figures: Figures { pages: Pages { births: 2, marriages: 0 }, readers: 4 },
+}
+
+test "after any move, each table is there at once if it can't have changed, and is never wrong" {
+  set_time_limit(120s)
+  (clicks, keeps_plans, keeps_newcomers) = each<(List<Text>, Bool, Bool)>(
+    (["Show the truth"], true, true),
+    (["Run", "Pause"], true, true),
+    (["Recall Astrid Lind", "Keep their work"], true, true),
+    (["A third reader"], true, false),
+    (["Read pages when idle"], true, false),
+    (["Allow known spelling variants"], false, false),
+    (["+1 day"], false, false),
+    (["Plant tests for Astrid Lind"], false, false),
+    (["Recall Astrid Lind", "Recall their work"], false, false),
+    (["Take on an expert"], false, false),
+  )
+
+  (plans, newcomers) = (css(".dot, td :is(.day, .wrong)"), css(".finish, .chances, .rate"))
+  tab = open_story(story: small)
+  show_screen(tab, :plans)
+  wait(200ms)
+  show_screen(tab, :volunteers)
+  for control in clicks { tab.click(control) }
+
+  show_screen(tab, :plans)
+  at_once = (tab.texts(plans), tab.texts(newcomers))
+  wait(200ms)
+  shown = forecasts_on(tab)
+  tab.reload()
+  show_screen(tab, :plans)
+  wait(200ms)
+  expect forecasts_on(tab) == shown and not shown.has("…")
+  expect if keeps_plans { at_once.0 == tab.texts(plans) } else { is_waiting(at_once.0) }
+  expect if keeps_newcomers { at_once.1 == tab.texts(newcomers) } else { is_waiting(at_once.1) }
+}
+
+test "a look elsewhere halfway keeps the rows so far, and the rest then come in their places" {
+  set_time_limit(120s)
+  tab = open_story(story: small)
+  show_screen(tab, :plans)
+  wait(35ms)
+  halfway = forecasts_on(tab)
+  expect halfway.has("…") and not is_waiting(halfway)
+  show_screen(tab, :books)
+  show_screen(tab, :plans)
+  expect forecasts_on(tab) == halfway
+  wait(200ms)
+  shown = forecasts_on(tab)
+  tab.reload()
+  show_screen(tab, :plans)
+  wait(200ms)
+  expect forecasts_on(tab) == shown
+}
