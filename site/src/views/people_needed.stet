@@ -3,7 +3,7 @@ import fields
 import extra/data_table
 
 import ../console
-import ../outlook
+import ../outlook { Rehearsed }
 import ../sim/calendar { day_text }
 import ../sim/forecast { Forecast, rehearsal_count }
 import ../sim/staffing { Prospect, choices_for, doubtful_readers, fewest_needed }
@@ -34,21 +34,27 @@ fn row_of(newcomers: Newcomers, forecast: Forecast?, is_marked: Bool) -> Row {
   }
 }
 
-pub view PeopleNeeded() {
-  var prospects = List<Prospect>()
+// This is outside the view, so that it outlasts a look at another screen.
+var rehearsed = Rehearsed()
 
+pub view PeopleNeeded() {
   live choices = choices_for(console.session.project)
+  live basis = outlook.basis_under(console.session.project.policy)
+  live forecasts = if console.is_running { [] } else { @rehearsed.on(@basis) }
+  live prospects = List.filled_by(@forecasts.size, at => Prospect {
+    newcomers: @choices[at],
+    forecast: @forecasts[at],
+  })
 
   task rehearse_each {
-    restart on console.run_number, console.session.story, console.is_running
+    run while not console.is_running
+    restart on @basis
 
-    @prospects = []
-    if console.is_running { return }
-    for newcomers in copy @choices {
+    for newcomers in @choices[@forecasts.size..].list() {
       var project = copy console.session.project
       project.take_on(newcomers)
       forecast = await outlook.work_out(project)
-      @prospects.push(Prospect { newcomers, forecast })
+      @rehearsed.add(@basis, forecast)
     }
   }
 

@@ -3,7 +3,7 @@ import fields
 import extra/data_table
 
 import ../console
-import ../outlook
+import ../outlook { Rehearsed }
 import ../sim/calendar { day_text }
 import ../sim/forecast { Forecast }
 import ../sim/plan { Plan }
@@ -27,30 +27,25 @@ fn row_of(plan: Plan, forecast: Forecast?, outcome: Outcome) -> Row {
   }
 }
 
-pub view Plans() {
-  var forecasts = List<Forecast>()
+// This is outside the view, so that it outlasts a look at another screen.
+var rehearsed = Rehearsed()
 
-  live story = console.session.story
+pub view Plans() {
   live policy = console.session.project.policy
 
-  // All that the forecasts depend on. Adopting a plan changes none of it.
-  live basis = (
-    console.run_number,
-    @story.day,
-    Plan.settle_all.applied_to(@policy),
-    @story.decisions.filter(it => it.decision is not :set_policy(_)),
-  )
+  // Adopting a plan changes none of the plans' forecasts.
+  live basis = outlook.basis_under(Plan.settle_all.applied_to(@policy))
+  live forecasts = if console.is_running { [] } else { @rehearsed.on(@basis) }
 
   task rehearse_each {
-    restart on @basis, console.is_running
+    run while not console.is_running
+    restart on @basis
 
-    @forecasts = []
-    if console.is_running { return }
-    for plan in Plan.all {
+    for plan in Plan.all[@forecasts.size..] {
       var project = copy console.session.project
       project.set_policy(plan.applied_to(project.policy))
       forecast = await outlook.work_out(project)
-      @forecasts.push(forecast)
+      @rehearsed.add(@basis, forecast)
     }
   }
 
