@@ -1,4 +1,4 @@
-import test_tabs { css, open_tab, wait }
+import test_tabs { BrowserTab, css, open_tab, wait }
 
 import ../sim/figures { Figures }
 import ../sim/parish { Pages }
@@ -172,4 +172,37 @@ test "a stuck project says that a newcomer would help, and goes on to finish" wi
   expect tab.texts(css("#finish .detail")) == ["720 of 720 entries published"]
   expect tab.is_disabled("Take on a reader") and tab.is_disabled("Take on an expert")
   expect tab.is_visible("Nobody can join a finished project.")
+}
+
+fn cell_of(row: Int, heading: Str) -> Text {
+  css("tbody tr:nth-child({row + 1}) td[data-label='{heading}']")
+}
+
+// A style sheet draws a card's labels, so a test only sees the line that one takes up in its cell.
+const two_lines = 36.0
+
+fn expect_figures(tab: BrowserTab, row: Int, figures: [(Str, Str)]) {
+  has_headings = not tab.is_visible("Sort by")
+  for (heading, figure) in figures {
+    cell = cell_of(row, heading)
+    expect tab.texts(cell) == [figure]
+    if has_headings {
+      expect tab.is_visible(css("th button", text: heading))
+    } else {
+      expect tab.bounding_box(cell).height >= two_lines
+    }
+  }
+}
+
+test "one can see what Cecilia's and Margit's figures are, at every width" with test_tabs {
+  set_time_limit(240s)
+  tab = open_story()
+  show_screen(tab, :volunteers)
+  for width in [320, 390, 768, 1152, 1400] {
+    tab.resize(width, 900)
+    expect_figures(tab, 2, [
+      ("Read", "36"), ("Dropped", "0"), ("Tests missed", "3 of 3"), ("Overruled", "9 of 36"),
+    ])
+    expect_figures(tab, 12, [("Read", "0"), ("Ruled", "8")])
+  }
 }
