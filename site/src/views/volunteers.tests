@@ -3,7 +3,7 @@ import test_tabs { BrowserTab, css, open_tab, wait }
 import ../sim/figures { Figures }
 import ../sim/parish { Pages }
 import ../sim/project { Sheet }
-import ../sim/session { Session, Story }
+import ../sim/session { Dated, Decision, Session, Story }
 import ../sim/stories { with_only }
 import ../visit { open_story, plan_project, saved_story, show_screen }
 
@@ -204,5 +204,39 @@ test "one can see what Cecilia's and Margit's figures are, at every width" with 
       ("Read", "36"), ("Dropped", "0"), ("Tests missed", "3 of 3"), ("Overruled", "9 of 36"),
     ])
     expect_figures(tab, 12, [("Read", "0"), ("Ruled", "8")])
+  }
+}
+
+test "at any width, every figure has its heading or its label, and nothing collides"
+    with test_tabs {
+  set_time_limit(240s)
+
+  // There are long figures, every badge, and a promoted reader, who has all five figures.
+  decisions =
+    [Decision.promote(2), :recall(9), :plant_tests(0)].map(it => Dated { day: 130, decision: it })
+  tab = open_story(story: Story { day: 130, decisions })
+  tab.click("Show the truth")
+  show_screen(tab, :volunteers)
+  for width in [320, 360, 430, 510, 520, 640, 840, 880, 1080, 1090, 1170, 1200, 1920] {
+    tab.resize(width, 900)
+    expect not tab.overflows_horizontally(css("html, .roster, td"))
+    cells = tab.bounding_boxes(css("td"))
+    for at, cell in cells { expect cells[..at].all(other => not cell.overlaps(other)) }
+
+    if not tab.is_visible("Sort by") {
+      expect tab.texts(css("th button"))[1..]
+        == ["Read", "Ruled", "Dropped", "Tests missed", "Overruled"]
+      continue
+    }
+
+    expect tab.bounding_boxes(css("td.numeric")).all(cell => cell.height >= two_lines)
+    tallies = tab.bounding_boxes(css(".misses"))
+    for at, cell in tab.bounding_boxes(css("td:has(.misses)")) {
+      expect tallies[at].y - cell.y >= 16.0
+    }
+
+    // The cards are compact.
+    tallest = if width < 512 { 200.0 } else { 140.0 }
+    expect tab.bounding_boxes(css("tbody tr")).count(card => card.height > tallest) <= 4
   }
 }
