@@ -217,7 +217,7 @@ test "at any width, every figure has its heading or its label, and nothing colli
   tab = open_story(story: Story { day: 130, decisions })
   tab.click("Show the truth")
   show_screen(tab, :volunteers)
-  for width in [320, 360, 430, 510, 520, 640, 840, 880, 1080, 1090, 1170, 1200, 1920] {
+  for width in [320, 360, 430, 520, 700, 710, 840, 880, 1080, 1090, 1170, 1200, 1920] {
     tab.resize(width, 900)
     expect not tab.overflows_horizontally(css("html, .roster, td"))
     cells = tab.bounding_boxes(css("td"))
@@ -235,8 +235,8 @@ test "at any width, every figure has its heading or its label, and nothing colli
       expect tallies[at].y - cell.y >= 16.0
     }
 
-    // The cards are compact.
-    tallest = if width < 512 { 200.0 } else { 140.0 }
-    expect tab.bounding_boxes(css("tbody tr")).count(card => card.height > tallest) <= 4
+    // The cards are compact, though on a small phone two badges or five figures take two lines.
+    tallest = if width < 400 { 230.0 } else { 150.0 }
+    expect tab.bounding_boxes(css("tbody tr")).all(card => card.height <= tallest)
   }
 }
