@@ -1,5 +1,7 @@
 # Reviews
 
+The bugs below have since been fixed, and the owner has settled the questions. README.md says what holds today.
+
 ## 9 January 2027, at f52bb83
 
 ### What I tried
