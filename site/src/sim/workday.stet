@@ -5,7 +5,7 @@ import ../rules/entry { Kind, VolunteerId }
 import ../rules/index { EntryId, keeps_the_record }
 import ../rules/transcript { Transcript }
 import ./evidence
-import ./parish { Line, entries_on, invent_test, lines_per_page }
+import ./parish { Line, entries_on, invent_test, lines_per_page, page_of }
 import ./project { Project, Sheet, TestResult, is_right }
 import ./volunteer { Volunteer }
 
@@ -192,6 +192,11 @@ fn finish_page(edit project: Project, expert: VolunteerId, edit effort: Int) {
 
 // The earliest of these pages that has lines for this reader.
 fn next_sheet(project: Project, reader: VolunteerId, pages: [Int]) -> Sheet? {
+  // A desk only looks for a line on its sheet's own page.
+  claim if result is some(sheet) {
+    every id in sheet.entries { page_of(id) == sheet.page }
+  }
+
   // Lending a line never takes its last free expert.
   claim if result is some(sheet) and project.index.experts.has(reader) {
     every id in sheet.entries { project.has_free_expert_besides(reader, id) }
