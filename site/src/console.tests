@@ -3,8 +3,8 @@ import test_tabs { BrowserTab, css, open_blank_tab, open_tab, wait }
 
 import ./sim/calendar { day_text }
 import ./sim/policy { Policy }
+import ./sim/samples { a_reader, decided_at_takeover, late }
 import ./sim/session { Dated }
-import ./sim/volunteer { Newcomers }
 import ./visit { open_story, saved_story, show_screen }
 
 with test_tabs
@@ -57,7 +57,7 @@ fn make(move: Move, tab: BrowserTab, edit model: Session) {
     }
     :take_on => {
       tab.click("Take on a reader")
-      model.decide(:take_on(Newcomers { readers: 1 }))
+      model.decide(a_reader)
     }
     :reload => {
       tab.reload()
@@ -71,9 +71,6 @@ fn expect_to_show(tab: BrowserTab, model: Session) {
   expect tab.texts(css("#finish .detail")) == ["{model.now().published} of 720 entries published"]
   expect tab.is_checked("Read pages when idle") == model.project.policy.experts_read
 }
-
-// Forecasts are quick this late in the project.
-const late = Story { day: 160 }
 
 test "whichever move follows whichever in another tab, there's one project, and it has them all" {
   set_time_limit(180s)
@@ -161,10 +158,7 @@ test "a project isn't thrown out when its save is erased or damaged" {
 test "an earlier version's project that now ends sooner keeps the decisions that came later" {
   set_time_limit(120s)
   policy = Policy { route: :third_reader, experts_read: true }
-  decisions: List<Dated> = [
-    Dated { day: 28, decision: :set_policy(policy) },
-    Dated { day: 28, decision: :recall(13) },
-    Dated { day: 28, decision: :recall(14) },
+  decisions = decided_at_takeover([:set_policy(policy), :recall(13), :recall(14)]).decisions + [
     Dated { day: 120, decision: :set_policy(Policy { ..policy, patience: 25 }) },
     Dated { day: 125, decision: :set_policy(Policy { ..policy, patience: 28 }) },
     Dated { day: 130, decision: :recall(9) },

@@ -6,6 +6,7 @@ import ./sim/figures { Figures }
 import ./sim/parish { Pages }
 import ./sim/policy { Policy }
 import ./sim/project { last_day }
+import ./sim/samples { small }
 import ./sim/session { Dated }
 import ./visit { open_story, plan_project, saved_story, show_screen }
 
@@ -107,8 +108,6 @@ test "nor is it in another tab" {
     expect forecast_on(tab)[..2] == ["7 January 2030", "9 of 11 rehearsals finish"]
   }
 }
-
-const small = Story.opening(1, Figures { pages: Pages { births: 2, marriages: 0 }, readers: 4 })
 
 fn third_reader_on(day: Int) -> Dated {
   Dated { day, decision: :set_policy(Policy { route: :third_reader }) }

@@ -1,16 +1,11 @@
 // Taking people on, which touches the project, its session and the day's work.
-import json
-
 import ./calendar { day_text }
 import ./figures { Figures }
 import ./parish { Pages }
 import ./project { Desk, Project, last_day }
-import ./session { Dated, Decision, Seed, Session, Story }
-import ./stories { with_only }
+import ./samples { a_reader, an_expert, can_be_read, with_only }
+import ./session { Decision, Seed, Session, Story }
 import ./volunteer { Newcomers, Volunteer }
-
-const a_reader = Decision.take_on(Newcomers { readers: 1 })
-const an_expert = Decision.take_on(Newcomers { experts: 1 })
 
 test "newcomers change nothing today, and are those who'd have been in a larger starting team" {
   var session = Session(Story {})
@@ -109,11 +104,6 @@ test "the limits count the recalled, and newcomers who'd pass them are all refus
   expect session.project.team.size == 35
   session.decide(a_reader)
   expect session.project.team.size == 36 and not session.project.can_anyone_join()
-}
-
-fn can_be_read(decisions: [Decision]) -> Bool {
-  story = Story { decisions: decisions.map(decision => Dated { day: 28, decision }) }
-  Story.read(json.encode(story)) == story
 }
 
 test "a save may name a newcomer only once they've joined, and may not pass the limits" {

@@ -1,3 +1,9 @@
+pub fn answer_count(project: Project, author: VolunteerId, kind: Kind) -> Int {
+  project.index.entries.sum(
+    entry => entry.answers.count(it => it.author == author and it.kind == kind)
+  )
+}
+
 test "an entry is wrong if what's published misreads the book, but not if it modernizes it" {
   var project = Project(1)
   id = project.all_entries().find_where(it => project.parish.lines[it].truth[4] == "Qvarntorp")

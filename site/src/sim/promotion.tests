@@ -1,31 +1,20 @@
 // Making a reader an expert, which touches the project, its session and the day's work.
-import json
-
-import ../rules/entry { Kind, VolunteerId }
+import ../rules/entry { VolunteerId }
 import ./calendar { day_text }
 import ./figures { Figures }
 import ./parish { Pages }
 import ./policy { Policy }
-import ./project { Desk, Project, last_day }
-import ./session { Dated, Decision, Seed, Session, Story }
+import ./project { Desk, answer_count, last_day }
+import ./samples { a_reader, an_expert, can_be_read, with_only }
+import ./session { Dated, Decision, Seed, Session, Story, takeover_day }
 import ./staffing { doubtful_readers }
-import ./stories { with_only }
 import ./volunteer { Newcomers }
-
-const a_reader = Decision.take_on(Newcomers { readers: 1 })
-const an_expert = Decision.take_on(Newcomers { experts: 1 })
 
 // Readers of the first parish, and its first expert.
 const bengt = 1
 const cecilia = 2
 const elsa = 4
 const margit = 12
-
-fn answer_count(project: Project, author: VolunteerId, kind: Kind) -> Int {
-  project.index.entries.sum(
-    entry => entry.answers.count(it => it.author == author and it.kind == kind)
-  )
-}
 
 fn expect_to_be_refused(take session: Session, volunteer: VolunteerId) {
   before = copy session
@@ -102,7 +91,7 @@ test "the promoted keep their own pace, so a careful one rules once in a sitting
   session.advance(60)
   days =
     session.project.journal.filter(it => it.event is :settled(promotion.bengt, _)).map(it => it.day)
-  expect days.size > 10 and Set.of(days).size == days.size and days[0] > 28
+  expect days.size > 10 and Set.of(days).size == days.size and days[0] > takeover_day
 }
 
 test "with every reader promoted, each entry that somebody may still take gets published" (
@@ -174,14 +163,6 @@ test "a doubtful reader who is promoted is no longer named among the doubtful re
   var session = Session(Story {})
   session.decide(:promote(cecilia))
   expect doubtful_readers(session.project) == ["Joakim Dahl"]
-}
-
-fn story_of(decisions: [Decision]) -> Story {
-  Story { decisions: decisions.map(decision => Dated { day: 28, decision }) }
-}
-
-fn can_be_read(decisions: [Decision]) -> Bool {
-  Story.read(json.encode(story_of(decisions))) == story_of(decisions)
 }
 
 test "a save may promote only a reader who is there and isn't recalled, within the limit" {

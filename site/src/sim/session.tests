@@ -1,7 +1,7 @@
 import ./calendar { day_text }
 import ./figures { ExpertCount, ReaderCount }
 import ./parish { Pages }
-import ./stories { with_only }
+import ./samples { with_only }
 import ./workday { work_to_the_end }
 
 type Days = Int where 1 <= it <= 20
@@ -148,8 +148,8 @@ test "a run of policies on one day is saved as its last" {
   session.advance(1)
   session.decide(:set_policy(Policy { patience: 6 }))
   expect session.story.decisions == [
-    Dated { day: 28, decision: :set_policy(Policy { patience: 5 }) },
-    Dated { day: 29, decision: :set_policy(Policy { patience: 6 }) },
+    Dated { day: takeover_day, decision: :set_policy(Policy { patience: 5 }) },
+    Dated { day: takeover_day + 1, decision: :set_policy(Policy { patience: 6 }) },
   ]
 }
 

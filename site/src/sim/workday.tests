@@ -3,7 +3,7 @@ import ./figures { ExpertCount, Figures }
 import ./misreading { Eye }
 import ./parish { Pages }
 import ./policy { Policy }
-import ./project { Event }
+import ./project { Event, answer_count }
 import ./session { Seed }
 import ./volunteer { Newcomers }
 
@@ -327,10 +327,6 @@ fn each_day_of(
     work_a_day(edit project)
     check(morning, project)
   }
-}
-
-fn answer_count(project: Project, volunteer: VolunteerId, kind: Kind) -> Int {
-  project.index.entries.sum(it => it.answers.count(a => a.author == volunteer and a.kind == kind))
 }
 
 // It grows with each line that's read, each test that's taken, and each ruling or check.

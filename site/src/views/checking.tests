@@ -1,6 +1,6 @@
 import test_tabs { css, wait }
 
-import ../sim/session { Story }
+import ../sim/samples { late }
 import ../visit { open_story, saved_story, show_screen }
 
 with test_tabs
@@ -56,7 +56,7 @@ test "the gauges say what today's decisions have done to the forecast" {
 
 test "the panel says that a lone expert reads no new lines, while there's just one" {
   set_time_limit(120s)
-  tab = open_story(story: Story { day: 160 })
+  tab = open_story(story: late)
   show_screen(tab, :volunteers)
   for (name, leaves_one) in [
     ("Ulla Cederlund", false), ("Ragnar Frisk", true), ("Margit Tegnér", false),

@@ -3,10 +3,9 @@ import test_tabs { BrowserTab, css, wait }
 import ../rules/spelling { modernized }
 import ../sim/figures { Figures }
 import ../sim/parish { Pages }
-import ../sim/session { Dated, Session, Story }
+import ../sim/samples { a_reader, decided_at_takeover, with_only }
+import ../sim/session { Session, Story }
 import ../sim/stage { stages_of }
-import ../sim/stories { with_only }
-import ../sim/volunteer { Newcomers }
 import ../visit { open_story, saved_story }
 
 with test_tabs
@@ -75,7 +74,7 @@ test "an expert who read a line is said to be barred from ruling on it" {
 }
 
 test "a ruling and a recalled reading are shown as they were spelled" {
-  story = Story { decisions: [Dated { day: 28, decision: :recall(9) }] }
+  story = decided_at_takeover([:recall(9)])
   entries = Session(story).project.index.entries
   id = entries.find_where(entry => {
     entry.verdict == :ruled(2)
@@ -159,7 +158,7 @@ test "every answer is listed, even when 29 readers have each been recalled in tu
   for reader in 1..30 {
     session.advance(1000)
     session.decide(:recall(reader))
-    session.decide(:take_on(Newcomers { readers: 1 }))
+    session.decide(a_reader)
   }
 
   expect session.project.index.entries[0].answers.size == 29

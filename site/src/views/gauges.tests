@@ -4,8 +4,8 @@ import time
 import ../sim/figures { Figures }
 import ../sim/parish { Pages }
 import ../sim/project { last_day }
-import ../sim/session { Dated, Session, Story }
-import ../sim/stories { with_only }
+import ../sim/samples { decided_at_takeover, with_only }
+import ../sim/session { Session, Story }
 import ../visit { open_story, plan_project }
 
 with test_tabs
@@ -55,7 +55,7 @@ test "lost spellings are counted apart from the wrong entries" {
 
 test "recalling Leif Sandell leaves one lost spelling" {
   set_time_limit(120s)
-  story = Story { decisions: [Dated { day: 28, decision: :recall(11) }] }
+  story = decided_at_takeover([:recall(11)])
   expect open_story(story: story).texts(css("#errors :is(.detail, .lost)"))
     == ["7 of 168 published are wrong", "1 more has lost the book's spelling"]
   project = Session(story).project

@@ -1,6 +1,6 @@
 import test_tabs { css }
 
-import ../sim/session { Dated, Story }
+import ../sim/samples { decided_at_takeover }
 import ../visit { open_story, show_screen }
 
 test "each kind of event is told in a sentence" {
@@ -26,7 +26,7 @@ test "each kind of event is told in a sentence" {
 }
 
 test "the newest note comes first" with test_tabs {
-  tab = open_story(story: Story { decisions: [Dated { day: 28, decision: :recall(1) }] })
+  tab = open_story(story: decided_at_takeover([:recall(1)]))
   show_screen(tab, :journal)
   expect tab.texts(css(".journal h3"))[0] == "1 March"
   expect tab.texts(css(".journal .note"))[0]

@@ -4,14 +4,11 @@ import time
 import ../sim/figures { ErrorGoal }
 import ../sim/plan { Plan }
 import ../sim/policy { Policy }
-import ../sim/session { Dated, Decision, Session, Story }
+import ../sim/samples { decided_at_takeover }
+import ../sim/session { Decision, Session, Story }
 import ../visit { open_story, saved_story }
 
 with test_tabs
-
-fn decided_at_takeover(decisions: [Decision], day: Int) -> Story {
-  Story { day, decisions: decisions.map(decision => Dated { day: 28, decision }) }
-}
 
 test "the task is shown until the first day has passed" {
   set_time_limit(120s)
@@ -42,7 +39,7 @@ test "running to the end stops the clock and gives the verdict" {
 test "a project that spot checks made late is told so, and when its entries were published" {
   set_time_limit(120s)
   policy = Plan.risky_fifth.applied_to(Policy { patience: 10 })
-  tab = open_story(story: decided_at_takeover([:set_policy(policy)], 1000))
+  tab = open_story(story: decided_at_takeover([:set_policy(policy)], until: 1000))
   expect tab.texts(css(".ending p")) == [
     "Late, and with too many errors. All 720 entries were published by 5 May, and 21 of them would mislead a family historian. Checking them went on until 30 June.",
   ]
@@ -51,7 +48,7 @@ test "a project that spot checks made late is told so, and when its entries were
 test "under every plan, the ending dates the last entry from when it was published for good" {
   set_time_limit(120s)
   plan = Plan.all[each(0..Plan.all.size)]
-  var session = Session(decided_at_takeover([:set_policy(plan.applied_to(Policy {}))], 28))
+  var session = Session(decided_at_takeover([:set_policy(plan.applied_to(Policy {}))]))
   while session.now().published < 720 { session.advance(1) }
 
   if each(false, true) { session.decide(:recall(0)) }
@@ -67,7 +64,9 @@ test "under every plan, the ending dates the last entry from when it was publish
 
 test "the first parish can be won" {
   policy = Plan.risky_tenth.applied_to(Policy { patience: 10 })
-  tab = open_story(story: decided_at_takeover([:recall(2), :recall(9), :set_policy(policy)], 1000))
+  tab = open_story(
+    story: decided_at_takeover([:recall(2), :recall(9), :set_policy(policy)], until: 1000)
+  )
   expect tab.texts(css(".is-won b")) == ["Glad midsommar! You met both goals."]
 }
 
@@ -90,7 +89,7 @@ test "the verdict goes by the project's own deadline and goal" {
 }
 
 test "with everyone recalled, nothing is published and the page says so" {
-  tab = open_story(story: decided_at_takeover(List.filled_by(15, id => Decision.recall(id)), 28))
+  tab = open_story(story: decided_at_takeover(List.filled_by(15, id => Decision.recall(id))))
   expect tab.has_text(css(".ending"), "Nobody who is left may take the last 720 entries")
   expect tab.texts(css(".figure")) == ["Not in sight", "–"]
   expect tab.texts(css(".count")).last() == "720 Nobody left to ask"

@@ -3,8 +3,8 @@ import time
 
 import ../sim/figures { Figures }
 import ../sim/parish { Pages }
-import ../sim/session { Dated, Story }
-import ../sim/stories { with_only }
+import ../sim/samples { decided_at_takeover, with_only }
+import ../sim/session { Story }
 import ../visit { open_story, show_screen }
 
 with test_tabs
@@ -39,7 +39,7 @@ test "once a row's newcomers are taken on, the gauges give its forecast" {
 
 test "with the two doubtful readers recalled, nobody new is needed" {
   set_time_limit(180s)
-  tab = open_plans(Story { decisions: [2, 9].map(id => Dated { day: 28, decision: :recall(id) }) })
+  tab = open_plans(decided_at_takeover([:recall(2), :recall(9)]))
   expect (tab.texts(css(".finish"))[0], tab.texts(css(".rate"))[0]) == ("14 June", "1.1%")
   expect marked(tab) == ["Nobody new"] and not tab.has_text(css(".people-needed"), "None of these")
 }
@@ -47,7 +47,7 @@ test "with the two doubtful readers recalled, nobody new is needed" {
 test "if no row meets both goals, the page says so and names the doubtful readers" {
   set_time_limit(180s)
   deadline = time.Date { year: 2027, month: 3, day: 1 }
-  tab = open_plans(Story { day: 28, own_figures: Figures { deadline } })
+  tab = open_plans(Story { own_figures: Figures { deadline } })
   expect marked(tab) == []
     and tab.texts(css(".shortfall")) == [
       "None of these meets both goals with every rehearsal finishing. Cecilia Holm and Joakim Dahl are doubtful, and recalling them might help.",

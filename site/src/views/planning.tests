@@ -82,8 +82,8 @@ test "a project of marriages alone shows just that book, and its own team" {
   expect labels.map(label => tab.value(label)) == typed.map(text => Text(text))
 }
 
-// Forecasts of this project are quick.
-const small = Story {
+// Its only page is in the second book, and it isn't in the first parish.
+const one_page = Story {
   seed: 2,
   day: 9,
   own_figures: Figures { pages: Pages { births: 0, marriages: 1 } },
@@ -114,18 +114,18 @@ test "a bad figure is explained beside its field, and starts nothing" {
     (5, "10.5", halves),
   )
 
-  tab = open_story(story: small)
+  tab = open_story(story: one_page)
   plan_project(tab, [(labels[at], text)])
   expect tab.texts(css(".field-error")) == [reason] and tab.value(labels[at]) == text
   expect tab.texts(css(".pair > div:has(.field-error) label")) == [labels[at]]
-  expect saved_story(tab) == small and not tab.is_visible("Start over?")
+  expect saved_story(tab) == one_page and not tab.is_visible("Start over?")
 }
 
 test "the goal's decimal point may be a comma, whatever the browser's language" {
   set_time_limit(120s)
   tab = open_blank_tab()
   tab.set_language(each("en-US", "sv-SE", "de-DE"))
-  tab.store(:local, "story", json.encode(Story { ..small, day: 0 }))
+  tab.store(:local, "story", json.encode(Story { ..one_page, day: 0 }))
   tab.visit("/")
   for (typed, goal) in [("2,5", "2.5"), ("3.5", "3.5"), (" 4,0 ", "4")] {
     plan_project(tab, [(labels[5], typed)])
@@ -135,7 +135,7 @@ test "the goal's decimal point may be a comma, whatever the browser's language" 
 
 test "having no pages at all can be mended in either book's field" {
   set_time_limit(120s)
-  tab = open_story(story: Story { ..small, day: 0 })
+  tab = open_story(story: Story { ..one_page, day: 0 })
   plan_project(tab, [("Pages of marriages", "0")])
   tab.type(labels[each(0, 1)], "2")
   tab.click("Start the project")
@@ -144,14 +144,14 @@ test "having no pages at all can be mended in either book's field" {
 
 test "a new plan asks before work is lost, and is in the same parish" {
   set_time_limit(120s)
-  tab = open_story(story: small)
+  tab = open_story(story: one_page)
   plan_project(tab, [("Readers", "2"), ("Experts", "0"), ("Error goal, in percent", "0.5")])
   expect tab.is_visible("Start over?")
   tab.click("Cancel")
-  expect saved_story(tab) == small and tab.value("Readers") == "2"
+  expect saved_story(tab) == one_page and tab.value("Readers") == "2"
   tab.click("Start the project")
   tab.click("Start over")
-  figures = Figures { ..small.figures(), readers: 2, experts: 0, error_goal: 0.5 }
+  figures = Figures { ..one_page.figures(), readers: 2, experts: 0, error_goal: 0.5 }
   expect saved_story(tab) == Story { seed: 2, day: 0, own_figures: figures }
   expect tab.count(css("dialog")) == 0 and tab.texts(css(".open-page h3")) == ["Marriages 1811"]
 }

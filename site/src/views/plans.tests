@@ -2,8 +2,8 @@ import test_tabs { BrowserTab, css, wait }
 
 import ../sim/figures { Figures }
 import ../sim/parish { Pages }
+import ../sim/samples { small, with_only }
 import ../sim/session { Story }
-import ../sim/stories { with_only }
 import ../visit { open_story, show_screen }
 
 with test_tabs
@@ -85,11 +85,6 @@ test "a large parish's rows outlast a look at Volunteers, but not a newcomer" {
   expect is_waiting(forecasts_on(tab))
 }
 
-const small = Story {
-  day: 5,
-  own_figures: Figures { pages: Pages { births: 2, marriages: 0 }, readers: 4 },
-}
-
 test "after any move, each table is there at once if it can't have changed, and is never wrong" {
   set_time_limit(120s)
   (clicks, keeps_plans, keeps_newcomers) = each<(List<Text>, Bool, Bool)>(
@@ -106,7 +101,7 @@ test "after any move, each table is there at once if it can't have changed, and 
   )
 
   (plans, newcomers) = (css(".dot, td :is(.day, .wrong)"), css(".finish, .chances, .rate"))
-  tab = open_story(story: small)
+  tab = open_story(story: Story { ..small, day: 5 })
   show_screen(tab, :plans)
   wait(200ms)
   show_screen(tab, :volunteers)
@@ -126,7 +121,7 @@ test "after any move, each table is there at once if it can't have changed, and 
 
 test "a look elsewhere halfway keeps the rows so far, and the rest then come in their places" {
   set_time_limit(120s)
-  tab = open_story(story: small)
+  tab = open_story(story: Story { ..small, day: 5 })
   show_screen(tab, :plans)
   wait(35ms)
   halfway = forecasts_on(tab)

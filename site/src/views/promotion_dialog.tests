@@ -3,17 +3,15 @@ import test_tabs { BrowserTab, css, open_tab, wait }
 
 import ../sim/figures { Figures }
 import ../sim/parish { Pages }
+import ../sim/samples { decided_at_takeover, late }
 import ../sim/session { Dated, Session, Story }
 import ../visit { open_story, plan_project, saved_story, show_screen }
 
 with test_tabs
 
 const bengt = "Bengt Åkesson"
-const bengt_promoted = Story { decisions: [Dated { day: 28, decision: :promote(1) }] }
+const bengt_promoted = decided_at_takeover([:promote(1)])
 const line_experts: List<Text> = ["Margit Tegnér", "Ragnar Frisk", "Ulla Cederlund"]
-
-// Forecasts are quick this late in the project.
-const late = Story { day: 160 }
 
 fn open_volunteers(story: Story) -> BrowserTab {
   tab = open_story(story: story)
@@ -151,7 +149,7 @@ test "a team with no experts gets finished once one of its readers is promoted" 
 
 test "a doubtful reader who is promoted has both badges, and the table still fits" {
   set_time_limit(120s)
-  tab = open_volunteers(Story { decisions: [Dated { day: 28, decision: :promote(2) }] })
+  tab = open_volunteers(decided_at_takeover([:promote(2)]))
   tab.click("Show the truth")
   expect tab.texts(css("tbody tr:nth-child(3) :is(.badge, .promote)")) == ["Expert", "Doubtful"]
   for width in [390, 1280] {

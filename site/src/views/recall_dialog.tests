@@ -1,7 +1,7 @@
 import test_tabs { css, wait }
 
+import ../sim/samples { with_only }
 import ../sim/session { Session, Story }
-import ../sim/stories { with_only }
 import ../visit { open_story, show_screen }
 
 with test_tabs

@@ -3,7 +3,8 @@ import test_tabs { css }
 
 import ../sim/figures { Figures }
 import ../sim/parish { Pages }
-import ../sim/session { Dated, Story }
+import ../sim/samples { decided_at_takeover, small }
+import ../sim/session { Decision, Story }
 import ../visit { open_story, saved_story }
 
 with test_tabs
@@ -21,8 +22,8 @@ test "a finished index isn't thrown out without asking" {
 
 test "only an untouched project is replaced without asking, whichever tab touched it" {
   set_time_limit(120s)
-  recalls = List.filled_by(15, id => Dated { day: 28, decision: :recall(id) })
-  story = each(Story { seed: 2 }, Story { day: 29 }, Story { decisions: recalls })
+  recalls = List.filled_by(15, id => Decision.recall(id))
+  story = each(Story { seed: 2 }, Story { day: 29 }, decided_at_takeover(recalls))
   tab = open_story()
   tab.store(:local, "story", json.encode(story), is_heard: false)
   tab.click("More")
@@ -34,7 +35,7 @@ test "only an untouched project is replaced without asking, whichever tab touche
 
 test "both ways of starting over keep a project's own figures, and open on 1 February" {
   set_time_limit(120s)
-  figures = Figures { pages: Pages { births: 2, marriages: 0 }, readers: 4, error_goal: 7.5 }
+  figures = Figures { ..small.figures(), error_goal: 7.5 }
   (day, is_same_parish) = (each(0, 9), each(true, false))
   tab = open_story(story: Story { seed: 2, day, own_figures: figures })
   tab.click("More")

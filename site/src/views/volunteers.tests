@@ -3,8 +3,8 @@ import test_tabs { BrowserTab, css, open_tab, wait }
 import ../sim/figures { Figures }
 import ../sim/parish { Pages }
 import ../sim/project { Sheet }
+import ../sim/samples { with_only }
 import ../sim/session { Dated, Decision, Session, Story }
-import ../sim/stories { with_only }
 import ../visit { open_story, plan_project, saved_story, show_screen }
 
 test "each row has that volunteer's own figures" with test_tabs {

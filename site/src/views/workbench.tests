@@ -1,6 +1,6 @@
 import test_tabs { css, wait }
 
-import ../sim/session { Story }
+import ../sim/samples { late }
 import ../visit { open_story, show_screen }
 
 with test_tabs
@@ -17,7 +17,7 @@ test "the keyboard brings up the tip on showing the truth" {
 // The plans' dots are left out, since the table beside them has the same figures.
 test "every tip on every screen is on a control that can have the focus" {
   set_time_limit(120s)
-  tab = open_story(story: Story { day: 160 })
+  tab = open_story(story: late)
   for screen in Screen.all {
     show_screen(tab, screen)
     wait(200ms)
