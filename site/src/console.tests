@@ -5,7 +5,7 @@ import ./sim/calendar { day_text }
 import ./sim/policy { Policy }
 import ./sim/samples { a_reader, decided_at_takeover, late }
 import ./sim/session { Dated }
-import ./visit { open_story, saved_story, show_screen }
+import ./visit { open_screen, open_story, recall_work, saved_story, show_screen }
 
 with test_tabs
 
@@ -13,8 +13,7 @@ test "a recall outlasts a click in a tab that was opened before it" {
   set_time_limit(120s)
   (first, second) = (open_tab("/"), open_tab("/"))
   show_screen(first, :volunteers)
-  first.click("Recall Joakim Dahl")
-  first.click("Recall their work")
+  recall_work(first, "Joakim Dahl")
   second.click("+1 day")
   first.reload()
   show_screen(first, :volunteers)
@@ -51,8 +50,7 @@ fn make(move: Move, tab: BrowserTab, edit model: Session) {
       model.decide(:plant_tests(member.id))
     }
     :recall => {
-      tab.click("Recall {member.name}")
-      tab.click("Recall their work")
+      recall_work(tab, member.name)
       model.decide(:recall(member.id))
     }
     :take_on => {
@@ -93,8 +91,7 @@ test "whichever move follows whichever in another tab, there's one project, and 
 test "a tab that slept through a save catches up, and decides nothing on what it showed before" {
   set_time_limit(120s)
   move = Move.all[each(0..Move.all.size)]
-  tab = open_story(story: late)
-  show_screen(tab, :volunteers)
+  tab = open_screen(:volunteers, story: late)
   elsewhere = Story { day: 162, decisions: [Dated { day: 161, decision: :recall(9) }] }
   tab.store(:local, "story", json.encode(elsewhere), is_heard: false)
   var unused = Session(late)
@@ -164,10 +161,8 @@ test "an earlier version's project that now ends sooner keeps the decisions that
     Dated { day: 130, decision: :recall(9) },
   ]
 
-  tab = open_story(story: Story { day: 130, decisions })
-  show_screen(tab, :volunteers)
-  tab.click("Recall Astrid Lind")
-  tab.click("Recall their work")
+  tab = open_screen(:volunteers, story: Story { day: 130, decisions })
+  recall_work(tab, "Astrid Lind")
   kept = saved_story(tab)
   expect kept.decisions.map(it => it.decision) == decisions.map(it => it.decision) + [:recall(0)]
   expect kept.decisions[3..6].all(it => it.day == 111) and Session(kept).story == kept

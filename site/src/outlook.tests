@@ -8,7 +8,10 @@ import ./sim/policy { Policy }
 import ./sim/project { last_day }
 import ./sim/samples { small }
 import ./sim/session { Dated }
-import ./visit { open_story, plan_project, saved_story, show_screen }
+import ./visit {
+  forecast_on_gauges, forecasts_on_plans, open_screen, open_story, plan_project, saved_story,
+  show_screen,
+}
 
 with test_tabs
 
@@ -66,12 +69,6 @@ test "however the day was reached, the gauge compares it with and without its de
   }
 }
 
-// All that the gauges say or draw of a forecast.
-fn forecast_on(tab: BrowserTab) -> List<Text> {
-  tab.texts(css("#finish .figure, .gauge :is(.status, .shift)"))
-    + List.filled(tab.count(css(".gauge .future")), "a dashed line")
-}
-
 const waiting: List<Text> = ["…"]
 
 fn at_its_end(pages: Pages) -> Story {
@@ -85,27 +82,27 @@ test "a parish that's tried again isn't forecast to end as it did" {
   expect tab.texts(css(".today, #finish .figure")) == ["1 December 2029", "1 December 2029"]
   tab.click("Try this parish again")
   tab.click("Start over")
-  expect forecast_on(tab) == waiting
+  expect forecast_on_gauges(tab) == waiting
   wait(100ms)
-  expect forecast_on(tab) == ["Not in sight", "3 of 11 rehearsals finish"]
+  expect forecast_on_gauges(tab) == ["Not in sight", "3 of 11 rehearsals finish"]
 }
 
 test "nor is it in another tab" {
   set_time_limit(240s)
   tabs = [open_story(story: at_its_end(Pages { births: 70, marriages: 65 })), open_tab("/")]
   wait(100ms)
-  for tab in tabs { expect forecast_on(tab)[0] == "12 October 2029" }
+  for tab in tabs { expect forecast_on_gauges(tab)[0] == "12 October 2029" }
 
   tabs[0].click("More")
   tabs[0].click("Back to 1 February")
   tabs[0].click("Start over")
   for tab in tabs {
-    expect tab.texts(css(".today")) == ["1 February"] and forecast_on(tab) == waiting
+    expect tab.texts(css(".today")) == ["1 February"] and forecast_on_gauges(tab) == waiting
   }
 
   wait(100ms)
   for tab in tabs {
-    expect forecast_on(tab)[..2] == ["7 January 2030", "9 of 11 rehearsals finish"]
+    expect forecast_on_gauges(tab)[..2] == ["7 January 2030", "9 of 11 rehearsals finish"]
   }
 }
 
@@ -113,20 +110,19 @@ fn third_reader_on(day: Int) -> Dated {
   Dated { day, decision: :set_policy(Policy { route: :third_reader }) }
 }
 
-// Every forecast on the page, with Plans open.
-fn forecasts_on(tab: BrowserTab) -> List<Text> {
-  forecast_on(tab) + tab.texts(css(".dot, td :is(.day, .wrong, .finish, .chances, .rate)"))
+fn all_forecasts(tab: BrowserTab) -> List<Text> {
+  forecast_on_gauges(tab) + forecasts_on_plans(tab)
 }
 
 // Until its forecasts come, the tab shows none, and then it has just what a reload gives.
 fn expect_to_start_afresh(tab: BrowserTab) {
-  expect forecasts_on(tab).filter(text => text != "–").all(text => text == "…")
+  expect all_forecasts(tab).filter(text => text != "–").all(text => text == "…")
   wait(200ms)
-  shown = forecasts_on(tab)
+  shown = all_forecasts(tab)
   tab.reload()
   show_screen(tab, :plans)
   wait(200ms)
-  expect forecasts_on(tab) == shown and not shown.has("…")
+  expect all_forecasts(tab) == shown and not shown.has("…")
 }
 
 type Way = back | new_books | same_figures
@@ -138,7 +134,7 @@ test "however a run is thrown away, in whichever tab, none of its forecasts is s
   watched = tabs[each(0, 1)]
   show_screen(watched, :plans)
   wait(200ms)
-  expect not forecasts_on(watched).has("…")
+  expect not all_forecasts(watched).has("…")
   way = Way.all[each(0..Way.all.size)]
   if way == :same_figures {
     plan_project(tabs[0], [])
@@ -156,9 +152,7 @@ test "however a run is thrown away, in whichever tab, none of its forecasts is s
 
 test "nor is one shown by a tab that only hears of the new run once it has got as far" {
   set_time_limit(120s)
-  tab = open_story(story: Story { ..small, day: 3, decisions: [third_reader_on(1)] })
-  show_screen(tab, :plans)
-  wait(200ms)
+  tab = open_screen(:plans, story: Story { ..small, day: 3, decisions: [third_reader_on(1)] })
   decisions = each<List<Dated>>([], [third_reader_on(2)], [third_reader_on(1), third_reader_on(2)])
   tab.store(:local, "story", json.encode(Story { ..small, day: each(3, 5), decisions }))
   expect_to_start_afresh(tab)

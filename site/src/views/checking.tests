@@ -1,7 +1,7 @@
 import test_tabs { css, wait }
 
 import ../sim/samples { late }
-import ../visit { open_story, saved_story, show_screen }
+import ../visit { open_screen, open_story, recall_work, saved_story }
 
 with test_tabs
 
@@ -56,13 +56,11 @@ test "the gauges say what today's decisions have done to the forecast" {
 
 test "the panel says that a lone expert reads no new lines, while there's just one" {
   set_time_limit(120s)
-  tab = open_story(story: late)
-  show_screen(tab, :volunteers)
+  tab = open_screen(:volunteers, story: late)
   for (name, leaves_one) in [
     ("Ulla Cederlund", false), ("Ragnar Frisk", true), ("Margit Tegnér", false),
   ] {
-    tab.click("Recall {name}")
-    tab.click("Recall their work")
+    recall_work(tab, name)
     expect tab.is_visible("A lone expert reads no new lines, since one is kept back to rule.")
       == leaves_one
   }

@@ -102,18 +102,13 @@ fn expect_axes(tab: BrowserTab, labels: List<Text>) {
 // Those that overlap another, or stick out of the gauge.
 fn misplaced_labels(tab: BrowserTab, gauge: Str) -> List<Text> {
   frame = tab.bounding_box(css(gauge))
-  texts = tab.texts(css("{gauge} .chart span:not(.now)"))
-  boxes = List.filled_by(texts.size, at => {
-    tab.bounding_box(css("{gauge} .chart :nth-child({at + 1} of span:not(.now))"))
-  })
-
+  labels = css("{gauge} .chart span:not(.now)")
+  (texts, boxes) = (tab.texts(labels), tab.bounding_boxes(labels))
+  expect boxes.size == texts.size
   var misplaced = List<Text>()
-  for at, a in boxes {
-    overlaps = boxes[..at].any(b => {
-      a.x < b.x + b.width and b.x < a.x + a.width and a.y < b.y + b.height and b.y < a.y + a.height
-    })
-
-    if overlaps or a.x + a.width > frame.x + frame.width { misplaced.push(texts[at]) }
+  for at, box in boxes {
+    sticks_out = box.x + box.width > frame.x + frame.width
+    if sticks_out or boxes[..at].any(other => box.overlaps(other)) { misplaced.push(texts[at]) }
   }
 
   misplaced

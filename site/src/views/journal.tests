@@ -1,7 +1,7 @@
 import test_tabs { css }
 
 import ../sim/samples { decided_at_takeover }
-import ../visit { open_story, show_screen }
+import ../visit { open_screen }
 
 test "each kind of event is told in a sentence" {
   events: [Event] = [
@@ -26,8 +26,7 @@ test "each kind of event is told in a sentence" {
 }
 
 test "the newest note comes first" with test_tabs {
-  tab = open_story(story: decided_at_takeover([:recall(1)]))
-  show_screen(tab, :journal)
+  tab = open_screen(:journal, story: decided_at_takeover([:recall(1)]))
   expect tab.texts(css(".journal h3"))[0] == "1 March"
   expect tab.texts(css(".journal .note"))[0]
     == "Bengt Åkesson was recalled, which reopened 0 entries."

@@ -5,22 +5,15 @@ import ../sim/figures { Figures }
 import ../sim/parish { Pages }
 import ../sim/samples { decided_at_takeover, with_only }
 import ../sim/session { Story }
-import ../visit { open_story, show_screen }
+import ../visit { open_screen, show_screen }
 
 with test_tabs
-
-fn open_plans(story: Story) -> BrowserTab {
-  tab = open_story(story: story)
-  show_screen(tab, :plans)
-  wait(200ms)
-  tab
-}
 
 fn marked(tab: BrowserTab) -> List<Text> { tab.texts(css("tr:has(.badge) .newcomers")) }
 
 test "once a row's newcomers are taken on, the gauges give its forecast" {
   set_time_limit(240s)
-  tab = open_plans(Story {})
+  tab = open_screen(:plans)
   expect tab.texts(css(".newcomers")) == [
     "Nobody new", "1 expert", "2 readers", "2 readers and 1 expert", "4 readers",
     "4 readers and 1 expert", "8 readers", "8 readers and 1 expert",
@@ -39,7 +32,7 @@ test "once a row's newcomers are taken on, the gauges give its forecast" {
 
 test "with the two doubtful readers recalled, nobody new is needed" {
   set_time_limit(180s)
-  tab = open_plans(decided_at_takeover([:recall(2), :recall(9)]))
+  tab = open_screen(:plans, story: decided_at_takeover([:recall(2), :recall(9)]))
   expect (tab.texts(css(".finish"))[0], tab.texts(css(".rate"))[0]) == ("14 June", "1.1%")
   expect marked(tab) == ["Nobody new"] and not tab.has_text(css(".people-needed"), "None of these")
 }
@@ -47,7 +40,7 @@ test "with the two doubtful readers recalled, nobody new is needed" {
 test "if no row meets both goals, the page says so and names the doubtful readers" {
   set_time_limit(180s)
   deadline = time.Date { year: 2027, month: 3, day: 1 }
-  tab = open_plans(Story { own_figures: Figures { deadline } })
+  tab = open_screen(:plans, story: Story { own_figures: Figures { deadline } })
   expect marked(tab) == []
     and tab.texts(css(".shortfall")) == [
       "None of these meets both goals with every rehearsal finishing. Cecilia Holm and Joakim Dahl are doubtful, and recalling them might help.",
@@ -62,7 +55,11 @@ test "a stuck project is shown who would finish it, and a finished one has no ta
   set_time_limit(180s)
   stuck = Story { ..with_only([0, 1, 2, 3]), day: 1000 }
   deadline = time.Date { year: 2029, month: 1, day: 1 }
-  tab = open_plans(Story { ..stuck, own_figures: Figures { deadline, error_goal: 10.0 } })
+  tab = open_screen(:plans, story: Story {
+    ..stuck,
+    own_figures: Figures { deadline, error_goal: 10.0 },
+  })
+
   expect tab.texts(css(".people-needed tbody tr:first-child :is(.finish, .chances, .rate)"))
     == ["None in sight", "0 of 11 rehearsals finish", "–"]
   expect marked(tab) == ["1 expert"]
@@ -75,7 +72,7 @@ test "a stuck project is shown who would finish it, and a finished one has no ta
 test "the rows follow today's checking, and the limits" {
   set_time_limit(120s)
   figures = Figures { pages: Pages { births: 6, marriages: 0 }, readers: 27, experts: 5 }
-  tab = open_plans(Story.opening(1, figures))
+  tab = open_screen(:plans, story: Story.opening(1, figures))
   before = tab.texts(css(".finish"))
   tab.click("Adopt plan G")
   wait(200ms)

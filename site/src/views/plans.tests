@@ -1,18 +1,16 @@
-import test_tabs { BrowserTab, css, wait }
+import test_tabs { css, wait }
 
 import ../sim/figures { Figures }
 import ../sim/parish { Pages }
 import ../sim/samples { small, with_only }
 import ../sim/session { Story }
-import ../visit { open_story, show_screen }
+import ../visit { forecasts_on_plans, open_screen, open_story, show_screen }
 
 with test_tabs
 
 test "adopting a plan brings the gauges to what was forecast for it" {
   set_time_limit(120s)
-  tab = open_story(story: Story { day: 70 })
-  show_screen(tab, :plans)
-  wait(200ms)
+  tab = open_screen(:plans, story: Story { day: 70 })
   (days, errors) = (tab.texts(css(".day")), tab.texts(css("td .wrong")))
   expect tab.count(css(".dot")) == 7 and tab.texts(css(".is-current")) == ["A"]
   expect tab.texts(css("#finish .figure")) == [days[0]] and days[0] != days[5]
@@ -36,9 +34,7 @@ test "adopting a plan brings the gauges to what was forecast for it" {
 
 test "a plan's date comes with its odds, in its row and on its dot" {
   set_time_limit(120s)
-  tab = open_story(story: with_only([2, 3, 4, 5, 6]))
-  show_screen(tab, :plans)
-  wait(200ms)
+  tab = open_screen(:plans, story: with_only([2, 3, 4, 5, 6]))
   expect tab.texts(css("tbody tr:first-child :is(.day, .odds, .wrong)"))
     == ["26 October", "8 of 11 rehearsals finish", "8.7%"]
   expect tab.attribute(css(".dot", text: "A"), "data-tip")
@@ -47,18 +43,11 @@ test "a plan's date comes with its odds, in its row and on its dot" {
 
 test "a plan with no date has its odds too, until the project has ended" {
   set_time_limit(120s)
-  tab = open_story(story: Story { ..with_only([12]), day: 1094 })
-  show_screen(tab, :plans)
-  wait(200ms)
+  tab = open_screen(:plans, story: Story { ..with_only([12]), day: 1094 })
   expect tab.texts(css("td .odds")) == List.filled(7, "0 of 11 rehearsals finish")
   tab.click("+1 day")
   wait(200ms)
   expect tab.texts(css(".day")) == List.filled(7, "None in sight") and tab.count(css(".odds")) == 0
-}
-
-// The chart's dots, and the figures in both tables.
-fn forecasts_on(tab: BrowserTab) -> List<Text> {
-  tab.texts(css(".dot, td :is(.day, .odds, .wrong, .finish, .chances, .rate)"))
 }
 
 fn is_waiting(texts: [Text]) -> Bool { texts.all(text => text is "…" | "–") }
@@ -66,23 +55,21 @@ fn is_waiting(texts: [Text]) -> Bool { texts.all(text => text is "…" | "–") 
 test "a large parish's rows outlast a look at Volunteers, but not a newcomer" {
   set_time_limit(600s)
   figures = Figures { pages: Pages { births: 80, marriages: 80 }, readers: 22, experts: 1 }
-  tab = open_story(story: Story.opening(1, figures))
-  show_screen(tab, :plans)
-  wait(200ms)
+  tab = open_screen(:plans, story: Story.opening(1, figures))
   expect tab.texts(css("td :is(.finish, .chances, .rate)"))[..6] == [
     "None in sight", "0 of 11 rehearsals finish", "–",
     "24 November 2028", "11 of 11 rehearsals finish", "3.9%",
   ]
 
-  shown = forecasts_on(tab)
+  shown = forecasts_on_plans(tab)
   expect not shown.has("…") and tab.count(css(".dot")) > 0
   show_screen(tab, :volunteers)
   show_screen(tab, :plans)
-  expect forecasts_on(tab) == shown
+  expect forecasts_on_plans(tab) == shown
   show_screen(tab, :volunteers)
   tab.click("Take on a reader")
   show_screen(tab, :plans)
-  expect is_waiting(forecasts_on(tab))
+  expect is_waiting(forecasts_on_plans(tab))
 }
 
 test "after any move, each table is there at once if it can't have changed, and is never wrong" {
@@ -101,20 +88,18 @@ test "after any move, each table is there at once if it can't have changed, and 
   )
 
   (plans, newcomers) = (css(".dot, td :is(.day, .wrong)"), css(".finish, .chances, .rate"))
-  tab = open_story(story: Story { ..small, day: 5 })
-  show_screen(tab, :plans)
-  wait(200ms)
+  tab = open_screen(:plans, story: Story { ..small, day: 5 })
   show_screen(tab, :volunteers)
   for control in clicks { tab.click(control) }
 
   show_screen(tab, :plans)
   at_once = (tab.texts(plans), tab.texts(newcomers))
   wait(200ms)
-  shown = forecasts_on(tab)
+  shown = forecasts_on_plans(tab)
   tab.reload()
   show_screen(tab, :plans)
   wait(200ms)
-  expect forecasts_on(tab) == shown and not shown.has("…")
+  expect forecasts_on_plans(tab) == shown and not shown.has("…")
   expect if keeps_plans { at_once.0 == tab.texts(plans) } else { is_waiting(at_once.0) }
   expect if keeps_newcomers { at_once.1 == tab.texts(newcomers) } else { is_waiting(at_once.1) }
 }
@@ -124,15 +109,15 @@ test "a look elsewhere halfway keeps the rows so far, and the rest then come in 
   tab = open_story(story: Story { ..small, day: 5 })
   show_screen(tab, :plans)
   wait(35ms)
-  halfway = forecasts_on(tab)
+  halfway = forecasts_on_plans(tab)
   expect halfway.has("…") and not is_waiting(halfway)
   show_screen(tab, :books)
   show_screen(tab, :plans)
-  expect forecasts_on(tab) == halfway
+  expect forecasts_on_plans(tab) == halfway
   wait(200ms)
-  shown = forecasts_on(tab)
+  shown = forecasts_on_plans(tab)
   tab.reload()
   show_screen(tab, :plans)
   wait(200ms)
-  expect forecasts_on(tab) == shown
+  expect forecasts_on_plans(tab) == shown
 }

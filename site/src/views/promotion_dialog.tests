@@ -5,30 +5,13 @@ import ../sim/figures { Figures }
 import ../sim/parish { Pages }
 import ../sim/samples { decided_at_takeover, late }
 import ../sim/session { Dated, Session, Story }
-import ../visit { open_story, plan_project, saved_story, show_screen }
+import ../visit { make_expert, open_screen, plan_project, recall_work, saved_story, show_screen }
 
 with test_tabs
 
 const bengt = "Bengt Åkesson"
 const bengt_promoted = decided_at_takeover([:promote(1)])
 const line_experts: List<Text> = ["Margit Tegnér", "Ragnar Frisk", "Ulla Cederlund"]
-
-fn open_volunteers(story: Story) -> BrowserTab {
-  tab = open_story(story: story)
-  show_screen(tab, :volunteers)
-  tab
-}
-
-fn promote(tab: BrowserTab, name: Str) {
-  tab.click("Make an expert of {name}")
-  tab.click("Make an expert")
-  wait(100ms)
-}
-
-fn recall(tab: BrowserTab, name: Str) {
-  tab.click("Recall {name}")
-  tab.click("Recall their work")
-}
 
 fn experts_shown(tab: BrowserTab) -> List<Text> { tab.texts(css(".person:has(.badge.hue-1) b")) }
 
@@ -41,7 +24,7 @@ fn promotable_count(tab: BrowserTab) -> Int { tab.count(css(".promote:enabled"))
 
 test "a promotion is asked about first, and then shows all over the page" {
   set_time_limit(180s)
-  tab = open_volunteers(Story {})
+  tab = open_screen(:volunteers)
   tab.click("Show the truth")
   before = tab.screen()
   expect promotable_count(tab) == 12 and tab.texts(css(".promote"))[0] == "Make an expert…"
@@ -50,7 +33,7 @@ test "a promotion is asked about first, and then shows all over the page" {
   tab.click("Keep as a reader")
   expect tab.screen() == before and saved_story(tab) == Story {}
 
-  promote(tab, bengt)
+  make_expert(tab, bengt)
   expect saved_story(tab) == bengt_promoted and tab.is_visible("{bengt} is now an expert.")
   expect experts_shown(tab) == [Text(bengt)] + line_experts
   expect bengts_row(tab) == ["No page in hand", "0", "0", "1"]
@@ -65,8 +48,8 @@ test "a promotion is asked about first, and then shows all over the page" {
 
 test "the promoted rule, are saved, are recalled like anyone, and are readers on starting over" {
   set_time_limit(240s)
-  (tab, other) = (open_volunteers(Story {}), open_tab("/"))
-  promote(tab, bengt)
+  (tab, other) = (open_screen(:volunteers), open_tab("/"))
+  make_expert(tab, bengt)
   for _ in 0..4 { tab.click("+1 week") }
 
   wait(100ms)
@@ -99,12 +82,12 @@ test "the promoted rule, are saved, are recalled like anyone, and are readers on
 
 test "the promoted take one of the six places, even once recalled, and nobody's turn" {
   set_time_limit(240s)
-  tab = open_volunteers(bengt_promoted)
+  tab = open_screen(:volunteers, story: bengt_promoted)
   for button in ["Take on a reader", "Take on an expert", "Take on an expert"] { tab.click(button) }
 
   expect tab.texts(css(".person b"))[15..]
     == ["Maud Hedlund", "Sixten Almqvist", "Hedvig Lagerberg"]
-  if each(false, true) { recall(tab, bengt) }
+  if each(false, true) { recall_work(tab, bengt) }
   expect tab.texts(css(".joining small")) == ["13 of 30", "6 of 6"]
   expect tab.count(css(".promote")) == 12 and promotable_count(tab) == 0
   expect tab.is_disabled("Take on an expert")
@@ -114,18 +97,18 @@ test "the promoted take one of the six places, even once recalled, and nobody's 
 
 test "the recalled and the experts have no button, and at the finish nobody's works" {
   set_time_limit(180s)
-  tab = open_volunteers(Story {})
-  recall(tab, "Cecilia Holm")
+  tab = open_screen(:volunteers)
+  recall_work(tab, "Cecilia Holm")
   expect tab.texts(css("tbody tr:not(:has(.promote)) .person b")) == ["Cecilia Holm"] + line_experts
 
-  ended = open_volunteers(Story { day: 172 })
+  ended = open_screen(:volunteers, story: Story { day: 172 })
   expect ended.texts(css(".today, #finish .detail")) == ["23 July", "720 of 720 entries published"]
   expect ended.count(css(".promote")) == 12 and promotable_count(ended) == 0
 }
 
 test "a team with no experts gets finished once one of its readers is promoted" {
   set_time_limit(180s)
-  tab = open_volunteers(Story {})
+  tab = open_screen(:volunteers)
   plan_project(tab, [
     ("Pages of births", "5"), ("Pages of marriages", "0"), ("Readers", "3"), ("Experts", "0"),
   ])
@@ -133,7 +116,7 @@ test "a team with no experts gets finished once one of its readers is promoted" 
   expect tab.texts(css("#finish :is(.figure, .odds)"))
     == ["Not in sight", "4 of 11 rehearsals finish"]
   expect tab.count(css(".lone-expert")) == 0
-  promote(tab, "Astrid Lind")
+  make_expert(tab, "Astrid Lind")
   expect tab.texts(css("#finish :is(.figure, .odds)")) == ["17 April"]
   expect tab.is_visible("A lone expert reads no new lines, since one is kept back to rule.")
   tab.click("Fast")
@@ -149,7 +132,7 @@ test "a team with no experts gets finished once one of its readers is promoted" 
 
 test "a doubtful reader who is promoted has both badges, and the table still fits" {
   set_time_limit(120s)
-  tab = open_volunteers(decided_at_takeover([:promote(2)]))
+  tab = open_screen(:volunteers, story: decided_at_takeover([:promote(2)]))
   tab.click("Show the truth")
   expect tab.texts(css("tbody tr:nth-child(3) :is(.badge, .promote)")) == ["Expert", "Doubtful"]
   for width in [390, 1280] {
@@ -160,9 +143,9 @@ test "a doubtful reader who is promoted has both badges, and the table still fit
 
 test "a promoted newcomer still joined as a reader, and the guide counts them as an expert" {
   set_time_limit(120s)
-  tab = open_volunteers(late)
+  tab = open_screen(:volunteers, story: late)
   tab.click("Take on a reader")
-  promote(tab, "Maud Hedlund")
+  make_expert(tab, "Maud Hedlund")
   show_screen(tab, :journal)
   expect tab.texts(css(".journal .note"))[..2]
     == ["Maud Hedlund was made an expert.", "Maud Hedlund joined as a reader."]
@@ -173,7 +156,7 @@ test "a promoted newcomer still joined as a reader, and the guide counts them as
 
 test "the clock waits for the answer" {
   set_time_limit(120s)
-  tab = open_volunteers(late)
+  tab = open_screen(:volunteers, story: late)
   tab.click("Run")
   tab.click("Make an expert of {bengt}")
   wait(3s)
@@ -185,17 +168,17 @@ test "the clock waits for the answer" {
 test "when two tabs ask about the last place at once, only the first yes takes it" {
   set_time_limit(120s)
   figures = Figures { pages: Pages { births: 2, marriages: 0 }, experts: 5 }
-  (first, second) = (open_volunteers(Story.opening(1, figures)), open_tab("/"))
+  (first, second) = (open_screen(:volunteers, story: Story.opening(1, figures)), open_tab("/"))
   show_screen(second, :volunteers)
   second.click("Make an expert of Astrid Lind")
-  promote(first, bengt)
+  make_expert(first, bengt)
   expect second.count(css("dialog")) == 0 and promotable_count(second) == 0
   expect experts_shown(second) == experts_shown(first) and experts_shown(first)[0] == bengt
 }
 
 test "a yes promotes nobody once another tab has finished the project, or begun another unheard" {
   set_time_limit(120s)
-  tab = open_volunteers(late)
+  tab = open_screen(:volunteers, story: late)
   tab.click("Make an expert of {bengt}")
   is_heard = each(true, false)
   elsewhere = if is_heard { Story { day: 172 } } else { Story { ..late, seed: 2, day: 30 } }

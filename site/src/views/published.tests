@@ -1,14 +1,13 @@
 import test_tabs { css, wait }
 
 import ../sim/session { Session, Story }
-import ../visit { open_story, show_screen }
+import ../visit { open_screen, recall_work, show_screen }
 
 with test_tabs
 
 test "the index lists what's published, and a modern spelling finds an old one" {
   records = records_of(Session(Story {}).project)
-  tab = open_story()
-  show_screen(tab, :index)
+  tab = open_screen(:index)
   expect tab.texts(css(".people")) == records[..25].map(it => it.people)
   expect tab.texts(css("tbody td"))
     == records[..25].flat_map(it => ["{it.year}", it.date, it.event, it.people, it.farm, it.basis])
@@ -28,8 +27,7 @@ test "the index lists what's published, and a modern spelling finds an old one" 
 }
 
 test "every known variant is listed" {
-  tab = open_story()
-  show_screen(tab, :index)
+  tab = open_screen(:index)
   tab.click(css("summary"))
   listed = tab.texts(css(".variants li"))
   expect listed == spelling.variants.map(group => group.join(" = "))
@@ -40,8 +38,7 @@ test "a wrong entry is marked only while the truth is shown" {
   project = Session(Story {}).project
   wrong =
     records_of(project).first_where(it => project.is_wrong(it.id)) else panic("there are some")
-  tab = open_story()
-  show_screen(tab, :index)
+  tab = open_screen(:index)
   tab.type(css("input[type=search]"), wrong.people)
   wait(1s)
   expect tab.texts(css(".people")) == [wrong.people] and not tab.is_visible("Wrong")
@@ -53,10 +50,8 @@ test "a recall takes the reopened entries out of the downloaded file, and leaves
   set_time_limit(120s)
   project = Session(Story {}).project
   reopened = project.index.resting_on(9)
-  tab = open_story()
-  show_screen(tab, :volunteers)
-  tab.click("Recall Joakim Dahl")
-  tab.click("Recall their work")
+  tab = open_screen(:volunteers)
+  recall_work(tab, "Joakim Dahl")
   show_screen(tab, :index)
   tab.click("Download all")
   expect not reopened.is_empty()
@@ -67,8 +62,7 @@ test "a recall takes the reopened entries out of the downloaded file, and leaves
 test "the book's spelling finds an entry that both readers modernized" {
   set_time_limit(120s)
   expect Session(Story {}).project.parish.lines[31].truth[3] == "Catharina Carlsdotter"
-  tab = open_story()
-  show_screen(tab, :index)
+  tab = open_screen(:index)
   tab.type(css("input[type=search]"), "Hans Catharina Carlsdotter Linden")
   wait(1s)
   expect tab.texts(css(".people")) == ["Hans, child of Andreas Larsson and Katarina Karlsdotter"]
@@ -76,8 +70,7 @@ test "the book's spelling finds an entry that both readers modernized" {
 
 test "a lost spelling is marked only while the truth is shown, and never in the download" {
   set_time_limit(120s)
-  tab = open_story()
-  show_screen(tab, :index)
+  tab = open_screen(:index)
   tab.type(css("input[type=search]"), "Hans Catharina Carlsdotter Linden")
   wait(1s)
   expect tab.count(css(".people")) == 1 and tab.count(css("td .badge")) == 0

@@ -2,7 +2,7 @@ import test_tabs { css, wait }
 
 import ../sim/samples { with_only }
 import ../sim/session { Session, Story }
-import ../visit { open_story, show_screen }
+import ../visit { open_screen, recall_work, show_screen }
 
 with test_tabs
 
@@ -18,8 +18,7 @@ test "a recall does what its dialog said that it would" {
   kept = touched.count(entry => entry.verdict is :ruled(_))
   expect reopened > kept > 0
 
-  tab = open_story(story: story)
-  show_screen(tab, :volunteers)
+  tab = open_screen(:volunteers, story: story)
   tab.click("Recall Kerstin Öberg")
   wait(100ms)
   expect tab.texts(css(".effects dd")) == ["{touched.size}", "{reopened}", "{kept}"]
@@ -36,10 +35,8 @@ test "a recall does what its dialog said that it would" {
 
 test "a recall outlasts a reload" {
   set_time_limit(120s)
-  tab = open_story(story: story)
-  show_screen(tab, :volunteers)
-  tab.click("Recall Kerstin Öberg")
-  tab.click("Recall their work")
+  tab = open_screen(:volunteers, story: story)
+  recall_work(tab, "Kerstin Öberg")
   published = tab.texts(css("#finish .detail"))
   tab.reload()
   show_screen(tab, :volunteers)
@@ -49,8 +46,7 @@ test "a recall outlasts a reload" {
 
 test "backing out of a recall changes nothing, even while its forecast is on the way" {
   set_time_limit(120s)
-  tab = open_story(story: story)
-  show_screen(tab, :volunteers)
+  tab = open_screen(:volunteers, story: story)
   before = tab.texts(css(".gauge p"))
   tab.click("Recall Kerstin Öberg")
   tab.click("Keep their work")
@@ -65,16 +61,14 @@ test "the dialog shows what was typed for the latest missed test" {
     project.desks[reader.id].tests.last_where(it => not it.is_passed) else panic("they miss most")
   field =
     disputed_fields([miss.typed, miss.line.truth], :known_variants).last() else panic("it's a miss")
-  tab = open_story(story: story)
-  show_screen(tab, :volunteers)
+  tab = open_screen(:volunteers, story: story)
   tab.click("Recall {reader.name}")
   expect tab.texts(css(".slip")).last() == "Read {miss.typed[field]} for {miss.line.truth[field]}."
 }
 
 test "both of the dialog's dates come with their odds" {
   set_time_limit(120s)
-  tab = open_story(story: with_only([2, 3, 4, 5, 6, 12]))
-  show_screen(tab, :volunteers)
+  tab = open_screen(:volunteers, story: with_only([2, 3, 4, 5, 6, 12]))
   risky = "finished by about 26 October, with 8.7% wrong. 8 of 11 rehearsals finish."
   tab.click("Recall Margit Tegnér")
   wait(100ms)

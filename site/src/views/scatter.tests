@@ -1,9 +1,9 @@
-import test_tabs { BrowserTab, css, wait }
+import test_tabs { BrowserTab, css }
 import time
 
 import ../sim/parish { Pages }
 import ../sim/session { Story }
-import ../visit { open_story, show_screen }
+import ../visit { open_screen }
 
 test "a dot is placed by its date and its error rate" {
   axes = axes_for(
@@ -46,11 +46,8 @@ fn expect_no_label_on_another(tab: BrowserTab) {
     .filter(text => not text.is_empty())
     .map(text => { (text, tab.bounding_box(css(labels, text: text))) })
 
-  for at, (text, a) in boxes {
-    covered = boxes[..at].filter(((_, b)) => {
-      a.x < b.x + b.width and b.x < a.x + a.width and a.y < b.y + b.height and b.y < a.y + a.height
-    })
-
+  for at, (text, box) in boxes {
+    covered = boxes[..at].filter(((_, other)) => box.overlaps(other))
     expect (text, covered.map(it => it.0)) == (text, [])
   }
 }
@@ -60,9 +57,7 @@ test "seven equal forecasts show seven letters, above an axis of dates" with tes
 
   // With no experts to spend, the plans are all the same.
   figures = Figures { pages: Pages { births: 12, marriages: 0 }, experts: 0 }
-  tab = open_story(story: Story.opening(1, figures))
-  show_screen(tab, :plans)
-  wait(200ms)
+  tab = open_screen(:plans, story: Story.opening(1, figures))
   expect tab.texts(css(".day")) == List.filled(7, "9 March")
   expect tab.texts(css(".dot")) == ["A", "B", "C", "D", "E", "F", "G"]
   expect tab.texts(css(".scatter .deadline")) == ["Midsummer"]
@@ -85,9 +80,7 @@ test "no label is on another at the extremes of the deadline and the goal" with 
     Figures { ..small, deadline: far, error_goal: 10.0 },
   )
 
-  tab = open_story(story: Story.opening(1, figures))
-  show_screen(tab, :plans)
-  wait(200ms)
+  tab = open_screen(:plans, story: Story.opening(1, figures))
   expect tab.count(css(".dot")) == 7 and tab.count(css(".scatter .date")) == 4
   expect tab.texts(css(".scatter .deadline")) == ["The deadline"]
   for width in [320, 1280] {

@@ -5,13 +5,12 @@ import ../sim/parish { Pages }
 import ../sim/project { Sheet }
 import ../sim/samples { with_only }
 import ../sim/session { Dated, Decision, Session, Story }
-import ../visit { open_story, plan_project, saved_story, show_screen }
+import ../visit { open_screen, open_story, plan_project, recall_work, saved_story, show_screen }
 
 test "each row has that volunteer's own figures" with test_tabs {
   story = Story { day: 90 }
   project = Session(story).project
-  tab = open_story(story: story)
-  show_screen(tab, :volunteers)
+  tab = open_screen(:volunteers, story: story)
   expect tab.texts(css(".person b")) == project.team.map(it => it.name)
   expect tab.texts(css("td:nth-child(2)")) == project.desks.map(desk => "{desk.lines_read}")
   expect tab.texts(css("td:nth-child(4)")) == project.desks.map(desk => "{desk.pages_lost}")
@@ -32,8 +31,7 @@ test "each row has that volunteer's own figures" with test_tabs {
 
 test "planted tests wait for the volunteer, and then show in their score" with test_tabs {
   set_time_limit(120s)
-  tab = open_story()
-  show_screen(tab, :volunteers)
+  tab = open_screen(:volunteers)
   expect tab.texts(css(".tests"))[12] == "None yet"
   tab.click("Plant tests for Margit Tegnér")
   expect tab.is_disabled("Plant tests for Margit Tegnér")
@@ -55,14 +53,12 @@ test "a page shows its progress until it has been silent for five days" {
 
 test "the doubtful are flagged and counted, until they're recalled" with test_tabs {
   set_time_limit(120s)
-  tab = open_story()
-  show_screen(tab, :volunteers)
+  tab = open_screen(:volunteers)
 
   // Cecilia has been overruled on 9 of 36 lines, and Joakim has missed 6 of 6 tests.
   expect tab.texts(css(".person:has(.danger) b")) == ["Cecilia Holm", "Joakim Dahl"]
   expect tab.texts(css(".doubts")) == ["2 doubtful"]
-  tab.click("Recall Joakim Dahl")
-  tab.click("Recall their work")
+  recall_work(tab, "Joakim Dahl")
   expect tab.texts(css(".doubts")) == ["1 doubtful"] and tab.count(css("#finish .recall")) == 1
 }
 
@@ -153,8 +149,7 @@ test "the largest team is all listed, and nobody can join it even after a recall
   expect Set.of(tab.texts(css(".person b"))).size == 36
   tab.click(css("th button", text: "Volunteer"))
   expect tab.count(css(".person b")) == 36 and tab.texts(css(".person b"))[0] == "Aino Virtanen"
-  tab.click("Recall Gösta Uggla")
-  tab.click("Recall their work")
+  recall_work(tab, "Gösta Uggla")
   expect tab.is_disabled("Take on a reader") and tab.is_disabled("Take on an expert")
   expect tab.is_visible("The team is full.")
 }
@@ -196,8 +191,7 @@ fn expect_figures(tab: BrowserTab, row: Int, figures: [(Str, Str)]) {
 
 test "one can see what Cecilia's and Margit's figures are, at every width" with test_tabs {
   set_time_limit(240s)
-  tab = open_story()
-  show_screen(tab, :volunteers)
+  tab = open_screen(:volunteers)
   for width in [320, 390, 768, 1152, 1400] {
     tab.resize(width, 900)
     expect_figures(tab, 2, [
