@@ -87,7 +87,7 @@ test "a parish that's tried again isn't forecast to end as it did" {
   expect forecast_on_gauges(tab) == ["Not in sight", "3 of 11 rehearsals finish"]
 }
 
-test "nor is it in another tab" {
+test "a parish that's tried again in one tab isn't forecast to end as it did in any other" {
   set_time_limit(240s)
   tabs = [open_story(story: at_its_end(Pages { births: 70, marriages: 65 })), open_tab("/")]
   wait(100ms)
@@ -150,7 +150,7 @@ test "however a run is thrown away, in whichever tab, none of its forecasts is s
   expect_to_start_afresh(watched)
 }
 
-test "nor is one shown by a tab that only hears of the new run once it has got as far" {
+test "a tab that only hears of a new run once it has got as far shows no forecast of the old one" {
   set_time_limit(120s)
   tab = open_screen(:plans, story: Story { ..small, day: 3, decisions: [third_reader_on(1)] })
   decisions = each<List<Dated>>([], [third_reader_on(2)], [third_reader_on(1), third_reader_on(2)])

@@ -65,7 +65,7 @@ test "whatever is decided, nobody holds work that they may not do" (seed: Seed, 
   }
 }
 
-test "so it stays on every day, while experts read and people are recalled" {
+test "nobody holds forbidden work on any day, while experts read and people are recalled" {
   var session = Session(Story { seed: 3, day: 0 })
   session.decide(:set_policy(Policy { experts_read: true, spot_check_percent: 20, patience: 6 }))
   for recalled in [0, 12, 5, 13] {
@@ -102,7 +102,7 @@ test "a saved story brings back the same project" (seed: Seed, steps: [Step; 8])
   expect restored.project.desks == session.project.desks
 }
 
-test "so it does with any figures, and nobody holds work that they may not do" (
+test "with any figures, a save brings back the same project, and nobody holds forbidden work" (
   pages: Pages,
   readers: ReaderCount,
   experts: ExpertCount,
@@ -249,23 +249,40 @@ test "a session passes for a save with other dates only where it had ended befor
   expect Session(Story { day: 500 }).is_saved_as(Story { day: 500 })
 }
 
+// Where a replay ends up. `lines_read` has a figure for each volunteer.
+data Replay { now: Snapshot, answers: Int, notes: Int, lines_read: List<Int> }
+
 // Only the story is saved, so a change to the simulation silently changes every saved project. If
-// you mean to make one, put in the new figures.
-test "a project that an earlier version saved comes back the same" {
-  (experts_read, now, answers, notes, lines_read) = each(
+// you mean to make one, put the new figures in the tests of old saves.
+fn replay_of(saved: [u8]) -> Replay {
+  session = Session(Story.read(saved.utf8_lossy()) else panic("an old save can still be read"))
+  Replay {
+    now: session.now(),
+    answers: session.project.index.entries.sum(entry => entry.answers.size),
+    notes: session.project.journal.size,
+    lines_read: session.project.desks.map(desk => desk.lines_read),
+  }
+}
+
+test "an old save with a policy, planted tests, a recall and a referral comes back the same" {
+  (experts_read, expected) = each(
     (
       false,
-      Snapshot { published: 608, wrong: 22 },
-      1595,
-      340,
-      [79, 105, 110, 118, 122, 127, 265, 102, 111, 122, 136, 73, 0, 0, 0],
+      Replay {
+        now: Snapshot { published: 608, wrong: 22 },
+        answers: 1595,
+        notes: 340,
+        lines_read: [79, 105, 110, 118, 122, 127, 265, 102, 111, 122, 136, 73, 0, 0, 0],
+      },
     ),
     (
       true,
-      Snapshot { published: 621, wrong: 23 },
-      1617,
-      339,
-      [79, 98, 110, 118, 122, 127, 265, 102, 111, 131, 136, 73, 0, 24, 0],
+      Replay {
+        now: Snapshot { published: 621, wrong: 23 },
+        answers: 1617,
+        notes: 339,
+        lines_read: [79, 98, 110, 118, 122, 127, 265, 102, 111, 131, 136, 73, 0, 24, 0],
+      },
     ),
   )
 
@@ -279,14 +296,10 @@ test "a project that an earlier version saved comes back the same" {
     `{"day":45,"decision":{"refer":[700,"ruling"]}}]}`,
   ])
 
-  session = Session(json.decode<Story>(saved))
-  expect session.now() == now
-  expect session.project.index.entries.sum(entry => entry.answers.size) == answers
-  expect session.project.journal.size == notes
-  expect session.project.desks.map(desk => desk.lines_read) == lines_read
+  expect replay_of(saved) == expected
 }
 
-test "so does one in which experts never read pages, and only one of them is left" {
+test "an old save in which experts never read pages, and only one is left, comes back the same" {
   saved = concat([
     `{"seed":7,"day":120,"decisions":[{"day":28,"decision":{"set_policy":{"route":"more_readers",`,
     `"strictness":"known_variants","tests_per_page":1,"spot_check_percent":10,`,
@@ -295,29 +308,33 @@ test "so does one in which experts never read pages, and only one of them is lef
     `{"day":45,"decision":{"recall":3}},{"day":45,"decision":{"refer":[700,"ruling"]}}]}`,
   ])
 
-  session = Session(json.decode<Story>(saved))
-  expect session.now() == Snapshot { published: 720, wrong: 30 }
-  expect session.project.index.entries.sum(entry => entry.answers.size) == 1811
-  expect session.project.journal.size == 376
-  expect session.project.desks.map(desk => desk.lines_read)
-    == [87, 126, 130, 113, 134, 145, 306, 154, 118, 116, 183, 107, 0, 0, 0]
+  expect replay_of(saved) == Replay {
+    now: Snapshot { published: 720, wrong: 30 },
+    answers: 1811,
+    notes: 376,
+    lines_read: [87, 126, 130, 113, 134, 145, 306, 154, 118, 116, 183, 107, 0, 0, 0],
+  }
 }
 
-test "so does one with its own figures, and newcomers who joined in a mixed order" {
-  (experts_read, now, answers, notes, lines_read) = each(
+test "an old save with its own figures, and newcomers in a mixed order, comes back the same" {
+  (experts_read, expected) = each(
     (
       false,
-      Snapshot { published: 264, wrong: 9 },
-      762,
-      150,
-      [90, 97, 79, 207, 88, 0, 0, 43, 95, 0, 24],
+      Replay {
+        now: Snapshot { published: 264, wrong: 9 },
+        answers: 762,
+        notes: 150,
+        lines_read: [90, 97, 79, 207, 88, 0, 0, 43, 95, 0, 24],
+      },
     ),
     (
       true,
-      Snapshot { published: 348, wrong: 9 },
-      909,
-      178,
-      [95, 105, 75, 205, 84, 82, 26, 36, 88, 39, 24],
+      Replay {
+        now: Snapshot { published: 348, wrong: 9 },
+        answers: 909,
+        notes: 178,
+        lines_read: [95, 105, 75, 205, 84, 82, 26, 36, 88, 39, 24],
+      },
     ),
   )
 
@@ -335,11 +352,7 @@ test "so does one with its own figures, and newcomers who joined in a mixed orde
     `{"day":45,"decision":{"recall":7}}]}`,
   ])
 
-  session = Session(Story.read(saved.utf8_lossy()) else panic("it was read then"))
-  expect session.now() == now
-  expect session.project.index.entries.sum(entry => entry.answers.size) == answers
-  expect session.project.journal.size == notes
-  expect session.project.desks.map(desk => desk.lines_read) == lines_read
+  expect replay_of(saved) == expected
 }
 
 test "whatever was decided, a rehearsal's way to the end is the same as a day at a time" (

@@ -28,14 +28,14 @@ test "when most rehearsals fail there are odds, but no date or rate" {
   expect tab.count(css(".chart .spread")) == 0
 }
 
-test "there's no word of rehearsals when they all finish" {
+test "the gauge gives no odds when all the rehearsals finish" {
   tab = open_story()
   expect tab.texts(css("#finish .figure")) == ["13 July"]
   expect tab.texts(css(".gauge .status"))
     == ["18 days after Midsummer", "3.6% at the finish, goal 2%"]
 }
 
-test "nor is there once the project is stuck, or out of time" {
+test "the gauge gives no odds once the project is stuck, or out of time" {
   set_time_limit(120s)
   (kept, ending) = each((0, "The project is stuck."), (12, "The parish has given up."))
   tab = open_story(story: Story { ..with_only([kept]), day: last_day })

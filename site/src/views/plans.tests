@@ -41,7 +41,7 @@ test "a plan's date comes with its odds, in its row and on its dot" {
     == "A: 26 October, 8.7% wrong (8 of 11 rehearsals finish)"
 }
 
-test "a plan with no date has its odds too, until the project has ended" {
+test "a plan with no date still has its odds, until the project has ended" {
   set_time_limit(120s)
   tab = open_screen(:plans, story: Story { ..with_only([12]), day: 1094 })
   expect tab.texts(css("td .odds")) == List.filled(7, "0 of 11 rehearsals finish")

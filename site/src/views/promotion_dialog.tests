@@ -95,7 +95,7 @@ test "the promoted take one of the six places, even once recalled, and nobody's 
   expect tab.texts(css(".newcomers")) == ["Nobody new", "2 readers", "4 readers", "8 readers"]
 }
 
-test "the recalled and the experts have no button, and at the finish nobody's works" {
+test "the recalled and the experts have no button for a promotion, and at the finish none works" {
   set_time_limit(180s)
   tab = open_screen(:volunteers)
   recall_work(tab, "Cecilia Holm")
@@ -154,7 +154,7 @@ test "a promoted newcomer still joined as a reader, and the guide counts them as
   expect tab.has_text(css("dialog"), "Twelve readers and four experts")
 }
 
-test "the clock waits for the answer" {
+test "the clock waits while the page asks about a promotion" {
   set_time_limit(120s)
   tab = open_screen(:volunteers, story: late)
   tab.click("Run")

@@ -54,7 +54,7 @@ test "backing out of a recall changes nothing, even while its forecast is on the
   expect tab.texts(css(".gauge p")) == before and tab.count(css(".recall-button")) == 15
 }
 
-test "the dialog shows what was typed for the latest missed test" {
+test "the recall dialog shows what was typed for the latest missed test" {
   project = Session(story).project
   reader = project.team.first_where(it => it.temperament == :unreliable) else panic("there are two")
   miss =
@@ -66,7 +66,7 @@ test "the dialog shows what was typed for the latest missed test" {
   expect tab.texts(css(".slip")).last() == "Read {miss.typed[field]} for {miss.line.truth[field]}."
 }
 
-test "both of the dialog's dates come with their odds" {
+test "both of the recall dialog's dates come with their odds" {
   set_time_limit(120s)
   tab = open_screen(:volunteers, story: with_only([2, 3, 4, 5, 6, 12]))
   risky = "finished by about 26 October, with 8.7% wrong. 8 of 11 rehearsals finish."
