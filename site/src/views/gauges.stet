@@ -5,6 +5,7 @@ import ../sim/calendar { day_text }
 import ../sim/figures { Figures }
 import ../sim/forecast { Finish }
 import ../sim/session { Session }
+import ./percent { percent_text }
 import ./trend { Trend, TrendChart }
 
 pub view Gauges() {
@@ -146,8 +147,6 @@ fn error_shift(points: F64) -> Text? {
   if points.abs() < 0.05 { return none }
   "{points.abs().to_fixed(1)} points {if points < 0.0 { "better" } else { "worse" }}"
 }
-
-pub fn percent_text(percent: F64) -> Text { "{percent.to_fixed(1)}%" }
 
 fn against_deadline(day: Int, figures: Figures) -> Text {
   late = day - figures.deadline_day()

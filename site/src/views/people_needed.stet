@@ -8,8 +8,8 @@ import ../sim/calendar { day_text }
 import ../sim/forecast { Forecast, rehearsal_count }
 import ../sim/staffing { Prospect, choices_for, doubtful_readers, fewest_needed }
 import ../sim/volunteer { Newcomers }
-import ./gauges { percent_text }
-import ./volunteers { take_on }
+import ./joining { take_on }
+import ./percent { percent_text }
 
 data Row {
   newcomers: Newcomers,

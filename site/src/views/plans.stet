@@ -8,8 +8,8 @@ import ../sim/calendar { day_text }
 import ../sim/forecast { Forecast }
 import ../sim/plan { Plan }
 import ../sim/project { Outcome }
-import ./gauges { percent_text }
 import ./people_needed { PeopleNeeded }
+import ./percent { percent_text }
 import ./scatter { Dot, Scatter }
 
 data Row { plan: Plan, letter: Text, day: Int?, error_percent: F64?, odds: Text?, is_known: Bool }

@@ -9,9 +9,9 @@ import ../rules/transcript { disputed_fields }
 import ../sim/calendar { day_text }
 import ../sim/forecast { Forecast }
 import ../sim/project { TestResult }
-import ./gauges { percent_text }
 import ./handwriting { WrittenLine }
 import ./modal { Modal }
+import ./percent { percent_text }
 
 pub view RecallDialog(volunteer: VolunteerId) {
   var forecast_after: Forecast? = none

@@ -1,7 +1,7 @@
 // Plots each plan's finish date against its error rate. The goal is the corner at the bottom left.
 import ../sim/calendar { date_of, day_text, month_of }
 import ../sim/figures { Figures }
-import ./gauges { percent_text }
+import ./percent { percent_text }
 
 pub data Dot {
   key letter: Text,

@@ -13,9 +13,6 @@
   font-size: 0.78rem;
 }
 
-.joining { display: flex; flex-wrap: wrap; align-items: center; gap: 0.4rem 1.2rem; margin-bottom: 0.5rem }
-.joining small { margin-inline-start: 0.4rem }
-
 .person { display: flex; align-items: center; gap: 0.6rem; white-space: normal }
 .badge + .badge { margin-inline-start: 0.3rem }
 .person b { display: inline-block; margin-inline-end: 0.4rem; font-weight: 600 }

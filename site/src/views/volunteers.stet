@@ -2,14 +2,14 @@
 import avatar { Avatar }
 import fields
 import extra/data_table
-import widgets/toasts
 
 import ../console
 import ../lens
 import ../rules/entry { VolunteerId }
 import ../sim/evidence { Tally }
-import ../sim/project { Project, last_day, test_batch }
-import ../sim/volunteer { Newcomers, Role, Volunteer, most_experts, most_readers }
+import ../sim/project { Project, test_batch }
+import ../sim/volunteer { Volunteer, most_experts, most_readers }
+import ./joining { Joining }
 
 type Standing = trusted | doubtful | recalled
 
@@ -88,11 +88,7 @@ pub view Volunteers() {
     "in five. A reader is overruled when an entry is published with something other than what they read. "
     "Dropped counts the pages that had to be taken back."
   </p>
-  <div class="joining">
-    <TakeOn label="Take on a reader" role={:reader} newcomer={Newcomers { readers: 1 }}/>
-    <TakeOn label="Take on an expert" role={:expert} newcomer={Newcomers { experts: 1 }}/>
-    <p class="muted">{joining_hint(@project)}</p>
-  </div>
+  <Joining/>
   <data_table.Table table={@table} label="Volunteers" class="in-pane roster">
     view cell(row, field) {
       match field {
@@ -104,37 +100,6 @@ pub view Volunteers() {
       }
     }
   </data_table.Table>
-}
-
-fn joining_hint(project: Project) -> Str {
-  if project.can_anyone_join() { return "A newcomer can work from tomorrow." }
-  if project.outcome() == :finished { return "Nobody can join a finished project." }
-  if project.day >= last_day { "The three years are over." } else { "The team is full." }
-}
-
-view TakeOn(label: Str, role: Role, newcomer: Newcomers) {
-  live project = console.session.project
-
-  <span>
-    <button
-      class="small"
-      disabled={not @project.can_take_on(newcomer)}
-      on.click={take_on(newcomer)}
-    >
-      {label}
-    </button>
-    <small class="muted">"{@project.places_taken(role)} of {role.most}"</small>
-  </span>
-}
-
-pub fn take_on(newcomers: Newcomers) {
-  size_before = console.session.project.team.size
-  if not console.decide(:take_on(newcomers)) { return }
-  match console.session.project.team[size_before..] {
-    [] => {}
-    [only] => toasts.show("{only.name} has joined.")
-    else => toasts.show("{newcomers.count()} volunteers have joined.")
-  }
 }
 
 view Person(row: Row) {
