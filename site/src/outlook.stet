@@ -1,11 +1,10 @@
-// Keeps the forecast up to date. It's worked out on another core, since it takes a moment.
+// Keeps the gauges' forecast up to date. It's worked out on another core, since it takes a moment.
 import worker
 
 import ./console
 import ./sim/forecast { Finish, Forecast, forecast_of }
-import ./sim/policy { Policy }
 import ./sim/project { Project }
-import ./sim/session { Dated, Session, Story }
+import ./sim/session { Session, Story }
 
 pub data Outlook { run_number: Int, story: Story, forecast: Forecast }
 
@@ -77,31 +76,4 @@ task keep_up {
 // If the worker's script can't be loaded, the page does the work itself.
 pub fn work_out(project: Project) -> Forecast {
   await worker.run(() => forecast_of(project)) else forecast_of(project)
-}
-
-// All that a forecast from today depends on. Within a run, the earlier days' policies can't change.
-pub data Basis { run_number: Int, day: Int, policy: Policy, other_decisions: List<Dated> }
-
-pub fn basis_under(policy: Policy) -> Basis {
-  story = console.session.story
-  Basis {
-    run_number: console.run_number,
-    day: story.day,
-    policy,
-    other_decisions: story.decisions.filter(it => it.decision is not :set_policy(_)),
-  }
-}
-
-// The rows of a table that are worked out so far. They can only be read on their own basis.
-pub type Rehearsed { basis: Basis?, forecasts: List<Forecast> }
-
-pub fn Rehearsed.new() -> Rehearsed { Rehearsed { basis: none, forecasts: [] } }
-
-pub fn Rehearsed.on(self, basis: Basis) -> List<Forecast> {
-  if @basis == basis { @forecasts } else { [] }
-}
-
-pub fn Rehearsed.add(edit self, basis: Basis, forecast: Forecast) {
-  @forecasts = @on(basis) + [forecast]
-  @basis = basis
 }

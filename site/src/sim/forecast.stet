@@ -25,8 +25,10 @@ pub fn Forecast.warning(self, outcome: Outcome) -> Text? {
   }
 
   if @finished == rehearsal_count or (outcome != :under_way and @finish is none) { return none }
-  "{@finished} of {rehearsal_count} rehearsals finish"
+  odds_text(@finished)
 }
+
+pub fn odds_text(finished: Int) -> Text { "{finished} of {rehearsal_count} rehearsals finish" }
 
 pub fn forecast_of(project: Project) -> Forecast {
   endings = List.filled_by(rehearsal_count, number => rehearse(copy project, number))

@@ -21,8 +21,6 @@ pub fn choices_for(project: Project) -> List<Newcomers> {
   choices.filter(newcomers => project.has_room_for(newcomers))
 }
 
-pub data Prospect { newcomers: Newcomers, forecast: Forecast }
-
 fn is_enough(forecast: Forecast, figures: Figures) -> Bool {
   forecast.finished == rehearsal_count
     and forecast.finish is some(finish)
@@ -30,22 +28,27 @@ fn is_enough(forecast: Forecast, figures: Figures) -> Bool {
     and figures.is_on_target(finish.error_percent)
 }
 
-pub fn fewest_needed(prospects: [Prospect], figures: Figures) -> Prospect? {
-  claim (result is none) == every it in prospects { not is_enough(it.forecast, figures) }
+pub fn fewest_needed(forecasts: Map<Newcomers, Forecast>, figures: Figures) -> Newcomers? {
+  claim (result is none) == every _, forecast in forecasts { not is_enough(forecast, figures) }
   claim if result is some(best) {
-    is_enough(best.forecast, figures) and every other in prospects {
-      not is_enough(other.forecast, figures) or best.newcomers.count() <= other.newcomers.count()
-    }
+    forecasts.get(best) is some(its_forecast)
+      and is_enough(its_forecast, figures)
+      and every other, forecast in forecasts {
+        not is_enough(forecast, figures) or best.count() <= other.count()
+      }
   }
 
-  // A parish is never told that a team will do if it failed in any rehearsal, or is forecast late.
+  // A parish is never told that a team will do if it failed in any rehearsal, or is forecast to be
+  // late or over the error goal.
   claim if result is some(best) {
-    best.forecast.finished == 11
-      and best.forecast.finish is some(finish)
+    forecasts.get(best) is some(forecast)
+      and forecast.finished == 11
+      and forecast.finish is some(finish)
       and finish.likeliest <= figures.deadline_day()
+      and finish.error_percent <= figures.goal_percent()
   }
 
-  prospects.filter(it => is_enough(it.forecast, figures)).min_by(it => it.newcomers.count())
+  forecasts.filter((_, forecast) => is_enough(forecast, figures)).keys().min_by(it => it.count())
 }
 
 // The names of the readers who are still at work, though the evidence casts doubt on them.

@@ -30,12 +30,12 @@ test "a forecast is enough only if it's on time, on target, and has every rehear
   expect not is_enough(sure, Figures { ..july, deadline: july.deadline.with_day(12) })
 
   easy = Figures { deadline: time.Date { year: 2029, month: 1, day: 1 }, error_goal: 10.0 }
-  prospects = [(8, sure), (0, risky), (2, sure), (4, sure)].map(((readers, forecast)) => {
-    Prospect { newcomers: Newcomers { readers }, forecast }
+  forecasts = Map.of([(8, sure), (0, risky), (2, sure), (4, sure)], ((readers, forecast)) => {
+    (Newcomers { readers }, forecast)
   })
 
-  expect fewest_needed(prospects, easy)?.newcomers == Newcomers { readers: 2 }
-  expect fewest_needed(prospects, Figures {}) is none and fewest_needed([], easy) is none
+  expect fewest_needed(forecasts, easy) == Newcomers { readers: 2 }
+  expect fewest_needed(forecasts, Figures {}) is none and fewest_needed(Map(), easy) is none
 }
 
 test "a doubtful reader is named until they're recalled" {

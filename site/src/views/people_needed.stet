@@ -1,122 +1,63 @@
 // Forecasts the project with more people, to show how many it needs.
-import fields
 import extra/data_table
 
 import ../console
-import ../outlook { Rehearsed }
-import ../sim/calendar { day_text }
-import ../sim/forecast { Forecast, rehearsal_count }
-import ../sim/staffing { Prospect, choices_for, doubtful_readers, fewest_needed }
+import ../sim/forecast { odds_text, rehearsal_count }
+import ../sim/staffing { doubtful_readers, fewest_needed }
 import ../sim/volunteer { Newcomers }
+import ../what_if
+import ./forecast_row { Row, row_of }
 import ./joining { take_on }
-import ./percent { percent_text }
-
-data Row {
-  newcomers: Newcomers,
-  title: Text,
-  day: Int?,
-  finished: Int?,
-  error_percent: F64?,
-  is_marked: Bool,
-}
-
-Row is fields.Fields
-
-fn row_of(newcomers: Newcomers, forecast: Forecast?, is_marked: Bool) -> Row {
-  finish = forecast?.finish
-  Row {
-    newcomers,
-    title: newcomers_text(newcomers),
-    day: finish?.likeliest,
-    finished: forecast?.finished,
-    error_percent: finish?.error_percent,
-    is_marked,
-  }
-}
-
-// This is outside the view, so that it outlasts a look at another screen.
-var rehearsed = Rehearsed()
 
 pub view PeopleNeeded() {
-  live choices = choices_for(console.session.project)
-  live basis = outlook.basis_under(console.session.project.policy)
-  live forecasts = if console.is_running { [] } else { @rehearsed.on(@basis) }
-  live prospects = List.filled_by(@forecasts.size, at => Prospect {
-    newcomers: @choices[at],
-    forecast: @forecasts[at],
-  })
+  live forecasts = what_if.newcomers.forecasts
+  live best = fewest_needed(@forecasts, console.figures)
+  live rows = what_if.possible_newcomers.map(it => row_of(it, newcomers_text(it), @forecasts))
 
-  task rehearse_each {
-    run while not console.is_running
-    restart on @basis
-
-    for newcomers in @choices[@forecasts.size..].list() {
-      var project = copy console.session.project
-      project.take_on(newcomers)
-      forecast = await outlook.work_out(project)
-      @rehearsed.add(@basis, forecast)
-    }
-  }
-
-  live best = fewest_needed(@prospects, console.figures)?.newcomers
-  live is_complete = @prospects.size == @choices.size
-  live rows = @choices.map(
-    newcomers => row_of(
-      newcomers,
-      @prospects.first_where(it => it.newcomers == newcomers)?.forecast,
-      newcomers == @best,
-    )
-  )
-
-  if not @choices.is_empty() {
+  if not @rows.is_empty() {
     <section class="people-needed" aria-labelledby="people-title">
       <h3 id="people-title">"How many people do we need?"</h3>
       <p class="muted">"Each row is rehearsed from today, under today's checking."</p>
-      <div aria-busy={not console.is_running and not @is_complete}>
-        <NewcomerTable rows={@rows}/>
+      <div aria-busy={what_if.newcomers.is_busy}>
+        <NewcomerTable rows={@rows} marked={@best}/>
       </div>
       <p class="shortfall" role="status">
-        if @is_complete and @best is none { {shortfall(doubtful_readers(console.session.project))} }
+        if what_if.newcomers.is_complete and @best is none {
+          {shortfall(doubtful_readers(console.session.project))}
+        }
       </p>
     </section>
   }
 }
 
-view NewcomerTable(rows: List<Row>) {
+view NewcomerTable(rows: List<Row<Newcomers>>, marked: Newcomers?) {
   live columns = [
-    data_table.column("title", "Newcomers"),
+    data_table.column("name", "Newcomers"),
     data_table.column("day", "Finish"),
     data_table.column("finished", "Odds"),
     data_table.column("error_percent", "Wrong"),
     data_table.actions_column("Take on", width: 100),
   ]
-  live table = data_table.table(rows, row => row.title, @columns)
+  live table = data_table.table(rows, row => row.name, @columns)
 
   <data_table.Table table={@table} label="Newcomers">
     view cell(row, field) {
       match field {
-        "title" => <span>
-          <span class="newcomers">{row.title}</span>
-          if row.is_marked {
+        "name" => <span>
+          <span class="newcomers">{row.name}</span>
+          if row.choice == marked {
             " " <span class="badge success">"Fewest that meet both goals"</span>
           }
         </span>
-        "day" => <span class="finish">
-          {
-            row.day.map(day => day_text(day))
-              else if row.finished is none { "…" } else { "None in sight" }
-          }
-        </span>
+        "day" => <span class="finish">{row.finish_text()}</span>
         "finished" => if row.finished is some(finished) {
           <span class="chances" class.warning={finished < rehearsal_count}>
-            "{finished} of {rehearsal_count} rehearsals finish"
+            {odds_text(finished)}
           </span>
         }
-        "error_percent" => <span class="rate">
-          {row.error_percent.map(it => percent_text(it)) else "–"}
-        </span>
-        else => if row.newcomers.count() > 0 {
-          <button class="small" aria-label="Take on {row.title}" on.click={take_on(row.newcomers)}>
+        "error_percent" => <span class="rate">{row.rate_text()}</span>
+        else => if row.choice.count() > 0 {
+          <button class="small" aria-label="Take on {row.name}" on.click={take_on(row.choice)}>
             "Take on"
           </button>
         }
