@@ -4,6 +4,7 @@ import ./lens { Screen }
 import ./sim/calendar { day_text }
 import ./sim/forecast { forecast_of }
 import ./sim/session { Session, Story }
+import ./sim/truth
 import ./visit { open_story, show_screen }
 
 with test_tabs
@@ -29,7 +30,7 @@ test "the clock steps, runs at either speed and pauses" {
 test "the gauges show the project's own figures" {
   story = Story { seed: 2, day: 70 }
   project = Session(story).project
-  (published, wrong) = (project.index.published_count(), project.wrong_count())
+  (published, wrong) = (project.index.published_count(), truth.wrong_count(project))
   finish = forecast_of(project).finish else panic("this project can be finished")
 
   tab = open_story(story: story)

@@ -2,10 +2,10 @@ import json
 import test_tabs { BrowserTab, css, open_tab, wait }
 import time
 
+import ./sim/calendar { last_day }
 import ./sim/figures { Figures }
 import ./sim/parish { Pages }
 import ./sim/policy { Policy }
-import ./sim/project { last_day }
 import ./sim/samples { small }
 import ./sim/session { Dated }
 import ./visit {

@@ -18,6 +18,9 @@ pub fn agree(a: Transcript, b: Transcript, strictness: Strictness) -> Bool {
   true
 }
 
+// A variant spelling is never counted as a mistake, however strictly readings are compared.
+pub fn is_right(text: Transcript, truth: Transcript) -> Bool { agree(text, truth, :known_variants) }
+
 // The fields in which the transcripts don't all say the same thing.
 pub fn disputed_fields(transcripts: [Transcript], strictness: Strictness) -> List<Int> {
   var disputed = List<Int>()

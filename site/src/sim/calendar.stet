@@ -3,6 +3,9 @@ import time
 
 const first_date = time.Date { year: 2027, month: 2, day: 1 }
 
+// The parish gives up after three years.
+pub const last_day = 1095
+
 pub fn day_of(date: time.Date) -> Int { time.days_between(first_date, date) }
 
 pub fn date_of(day: Int) -> time.Date {

@@ -2,8 +2,9 @@
 // at a volunteer's hidden skill.
 import ../rules/entry { VolunteerId }
 import ../rules/index { EntryId }
+import ../rules/transcript { is_right }
 import ./parish { page_of }
-import ./project { Project, is_right }
+import ./project { Project }
 
 pub data Tally { missed: Int = 0, total: Int = 0 }
 

@@ -1,5 +1,4 @@
-import ./calendar { day_text }
-import ./project { last_day }
+import ./calendar { day_text, last_day }
 
 expect Figures {}.deadline_day() == 144 and day_text(144) == "25 June"
 expect Figures { deadline: latest_deadline }.deadline_day() == last_day

@@ -1,6 +1,7 @@
 // A forecast plays out the rest of the project several times, with the same volunteers and policy
 // but other luck. So it's as uncertain as the project is, and doesn't give away what will happen.
 import ./project { Outcome, Project }
+import ./truth
 import ./workday { work_to_the_end }
 
 pub const rehearsal_count = 11
@@ -39,7 +40,7 @@ fn rehearse(take project: Project, number: Int) -> Ending {
   // A project's own luck is its seed, which is never negative.
   project.luck = -1 - number
   work_to_the_end(edit project)
-  Ending { outcome: project.outcome(), day: project.day, wrong: project.wrong_count() }
+  Ending { outcome: project.outcome(), day: project.day, wrong: truth.wrong_count(project) }
 }
 
 fn summarize(endings: [Ending], entry_count: Int) -> Forecast {

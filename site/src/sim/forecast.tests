@@ -48,7 +48,7 @@ test "the forecast of a finished project is what happened" {
   work_to_the_end(edit project)
   finish = finish_of(project)
   expect finish.earliest == project.day and finish.latest == project.day
-  expect (finish.error_percent * 7.2).round() == F64(project.wrong_count())
+  expect (finish.error_percent * 7.2).round() == F64(truth.wrong_count(project))
 }
 
 test "trusting a third reader is quicker than asking an expert, and lets more errors through" {

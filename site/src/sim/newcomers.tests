@@ -1,8 +1,9 @@
 // Taking people on, which touches the project, its session and the day's work.
-import ./calendar { day_text }
+import ./calendar { day_text, last_day }
+import ./desk { Desk }
 import ./figures { Figures }
 import ./parish { Pages }
-import ./project { Desk, Project, last_day }
+import ./project { Project }
 import ./samples { a_reader, an_expert, can_be_read, with_only }
 import ./session { Decision, Seed, Session, Story }
 import ./volunteer { Newcomers, Volunteer }

@@ -2,40 +2,16 @@
 import ../rules/entry { Kind, VolunteerId }
 import ../rules/index { EntryId, Index, adds_no_answer, keeps_the_record, stands_without }
 import ../rules/routing { Need, Options }
-import ../rules/transcript { Transcript, agree, field_count }
+import ../rules/transcript { Transcript }
+import ./calendar { last_day }
+import ./desk { Desk }
 import ./figures { Figures }
-import ./parish { Line, Parish, page_of }
+import ./parish { Parish }
 import ./policy { Policy }
 import ./volunteer { Newcomers, Role, Volunteer, most_experts, most_readers }
 
-// The parish gives up after three years.
-pub const last_day = 1095
-
 // The coordinator plants this many extra tests at a time.
 pub const test_batch = 6
-
-// The lines of one page that a volunteer has been asked to read. None of them reaches the index
-// until the whole sheet is handed in.
-pub data Sheet {
-  page: Int,
-  entries: List<EntryId>,
-  last_touched: Int,
-  lines_done: Int = 0,
-  is_abandoned: Bool = false,
-}
-
-// A test entry is marked against its known answer, and never goes near the index.
-pub data TestResult { line: Line, typed: Transcript, is_passed: Bool }
-
-// What one volunteer has in hand, and has done so far.
-pub data Desk {
-  sheet: Sheet? = none,
-  lines_read: Int = 0,
-  pages_lost: Int = 0,
-  spot_checks: Int = 0,
-  tests_waiting: Int = 0,
-  tests: List<TestResult> = [],
-}
 
 pub type Event =
   | handed_in(by: VolunteerId, page: Int, lines: Int, disputes: Int)
@@ -283,10 +259,6 @@ pub fn Project.waiting_for(self, expert: VolunteerId, most: Size) -> List<EntryI
   queue.first_items(most).list()
 }
 
-pub fn Desk.holds(self, id: EntryId) -> Bool {
-  @sheet is some(sheet) and sheet.page == page_of(id) and sheet.entries.has(id)
-}
-
 pub fn Project.holders_of(self, page: Int) -> List<VolunteerId> {
   @team.map(it => it.id).filter(id => @desks[id].sheet?.page == page)
 }
@@ -335,38 +307,6 @@ fn Project.has_work_left(self) -> Bool {
   }
 
   @spot_checks_due() > 0
-}
-
-// A variant spelling is never counted as a mistake, however strictly readings are compared.
-pub fn is_right(text: Transcript, truth: Transcript) -> Bool { agree(text, truth, :known_variants) }
-
-// Whether the entry is published and differs from the book. No real coordinator could know this.
-pub fn Project.is_wrong(self, id: EntryId) -> Bool {
-  @index.entries[id].published_texts().any(text => not is_right(text, @parish.lines[id].truth))
-}
-
-pub fn Project.wrong_count(self) -> Int { @all_entries().count(id => @is_wrong(id)) }
-
-// Whether the entry is published and right, but has a field that none of its published texts spells
-// as the book does. No real coordinator could know this either.
-pub fn Project.has_lost_spelling(self, id: EntryId) -> Bool {
-  spec entry = @index.entries[id]
-  claim result
-    == (entry.is_published() and not @is_wrong(id) and any field in 0..field_count {
-      not entry.spellings(field).has(@parish.lines[id].truth[field])
-    })
-
-  texts = @index.entries[id].published_texts()
-  if texts.is_empty() or @is_wrong(id) { return false }
-  for field, written in @parish.lines[id].truth {
-    if texts.all(text => text[field] != written) { return true }
-  }
-
-  false
-}
-
-pub fn Project.lost_spelling_count(self) -> Int {
-  @all_entries().count(id => @has_lost_spelling(id))
 }
 
 pub fn Project.record(edit self, id: EntryId, author: VolunteerId, kind: Kind, text: Transcript) {

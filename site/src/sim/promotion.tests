@@ -1,10 +1,11 @@
 // Making a reader an expert, which touches the project, its session and the day's work.
 import ../rules/entry { VolunteerId }
-import ./calendar { day_text }
+import ./calendar { day_text, last_day }
+import ./desk { Desk }
 import ./figures { Figures }
 import ./parish { Pages }
 import ./policy { Policy }
-import ./project { Desk, answer_count, last_day }
+import ./project { answer_count }
 import ./samples { a_reader, an_expert, can_be_read, with_only }
 import ./session { Dated, Decision, Seed, Session, Story, takeover_day }
 import ./staffing { doubtful_readers }

@@ -4,10 +4,12 @@ import json { Json }
 
 import ../rules/entry { Kind, VolunteerId }
 import ../rules/index { adds_no_answer, keeps_the_record, stands_without }
+import ./calendar { last_day }
 import ./figures { Figures }
 import ./parish { lines_per_page, most_pages }
 import ./policy { Policy }
-import ./project { Project, last_day, only_adds_people, only_promotes }
+import ./project { Project, only_adds_people, only_promotes }
+import ./truth
 import ./volunteer { Newcomers, most_experts, most_readers }
 import ./workday { is_own_work, only_adds_own_work, work_a_day }
 
@@ -211,7 +213,7 @@ fn Session.has_ended_before(self, day: Int) -> Bool {
 }
 
 fn snapshot_of(project: Project) -> Snapshot {
-  Snapshot { published: project.index.published_count(), wrong: project.wrong_count() }
+  Snapshot { published: project.index.published_count(), wrong: truth.wrong_count(project) }
 }
 
 pub fn Session.now(self) -> Snapshot { @history[@history.size - 1] }

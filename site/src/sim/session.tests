@@ -210,7 +210,7 @@ test "two readers and a lone expert end the same, whether or not experts may rea
   not_reading.advance(last_day)
   project = reading.project
   expect project.outcome() == :finished and day_text(project.day) == "29 September 2028"
-  expect project.wrong_count() == 1 and project.desks[12].lines_read == 0
+  expect truth.wrong_count(project) == 1 and project.desks[12].lines_read == 0
   expect project.index == not_reading.project.index and reading.history == not_reading.history
 }
 

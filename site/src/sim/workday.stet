@@ -3,10 +3,11 @@ import random
 
 import ../rules/entry { Kind, VolunteerId }
 import ../rules/index { EntryId, keeps_the_record }
-import ../rules/transcript { Transcript }
+import ../rules/transcript { Transcript, is_right }
+import ./desk { Sheet, TestResult }
 import ./evidence
 import ./parish { Line, entries_on, invent_test, lines_per_page, page_of }
-import ./project { Project, Sheet, TestResult, is_right }
+import ./project { Project }
 import ./volunteer { Volunteer }
 
 // Effort is counted in lines read. A ruling takes longer, since the expert looks things up.

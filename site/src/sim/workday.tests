@@ -5,6 +5,7 @@ import ./parish { Pages }
 import ./policy { Policy }
 import ./project { Event, answer_count }
 import ./session { Seed }
+import ./truth
 import ./volunteer { Newcomers }
 
 fn finished_with(policy: Policy, seed: Int = 1) -> Project {
@@ -21,7 +22,7 @@ fn ruling_count(project: Project) -> Int {
 test "left alone, the volunteers publish every entry, and get a few wrong" {
   project = finished_with(Policy {})
   expect project.outcome() == :finished and project.index.published_count() == 720
-  expect 0 < project.wrong_count() < 72
+  expect 0 < truth.wrong_count(project) < 72
 }
 
 test "books of any size get finished, and nothing past their end is read" {
@@ -117,8 +118,8 @@ test "checking the riskiest entries leaves fewer errors than checking at random"
   at_random = Policy { route: :third_reader, spot_check_percent: 15 }
   by_risk = Policy { ..at_random, checks_riskiest_first: true }
   seeds = [1, 2, 3]
-  expect seeds.sum(seed => finished_with(by_risk, seed: seed).wrong_count()) * 3
-    < seeds.sum(seed => finished_with(at_random, seed: seed).wrong_count()) * 2
+  expect seeds.sum(seed => truth.wrong_count(finished_with(by_risk, seed: seed))) * 3
+    < seeds.sum(seed => truth.wrong_count(finished_with(at_random, seed: seed))) * 2
 }
 
 test "an expert doesn't rule on a line that they're partway through reading" {

@@ -3,6 +3,7 @@ import test_tabs { css }
 import ../script/pen { handwrite }
 import ../sim/parish { entries_on }
 import ../sim/session { Session, Story }
+import ../sim/truth
 import ../visit { open_story }
 
 with test_tabs
@@ -31,7 +32,7 @@ test "the flow and the shelf count the entries at each stage" {
 test "the wrong entries are marked only while the truth is shown" {
   tab = open_story()
   project = Session(Story {}).project
-  wrong_on_page = entries_on(12).count(id => project.is_wrong(id))
+  wrong_on_page = entries_on(12).count(id => truth.is_wrong(project, id))
   expect tab.count(css(".wrong")) == 0
   tab.click("Show the truth")
   expect tab.count(css(".entry.wrong")) == wrong_on_page > 0

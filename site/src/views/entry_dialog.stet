@@ -7,6 +7,7 @@ import ../rules/routing
 import ../sim/parish { page_of }
 import ../sim/project { Project }
 import ../sim/stage { Stage }
+import ../sim/truth
 import ./comparison { Comparison }
 import ./handwriting { WrittenLine }
 import ./modal { Modal }
@@ -24,8 +25,10 @@ pub view EntryDialog(id: EntryId) {
     </div>
     <p class="verdict stage-{@stage.name}" role="status">
       {explain(@project, id, @stage).join(" ")}
-      if lens.shows_truth and @project.is_wrong(id) { <strong>" It's wrong, though."</strong> }
-      if lens.shows_truth and @project.has_lost_spelling(id) {
+      if lens.shows_truth and truth.is_wrong(@project, id) {
+        <strong>" It's wrong, though."</strong>
+      }
+      if lens.shows_truth and truth.has_lost_spelling(@project, id) {
         <b>" It's right, but has lost the book's spelling."</b>
       }
     </p>

@@ -90,7 +90,7 @@ test "a ruling and a recalled reading are shown as they were spelled" {
 
 test "an entry is said to be wrong, and shown as the book has it, only while the truth is shown" {
   project = Session(Story {}).project
-  id = project.all_entries().first_where(it => project.is_wrong(it))
+  id = project.all_entries().first_where(it => truth.is_wrong(project, it))
     else panic("the first parish has one")
   tab = open_story()
   open_entry(tab, id, :agreed)

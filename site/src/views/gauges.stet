@@ -5,6 +5,7 @@ import ../sim/calendar { day_text }
 import ../sim/figures { Figures }
 import ../sim/forecast { Finish }
 import ../sim/session { Session }
+import ../sim/truth
 import ./percent { percent_text }
 import ./trend { Trend, TrendChart }
 
@@ -59,7 +60,7 @@ view FinishGauge(finish: Finish?, before: Finish?) {
 
 view ErrorGauge(finish: Finish?, before: Finish?) {
   live now = console.session.now()
-  live lost = console.session.project.lost_spelling_count()
+  live lost = truth.lost_spelling_count(console.session.project)
 
   <section class="panel gauge" id="errors" aria-labelledby="errors-title">
     <div class="reading">

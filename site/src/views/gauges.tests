@@ -1,9 +1,9 @@
 import test_tabs { BrowserTab, css }
 import time
 
+import ../sim/calendar { last_day }
 import ../sim/figures { Figures }
 import ../sim/parish { Pages }
-import ../sim/project { last_day }
 import ../sim/samples { decided_at_takeover, with_only }
 import ../sim/session { Session, Story }
 import ../visit { open_story, plan_project }
@@ -59,7 +59,7 @@ test "recalling Leif Sandell leaves one lost spelling" {
   expect open_story(story: story).texts(css("#errors :is(.detail, .lost)"))
     == ["7 of 168 published are wrong", "1 more has lost the book's spelling"]
   project = Session(story).project
-  lost = project.all_entries().filter(id => project.has_lost_spelling(id))
+  lost = project.all_entries().filter(id => truth.has_lost_spelling(project, id))
   expect lost.map(id => project.parish.title_of(id)) == ["Births 1815, line 11"]
 }
 

@@ -2,7 +2,8 @@
 import widgets/toasts
 
 import ../console
-import ../sim/project { Project, last_day }
+import ../sim/calendar { last_day }
+import ../sim/project { Project }
 import ../sim/volunteer { Newcomers, Role }
 
 pub view Joining() {

@@ -4,6 +4,7 @@ import icons { Icon }
 import ../console
 import ../lens
 import ../sim/parish { entries_on, lines_per_page }
+import ../sim/truth
 import ./handwriting { WrittenLine, WrittenTitle, column_edges }
 
 pub view OpenPage() {
@@ -46,7 +47,7 @@ pub view OpenPage() {
         </div>
         for id in entries_on(console.open_page) {
           stage = console.stages[id]
-          is_wrong = lens.shows_truth and console.session.project.is_wrong(id)
+          is_wrong = lens.shows_truth and truth.is_wrong(console.session.project, id)
           <button
             class="plain entry stage-{stage.name}"
             class.wrong={is_wrong}

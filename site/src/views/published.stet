@@ -7,6 +7,7 @@ import ../console
 import ../lens
 import ../rules/spelling
 import ../sim/publication { as_csv, records_of }
+import ../sim/truth
 
 pub view Published() {
   live project = console.session.project
@@ -50,10 +51,10 @@ pub view Published() {
           <button class="link people" on.click={lens.open(:entry(record.id))}>
             {record.people}
           </button>
-          if lens.shows_truth and @project.is_wrong(record.id) {
+          if lens.shows_truth and truth.is_wrong(@project, record.id) {
             <span class="badge danger">"Wrong"</span>
           }
-          if lens.shows_truth and @project.has_lost_spelling(record.id) {
+          if lens.shows_truth and truth.has_lost_spelling(@project, record.id) {
             <span class="badge">"Spelling lost"</span>
           }
         }

@@ -36,8 +36,8 @@ test "every known variant is listed" {
 
 test "a wrong entry is marked only while the truth is shown" {
   project = Session(Story {}).project
-  wrong =
-    records_of(project).first_where(it => project.is_wrong(it.id)) else panic("there are some")
+  wrong = records_of(project).first_where(it => truth.is_wrong(project, it.id))
+    else panic("there are some")
   tab = open_screen(:index)
   tab.type(css("input[type=search]"), wrong.people)
   wait(1s)

@@ -7,8 +7,8 @@ import ../outlook
 import ../rules/entry { VolunteerId }
 import ../rules/transcript { disputed_fields }
 import ../sim/calendar { day_text }
+import ../sim/desk { TestResult }
 import ../sim/forecast { Forecast }
-import ../sim/project { TestResult }
 import ./handwriting { WrittenLine }
 import ./modal { Modal }
 import ./percent { percent_text }

@@ -2,6 +2,7 @@
 import ../console
 import ../lens
 import ../sim/parish { Book, entries_on, lines_per_page }
+import ../sim/truth
 
 pub view Shelf() {
   live pages = console.session.project.parish.pages
@@ -40,7 +41,7 @@ view Leaf(position: Int, title: Str) {
     for id in entries_on(position) {
       <span
         class="line stage-{console.stages[id].name}"
-        class.wrong={lens.shows_truth and console.session.project.is_wrong(id)}
+        class.wrong={lens.shows_truth and truth.is_wrong(console.session.project, id)}
       ></span>
     }
     <span class="holders">

@@ -1,8 +1,9 @@
 import test_tabs { BrowserTab, css, open_tab, wait }
 
+import ../sim/calendar { last_day }
+import ../sim/desk { Sheet }
 import ../sim/figures { Figures }
 import ../sim/parish { Pages }
-import ../sim/project { Sheet, last_day }
 import ../sim/samples { with_only }
 import ../sim/session { Dated, Decision, Session, Story }
 import ../visit { open_screen, open_story, plan_project, recall_work, saved_story, show_screen }
