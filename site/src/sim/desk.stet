@@ -10,6 +10,7 @@ pub data Sheet {
   entries: List<EntryId>,
   last_touched: Int,
   lines_done: Int = 0,
+  // A real coordinator couldn't know this, and only sees the silence.
   is_abandoned: Bool = false,
 }
 
