@@ -5,11 +5,12 @@ import ./transcript { disputed_fields }
 
 pub type Route = expert_first | by_size | third_reader | more_readers
 
+// `borrowers` are all who are lent lines to read, and may include experts.
 // `referral` is what the coordinator has asked for this one entry, and outranks the route.
 // `holders` are the experts who have its line in hand.
 pub data Options {
   route: Route,
-  readers: [VolunteerId],
+  borrowers: [VolunteerId],
   referral: Kind? = none,
   holders: [VolunteerId] = [],
 }
@@ -19,13 +20,16 @@ pub type Need = nothing | reader | expert | nobody_left
 // An entry goes where the route sends it, unless nobody there may take it.
 pub fn need_of(index: Index, id: EntryId, options: Options) -> Need {
   require 0 <= id < index.entries.size
-  spec can_be_lent = any reader in options.readers {
+  spec can_be_lent = any reader in options.borrowers {
     may_be_lent(index, id, options.holders, reader)
   }
 
   spec is_being_read = any holder in options.holders { index.refusal(id, holder, :reading) is none }
-  spec can_be_ruled = any expert in index.experts { is_free(index, id, options.holders, expert) }
-  spec has_somebody = (any reader in options.readers {
+  spec can_be_ruled = any expert in index.experts {
+    may_rule(index, id, expert, options.holders.has(expert))
+  }
+
+  spec has_somebody = (any reader in options.borrowers {
     index.refusal(id, reader, :reading) is none
   }) or any expert in index.experts { index.refusal(id, expert, :ruling) is none }
 
@@ -51,7 +55,7 @@ pub fn need_of(index: Index, id: EntryId, options: Options) -> Need {
 
   wanted = options.referral else wanted_by(options.route, entry)
   if wanted == :ruling and has_free_expert(index, id, holders) { return :expert }
-  if options.readers.any(reader => may_be_lent(index, id, holders, reader)) { return :reader }
+  if options.borrowers.any(reader => may_be_lent(index, id, holders, reader)) { return :reader }
   if has_free_expert(index, id, holders) { return :expert }
 
   // Any expert who is left has the line in hand, and still finishes it.
@@ -62,15 +66,19 @@ pub fn need_of(index: Index, id: EntryId, options: Options) -> Need {
 pub fn may_be_lent(index: Index, id: EntryId, holders: [VolunteerId], reader: VolunteerId) -> Bool {
   index.refusal(id, reader, :reading) is none
     and (not index.experts.has(reader)
-      or index.experts.any(other => other != reader and is_free(index, id, holders, other)))
+      or index.experts.any(
+        other => other != reader and may_rule(index, id, other, holders.has(other))
+      ))
 }
 
-fn is_free(index: Index, id: EntryId, holders: [VolunteerId], expert: VolunteerId) -> Bool {
-  index.refusal(id, expert, :ruling) is none and not holders.has(expert)
+// An expert is free to rule if the index would take their ruling, and they aren't partway through
+// reading that line.
+pub fn may_rule(index: Index, id: EntryId, expert: VolunteerId, has_it_in_hand: Bool) -> Bool {
+  not has_it_in_hand and index.refusal(id, expert, :ruling) is none
 }
 
 fn has_free_expert(index: Index, id: EntryId, holders: [VolunteerId]) -> Bool {
-  index.experts.any(expert => is_free(index, id, holders, expert))
+  index.experts.any(expert => may_rule(index, id, expert, holders.has(expert)))
 }
 
 // Whether some expert is neither recalled nor has answered, whatever they have in hand.

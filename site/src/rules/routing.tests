@@ -1,7 +1,7 @@
 import ./samples { Sample }
 import ./transcript { Transcript }
 
-const readers = [0, 1, 2, 3, 4, 5]
+const borrowers = [0, 1, 2, 3, 4, 5]
 const expert = 9
 
 // One entry, which readers 0, 1, 2 and so on have read.
@@ -13,7 +13,7 @@ fn read_as(texts: [Transcript]) -> Index {
 }
 
 fn needs_by_route(index: Index) -> List<Need> {
-  Route.all.map(route => need_of(index, 0, Options { route, readers }))
+  Route.all.map(route => need_of(index, 0, Options { route, borrowers }))
 }
 
 fn named(child: Str, farm: Str = "Ekeby") -> Transcript { ["3 Maj", child, "Nils", "Anna", farm] }
@@ -37,9 +37,9 @@ test "the routes differ in how long a dispute stays with the readers" {
 
 test "a referral outranks the route, and can have an agreed entry checked" {
   dispute = read_as([named("A"), named("B")])
-  expect need_of(dispute, 0, Options { route: :expert_first, readers, referral: :reading })
+  expect need_of(dispute, 0, Options { route: :expert_first, borrowers, referral: :reading })
     == :reader
-  to_expert = Options { route: :more_readers, readers, referral: :ruling }
+  to_expert = Options { route: :more_readers, borrowers, referral: :ruling }
   expect need_of(dispute, 0, to_expert) == :expert
   var agreed = read_as([named("A"), named("A")])
   expect need_of(agreed, 0, to_expert) == :expert
@@ -50,12 +50,12 @@ test "a referral outranks the route, and can have an agreed entry checked" {
 test "a dispute that the only expert has read goes to a reader, while there is one" {
   var index = read_as([Sample.carl.text()])
   index.record(0, expert, :reading, Sample.lars.text())
-  expect need_of(index, 0, Options { route: :expert_first, readers }) == :reader
-  expect need_of(index, 0, Options { route: :expert_first, readers: [0] }) == :nobody_left
+  expect need_of(index, 0, Options { route: :expert_first, borrowers }) == :reader
+  expect need_of(index, 0, Options { route: :expert_first, borrowers: [0] }) == :nobody_left
 }
 
 test "an entry that has run out of readers goes to an expert" {
-  expect need_of(read_as([named("A")]), 0, Options { route: :more_readers, readers: [0] })
+  expect need_of(read_as([named("A")]), 0, Options { route: :more_readers, borrowers: [0] })
     == :expert
 }
 
@@ -69,12 +69,12 @@ test "an expert is lent a line only while another is free for it" {
 }
 
 test "a line that only the last free expert could read goes to them for a ruling" {
-  options = Options { route: :more_readers, readers: [0, expert] }
+  options = Options { route: :more_readers, borrowers: [0, expert] }
   expect need_of(read_as([named("A")]), 0, options) == :expert
   expect need_of(read_as([named("A")]), 0, Options { ..options, referral: :reading }) == :expert
 }
 
 test "a line in the last expert's hand waits for their reading, and not for their ruling" {
-  options = Options { route: :expert_first, readers: [0, 1], holders: [expert] }
+  options = Options { route: :expert_first, borrowers: [0, 1], holders: [expert] }
   expect need_of(read_as([named("A"), named("B")]), 0, options) == :reader
 }

@@ -26,9 +26,9 @@ pub fn Project.outcome(self) -> Outcome {
 
 // This is asked on every day of every rehearsal, and the work that's left is mostly at the back.
 fn Project.has_work_left(self) -> Bool {
-  readers = @readers()
+  borrowers = @borrowers()
   for id in reverse 0..@entry_count() {
-    if @need_given(id, readers, @referrals.get(id)) is :reader | :expert { return true }
+    if @need_given(id, borrowers, @referrals.get(id)) is :reader | :expert { return true }
   }
 
   @spot_checks_due() > 0

@@ -3,16 +3,16 @@
 part of project
 
 pub fn Project.needs(self) -> List<Need> {
-  readers = @readers()
-  List.filled_by(@entry_count(), id => @need_given(id, readers, @referrals.get(id)))
+  borrowers = @borrowers()
+  List.filled_by(@entry_count(), id => @need_given(id, borrowers, @referrals.get(id)))
 }
 
 pub fn Project.need_of(self, id: EntryId) -> Need {
-  @need_given(id, @readers(), @referrals.get(id))
+  @need_given(id, @borrowers(), @referrals.get(id))
 }
 
-fn Project.need_given(self, id: EntryId, readers: [VolunteerId], referral: Kind?) -> Need {
-  proved require readers == @readers()
+fn Project.need_given(self, id: EntryId, borrowers: [VolunteerId], referral: Kind?) -> Need {
+  proved require borrowers == @borrowers()
   claim if result == :nothing { @index.entries[id].is_published() }
   claim (result == :nobody_left) == (not @index.entries[id].is_published() and @has_nobody_for(id))
 
@@ -32,18 +32,18 @@ fn Project.need_given(self, id: EntryId, readers: [VolunteerId], referral: Kind?
   prove every expert in @index.experts { @team[expert].id == expert }
   holders = @experts_holding(id)
   prove every holder in holders { @team[holder].id == holder and @desks[holder].holds(id) }
-  prove every reader in readers {
-    0 <= reader < @team.size
-      and @team[reader].id == reader
-      and (@policy.experts_read or not @is_expert(reader))
+  prove every borrower in borrowers {
+    0 <= borrower < @team.size
+      and @team[borrower].id == borrower
+      and (@policy.experts_read or not @is_expert(borrower))
   }
 
-  routing.need_of(@index, id, Options { route: @policy.route, readers, referral, holders })
+  routing.need_of(@index, id, Options { route: @policy.route, borrowers, referral, holders })
 }
 
 // Whether such a referral would make a difference. One to an expert also jumps the queue.
 pub fn Project.can_refer(self, id: EntryId, kind: Kind) -> Bool {
-  need_then = @need_given(id, @readers(), kind)
+  need_then = @need_given(id, @borrowers(), kind)
   match kind {
     :reading => need_then == :reader and @need_of(id) != :reader
     :ruling => need_then == :expert and @referrals.get(id) != :ruling
@@ -58,12 +58,13 @@ pub fn Project.may_be_lent(self, id: EntryId, reader: VolunteerId) -> Bool {
   routing.may_be_lent(@index, id, @experts_holding(id), reader)
 }
 
-// An expert who is partway through reading a line may not rule on it either.
 pub fn Project.may_rule(self, expert: VolunteerId, id: EntryId) -> Bool {
-  @index.refusal(id, expert, :ruling) is none and not @desks[expert].holds(id)
+  routing.may_rule(@index, id, expert, @desks[expert].holds(id))
 }
 
-fn Project.readers(self) -> List<VolunteerId> {
+// Those who are lent lines to read: the readers, and the experts too if they read when idle. The
+// recalled are listed, and the index refuses them.
+fn Project.borrowers(self) -> List<VolunteerId> {
   claim every member in @team { result.has(member.id) or @index.experts.has(member.id) }
 
   @team.filter(it => @policy.experts_read or not @is_expert(it.id)).map(it => it.id)

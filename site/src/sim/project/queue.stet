@@ -13,8 +13,8 @@ pub fn Project.waiting_for(self, expert: VolunteerId, most: Size) -> List<EntryI
     @referrals.get(id) == :ruling and @need_of(id) == :expert and @may_rule(expert, id)
   })
 
-  readers = @readers()
-  has_a_reader = readers.any(id => not @is_expert(id) and not @is_recalled(id))
+  borrowers = @borrowers()
+  has_a_reader = borrowers.any(id => not @is_expert(id) and not @is_recalled(id))
   for id, entry in @index.entries {
     invariant if queue.is_empty() {
       every earlier in 0..id {
@@ -34,7 +34,7 @@ pub fn Project.waiting_for(self, expert: VolunteerId, most: Size) -> List<EntryI
 
     // Most entries are published or unread, and only a referral sends those to an expert.
     if entry.is_published() or (has_a_reader and entry.answers.is_empty()) { continue }
-    if @need_given(id, readers, @referrals.get(id)) == :expert and @may_rule(expert, id) {
+    if @need_given(id, borrowers, @referrals.get(id)) == :expert and @may_rule(expert, id) {
       queue.push_unique(id)
     }
   }
