@@ -42,6 +42,9 @@ pub fn need_of(index: Index, id: EntryId, options: Options) -> Need {
   // A line that nobody may read goes to the expert who was kept back.
   claim if not is_published and not can_be_lent and can_be_ruled { result == :expert }
 
+  // A published entry needs nobody, unless the coordinator has sent it to an expert.
+  claim if is_published and result != :nothing { result == :expert and options.referral == :ruling }
+
   // An unpublished entry is never forgotten, or given up on while somebody could take it.
   claim if result == :nothing { is_published }
   claim (result == :nobody_left) == (not is_published and not has_somebody)

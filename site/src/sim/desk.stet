@@ -28,5 +28,8 @@ pub data Desk {
 }
 
 pub fn Desk.holds(self, id: EntryId) -> Bool {
+  // Comparing pages is only for speed: this is asked of every desk for each line that might be
+  // lent, and it saves nearly all the searches. It's safe because a sheet's lines are all on its
+  // page, which `next_sheet` in lending.stet proves.
   @sheet is some(sheet) and sheet.page == page_of(id) and sheet.entries.has(id)
 }

@@ -111,8 +111,6 @@ pub fn Project.entry_count(self) -> Size { @index.entries.size }
 
 pub fn Project.all_entries(self) -> List<EntryId> { List.filled_by(@entry_count(), id => id) }
 
-pub fn Project.all_pages(self) -> List<Int> { List.filled_by(@parish.pages.size, page => page) }
-
 pub fn Project.note(edit self, event: Event) { @journal.push(Note { day: @day, event }) }
 
 pub fn Project.is_recalled(self, volunteer: VolunteerId) -> Bool { @index.recalled.has(volunteer) }

@@ -6,7 +6,8 @@ import ../rules/index { EntryId, keeps_the_record }
 import ../rules/transcript { Transcript, is_right }
 import ./desk { Sheet, TestResult }
 import ./evidence
-import ./parish { Line, entries_on, invent_test, lines_per_page, page_of }
+import ./lending { PagesToLend }
+import ./parish { Line, invent_test, lines_per_page }
 import ./project { Project }
 import ./volunteer { Volunteer }
 
@@ -53,17 +54,42 @@ fn own_reading(line: Line, author: Volunteer, luck: Int, id: EntryId) -> Transcr
 pub fn work_a_day(edit project: Project) {
   claim only_adds_own_work(old project, project)
 
-  work_on(edit project, project.all_pages())
+  work_a_day_with(edit project, PagesToLend.all(project))
 }
 
-// Lines to read are only looked for on these pages.
-fn work_on(edit project: Project, pages: [Int]) {
+// This ends just as a day at a time would, but sooner. Nothing is decided on the way, so it needn't
+// look again at a page that's spent.
+pub fn work_to_the_end(edit project: Project) {
+  claim only_adds_own_work(old project, project)
+
+  var to_lend = PagesToLend.all(project)
+  while project.outcome() == :under_way {
+    to_lend.drop_spent(project)
+    work_a_day_with(edit project, to_lend)
+  }
+}
+
+fn work_a_day_with(edit project: Project, to_lend: PagesToLend) {
   claim only_adds_own_work(old project, project)
 
   project.day += 1
   for volunteer in working_order(project) {
     if project.is_recalled(volunteer) { continue }
-    attend(edit project, volunteer, pages)
+    if sits_down(edit project, volunteer) {
+      var effort = project.team[volunteer].temperament.pace
+      take_tests(edit project, volunteer, edit effort)
+
+      // Rulings and checks would crowd out the page in hand until it was taken back, so it comes
+      // before them.
+      read_page_in_hand(edit project, volunteer, edit effort)
+      if project.is_expert(volunteer) {
+        settle_disputes(edit project, volunteer, edit effort)
+        make_spot_checks(edit project, volunteer, edit effort)
+      }
+
+      read_new_pages(edit project, volunteer, edit effort, to_lend)
+    }
+
     take_back_if_silent(edit project, volunteer)
   }
 }
@@ -106,26 +132,20 @@ pub proof fn no_two_share_a_stream(
   claim stream_of_day(first, x) != stream_of_answer(second, y)
 }
 
-fn attend(edit project: Project, volunteer: VolunteerId, pages: [Int]) {
+// Whether the volunteer works today. They may stay away, or abandon their page, and then they do
+// nothing until it's taken back.
+fn sits_down(edit project: Project, volunteer: VolunteerId) -> Bool {
   claim only_adds_own_work(old project, project)
 
   temperament = project.team[volunteer].temperament
   var rng = chance_of_day(project, volunteer)
-  if not rng.chance(temperament.turnout) { return }
+  if not rng.chance(temperament.turnout) { return false }
   if edit project.desks[volunteer].sheet is some(sheet) {
     if rng.chance(temperament.flightiness) { sheet.is_abandoned = true }
-    if sheet.is_abandoned { return }
+    if sheet.is_abandoned { return false }
   }
 
-  var effort = temperament.pace
-  take_tests(edit project, volunteer, edit effort)
-  if project.is_expert(volunteer) {
-    finish_page(edit project, volunteer, edit effort)
-    settle_disputes(edit project, volunteer, edit effort)
-    make_spot_checks(edit project, volunteer, edit effort)
-  }
-
-  read_pages(edit project, volunteer, effort, pages)
+  true
 }
 
 fn take_back_if_silent(edit project: Project, volunteer: VolunteerId) {
@@ -162,75 +182,37 @@ fn take_tests(edit project: Project, reader: VolunteerId, edit effort: Int) {
   }
 }
 
-fn read_pages(edit project: Project, reader: VolunteerId, effort: Int, pages: [Int]) {
+fn read_page_in_hand(edit project: Project, reader: VolunteerId, edit effort: Int) {
   claim only_adds_own_work(old project, project)
 
-  var effort_left = effort
-  while effort_left > 0 {
-    var sheet =
-      project.desks[reader].sheet.take() else next_sheet(project, reader, pages) else return
-    lines = min(effort_left, sheet.entries.size - sheet.lines_done)
-    effort_left -= lines
-    sheet.lines_done += lines
-    sheet.last_touched = project.day
-    if sheet.lines_done == sheet.entries.size {
-      hand_in(edit project, reader, sheet)
-    } else {
-      project.desks[reader].sheet = sheet
-    }
-  }
-}
-
-// Rulings and checks would crowd out the page in hand until it was taken back, so it comes first.
-fn finish_page(edit project: Project, expert: VolunteerId, edit effort: Int) {
-  claim only_adds_own_work(old project, project)
-
-  sheet = project.desks[expert].sheet else return
+  if effort == 0 { return }
+  var sheet = project.desks[reader].sheet.take() else return
   lines = min(effort, sheet.entries.size - sheet.lines_done)
   effort -= lines
-  read_pages(edit project, expert, lines, [])
+  sheet.lines_done += lines
+  sheet.last_touched = project.day
+  if sheet.lines_done == sheet.entries.size {
+    hand_in(edit project, reader, sheet)
+  } else {
+    project.desks[reader].sheet = sheet
+  }
 }
 
-// The earliest of these pages that has lines for this reader.
-fn next_sheet(project: Project, reader: VolunteerId, pages: [Int]) -> Sheet? {
-  // A desk only looks for a line on its sheet's own page.
-  claim if result is some(sheet) {
-    every id in sheet.entries { page_of(id) == sheet.page }
+// Whoever has effort left has no page in hand, since they'd have spent it on that.
+fn read_new_pages(
+  edit project: Project,
+  reader: VolunteerId,
+  edit effort: Int,
+  to_lend: PagesToLend,
+) {
+  require effort == 0 or project.desks[reader].sheet is none
+  claim only_adds_own_work(old project, project)
+
+  while effort > 0 {
+    sheet = to_lend.next_sheet(project, reader) else return
+    project.desks[reader].sheet = sheet
+    read_page_in_hand(edit project, reader, edit effort)
   }
-
-  // Lending a line never takes its last free expert.
-  claim if result is some(sheet) and project.index.experts.has(reader) {
-    every id in sheet.entries { project.has_free_expert_besides(reader, id) }
-  }
-
-  // Nor does it keep an expert from an entry that's waiting for them.
-  claim if result is not none {
-    every id in 0..project.entry_count() {
-      project.need_of(id) != :expert or not project.may_rule(reader, id)
-    }
-  }
-
-  if project.is_expert(reader) and not is_idle_reader(project, reader) { return none }
-  for page in pages {
-    entries = entries_on(page).filter(id => can_lend(project, id, reader))
-    if not entries.is_empty() { return Sheet { page, entries, last_touched: project.day } }
-  }
-
-  none
-}
-
-fn is_idle_reader(project: Project, expert: VolunteerId) -> Bool {
-  project.policy.experts_read and project.waiting_for(expert, 1).is_empty()
-}
-
-// An unread line is lent to two readers at once, and any other to one at a time.
-fn can_lend(project: Project, id: EntryId, reader: VolunteerId) -> Bool {
-  entry = project.index.entries[id]
-  if entry.is_published() { return false }
-  wanted = if entry.reading_count() == 0 { 2 } else { 1 }
-  project.desks.count(desk => desk.holds(id)) < wanted
-    and project.may_be_lent(id, reader)
-    and project.need_of(id) == :reader
 }
 
 fn hand_in(edit project: Project, reader: VolunteerId, sheet: Sheet) {
@@ -265,6 +247,8 @@ fn settle_disputes(edit project: Project, expert: VolunteerId, edit effort: Int)
 fn make_spot_checks(edit project: Project, expert: VolunteerId, edit effort: Int) {
   claim only_adds_own_work(old project, project)
 
+  // Both returns are only for speed, since either way no check would be made. Counting those that
+  // are due looks at every entry, and so does putting them in order.
   if effort < ruling_effort { return }
   count = min(effort / ruling_effort, project.spot_checks_due())
   if count == 0 { return }
@@ -313,23 +297,4 @@ fn answer(edit project: Project, author: VolunteerId, id: EntryId, kind: Kind) {
   }
 
   if kind == :ruling or project.referrals.get(id) == kind { _ = project.referrals.swap_remove(id) }
-}
-
-pub fn work_to_the_end(edit project: Project) {
-  claim only_adds_own_work(old project, project)
-
-  var pages = project.all_pages()
-  while project.outcome() == :under_way {
-    pages.retain(page => may_need_readers(project, page))
-    work_on(edit project, pages)
-  }
-}
-
-// If nobody has a page in hand and none of its lines waits for a reader, all that can happen to it
-// is rulings. So it has nothing to lend until the coordinator decides something.
-fn may_need_readers(project: Project, page: Int) -> Bool {
-  // Keeping a page is always safe, and this is quick to see.
-  if project.index.entries[page * lines_per_page].answers.is_empty() { return true }
-  project.desks.any(desk => desk.sheet?.page == page)
-    or entries_on(page).any(id => project.need_of(id) == :reader)
 }

@@ -1,7 +1,8 @@
 import ../rules/routing { Route }
 import ./figures { ExpertCount, Figures }
+import ./lending { can_lend }
 import ./misreading { Eye }
-import ./parish { Pages }
+import ./parish { Pages, entries_on }
 import ./policy { Policy }
 import ./project { Event, answer_count }
 import ./session { Seed }
@@ -17,6 +18,13 @@ fn finished_with(policy: Policy, seed: Int = 1) -> Project {
 
 fn ruling_count(project: Project) -> Int {
   project.index.entries.count(entry => entry.verdict is :ruled(_))
+}
+
+// Has them read up to this many lines, as they would in a sitting.
+fn read_lines(edit project: Project, reader: VolunteerId, count: Int) {
+  var effort = count
+  read_page_in_hand(edit project, reader, edit effort)
+  read_new_pages(edit project, reader, edit effort, PagesToLend.all(project))
 }
 
 test "left alone, the volunteers publish every entry, and get a few wrong" {
@@ -64,9 +72,9 @@ test "an abandoned page is taken back on the day that patience runs out, and non
 
 test "a page counts only once its last line has been read" {
   var project = Project(1)
-  read_pages(edit project, 0, 11, project.all_pages())
+  read_lines(edit project, 0, 11)
   expect project.index.entries.all(entry => entry.answers.is_empty())
-  read_pages(edit project, 0, 1, project.all_pages())
+  read_lines(edit project, 0, 1)
   expect project.all_entries().filter(id => project.index.entries[id].has_answer_from(0))
     == entries_on(0)
 }
@@ -205,7 +213,7 @@ test "of the last two experts, neither is lent a page that the other has in hand
   var project = Project(1)
   project.set_policy(Policy { experts_read: true })
   project.recall(14)
-  for expert in [12, 13] { read_pages(edit project, expert, 1, project.all_pages()) }
+  for expert in [12, 13] { read_lines(edit project, expert, 1) }
 
   expect project.holders_of(0) == [12] and project.holders_of(1) == [13]
 }
@@ -213,7 +221,7 @@ test "of the last two experts, neither is lent a page that the other has in hand
 test "an expert finishes the page in hand when all the others are recalled, and is lent no more" {
   var project = Project(1)
   project.set_policy(Policy { experts_read: true })
-  read_pages(edit project, 14, 1, project.all_pages())
+  read_lines(edit project, 14, 1)
   for volunteer in 0..14 { project.recall(volunteer) }
 
   expect project.need_of(0) == :reader and project.need_of(12) == :expert
@@ -379,7 +387,7 @@ test "an expert takes new lines exactly when there are some, and nothing waits f
 
       has_lines = project.all_entries().any(id => can_lend(project, id, expert))
       var later = copy project
-      read_pages(edit later, expert, 1, project.all_pages())
+      read_lines(edit later, expert, 1)
       expect (later.desks[expert] != project.desks[expert]) == (has_lines and not is_awaited)
     }
   })

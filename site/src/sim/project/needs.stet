@@ -26,6 +26,8 @@ fn Project.need_given(self, id: EntryId, borrowers: [VolunteerId], referral: Kin
     }
   }
 
+  // This is only for speed. Most entries are soon published, and it saves finding who holds each.
+  // `routing.need_of` is proved to give the same answer.
   if referral is none and @index.entries[id].is_published() { return :nothing }
 
   // Every expert is one of the team.
