@@ -3,7 +3,8 @@ import test_tabs { css, open_blank_tab, open_tab, wait }
 import ./lens { Screen }
 import ./sim/calendar { day_text }
 import ./sim/forecast { forecast_of }
-import ./sim/session { Session, Story }
+import ./sim/session { Session }
+import ./sim/story { Story }
 import ./sim/truth
 import ./visit { open_story, show_screen }
 

@@ -4,8 +4,9 @@ import widgets/toasts
 
 import ./lens
 import ./sim/figures { Figures }
-import ./sim/session { Decision, Seed, Session, Story }
+import ./sim/session { Session }
 import ./sim/stage { stages_of }
+import ./sim/story { Decision, Seed, Story }
 
 pub table Speed | label: Str | day_length: Duration {
   slow          | "Slow"     | 600ms

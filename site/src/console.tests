@@ -4,7 +4,7 @@ import test_tabs { BrowserTab, css, open_blank_tab, open_tab, wait }
 import ./sim/calendar { day_text }
 import ./sim/policy { Policy }
 import ./sim/samples { a_reader, decided_at_takeover, late }
-import ./sim/session { Dated }
+import ./sim/story { Dated }
 import ./visit { open_screen, open_story, recall_work, saved_story, show_screen }
 
 with test_tabs

@@ -4,7 +4,8 @@ import worker
 import ./console
 import ./sim/forecast { Finish, Forecast, forecast_of }
 import ./sim/project { Project }
-import ./sim/session { Session, Story }
+import ./sim/session { Session }
+import ./sim/story { Story }
 
 pub data Outlook { run_number: Int, story: Story, forecast: Forecast }
 

@@ -7,7 +7,7 @@ import ./sim/figures { Figures }
 import ./sim/parish { Pages }
 import ./sim/policy { Policy }
 import ./sim/samples { small }
-import ./sim/session { Dated }
+import ./sim/story { Dated }
 import ./visit {
   forecast_on_gauges, forecasts_on_plans, open_screen, open_story, plan_project, saved_story,
   show_screen,

@@ -3,7 +3,7 @@ import json
 import test_tabs { BrowserTab, css, open_blank_tab, role, wait }
 
 import ./lens { Screen }
-import ./sim/session { Story }
+import ./sim/story { Story }
 
 // Opens the page on a saved project, and waits for its forecast.
 pub fn open_story(story: Story = Story {}) -> BrowserTab {

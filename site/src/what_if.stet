@@ -7,8 +7,8 @@ import ./sim/forecast { Forecast }
 import ./sim/plan { Plan }
 import ./sim/policy { Policy }
 import ./sim/project { Project }
-import ./sim/session { Dated }
 import ./sim/staffing { choices_for }
+import ./sim/story { Dated }
 import ./sim/volunteer { Newcomers }
 
 live todays_policy = console.session.project.policy

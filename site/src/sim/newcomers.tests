@@ -4,8 +4,9 @@ import ./desk { Desk }
 import ./figures { Figures }
 import ./parish { Pages }
 import ./project { Project }
-import ./samples { a_reader, an_expert, can_be_read, with_only }
-import ./session { Decision, Seed, Session, Story }
+import ./samples { a_reader, an_expert, with_only }
+import ./session { Session }
+import ./story { Seed, Story }
 import ./volunteer { Newcomers, Volunteer }
 
 test "newcomers change nothing today, and are those who'd have been in a larger starting team" {
@@ -105,11 +106,4 @@ test "the limits count the recalled, and newcomers who'd pass them are all refus
   expect session.project.team.size == 35
   session.decide(a_reader)
   expect session.project.team.size == 36 and not session.project.can_anyone_join()
-}
-
-test "a save may name a newcomer only once they've joined, and may not pass the limits" {
-  expect can_be_read([a_reader, :recall(15)]) and not can_be_read([:recall(15), a_reader])
-  all_that_fit = Decision.take_on(Newcomers { readers: 18, experts: 3 })
-  expect can_be_read([all_that_fit, :recall(35)])
-  expect not can_be_read([all_that_fit, each(a_reader, an_expert)])
 }

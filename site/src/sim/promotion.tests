@@ -6,10 +6,11 @@ import ./figures { Figures }
 import ./parish { Pages }
 import ./policy { Policy }
 import ./project { answer_count }
-import ./samples { a_reader, an_expert, can_be_read, with_only }
-import ./session { Dated, Decision, Seed, Session, Story, takeover_day }
+import ./samples { a_reader, an_expert, with_only }
+import ./session { Session }
 import ./staffing { doubtful_readers }
-import ./volunteer { Newcomers }
+import ./story { Dated, Decision, Seed, Story, takeover_day }
+import ./volunteer
 
 // Readers of the first parish, and its first expert.
 const bengt = 1
@@ -164,22 +165,4 @@ test "a doubtful reader who is promoted is no longer named among the doubtful re
   var session = Session(Story {})
   session.decide(:promote(cecilia))
   expect doubtful_readers(session.project) == ["Joakim Dahl"]
-}
-
-test "a save may promote only a reader who is there and isn't recalled, within the limit" {
-  both = Decision.take_on(Newcomers { readers: 1, experts: 1 })
-  expect can_be_read([:promote(11), :recall(11), both, :promote(15), :recall(16)])
-  expect can_be_read([:promote(0), :promote(1), :promote(2)])
-  expect not can_be_read(
-    each<List<Decision>>(
-      [:promote(margit)],
-      [:promote(15)],
-      [both, :promote(16)],
-      [:promote(0), :promote(0)],
-      [:recall(0), :promote(0)],
-      [:promote(0), :recall(15)],
-      [:promote(0), :promote(1), :promote(2), :promote(3)],
-      [:promote(0), :promote(1), :promote(2), an_expert],
-    )
-  )
 }

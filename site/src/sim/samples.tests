@@ -1,11 +1,9 @@
 // Decisions and stories that the tests share. All are in the first parish.
-import json
-
 import ./figures { Figures }
 import ./parish { Pages }
 import ./plan { Plan }
 import ./policy { Policy }
-import ./session { Dated, Day, Decision, Story, takeover_day }
+import ./story { Dated, Day, Decision, Story, takeover_day }
 import ./volunteer { Newcomers }
 
 pub const a_reader = Decision.take_on(Newcomers { readers: 1 })
@@ -28,10 +26,4 @@ pub fn with_only(kept: [Int], plan: Plan = :settle_all) -> Story {
   }
 
   decided_at_takeover(decisions)
-}
-
-// Whether a save with these decisions comes back as it was written.
-pub fn can_be_read(decisions: [Decision]) -> Bool {
-  story = decided_at_takeover(decisions)
-  Story.read(json.encode(story)) == story
 }

@@ -1,115 +1,10 @@
-// A project and how it got there. The simulation repeats exactly, so a seed, the figures and a list
-// of the coordinator's decisions are all that has to be saved.
-import json { Json }
-
-import ../rules/entry { Kind, VolunteerId }
+// The running project, with the story of how it got there, and its figures on each day so far.
+import ../rules/entry { VolunteerId }
 import ../rules/index { adds_no_answer, keeps_the_record, stands_without }
-import ./calendar { last_day }
-import ./figures { Figures }
-import ./parish { lines_per_page, most_pages }
-import ./policy { Policy }
 import ./project { Project, only_adds_people, only_promotes }
+import ./story { Dated, Decision, Story }
 import ./truth
-import ./volunteer { Newcomers, most_experts, most_readers }
 import ./workday { is_own_work, only_adds_own_work, work_a_day }
-
-// The coordinator takes over four weeks in, when there's already something to go on.
-pub const takeover_day = 28
-
-pub const max_seed = 999_999
-
-pub type Seed = Int where 1 <= it <= max_seed
-pub type Day = Int where 0 <= it <= last_day
-pub type TeamMember = Int where 0 <= it < most_readers + most_experts
-pub type KnownEntry = Int where 0 <= it < 2 * most_pages * lines_per_page
-
-pub type Decision =
-  | set_policy(policy: Policy)
-  | plant_tests(volunteer: TeamMember)
-  | recall(volunteer: TeamMember)
-  | refer(entry: KnownEntry, to: Kind)
-  | take_on(newcomers: Newcomers)
-  | promote(volunteer: TeamMember)
-
-pub data Dated { day: Day, decision: Decision }
-
-pub data Story {
-  seed: Seed = 1,
-  day: Day = takeover_day,
-  decisions: List<Dated> = [],
-  own_figures: Figures? = none,
-}
-
-pub Story is Json
-
-// A project that the parish has planned itself opens with nothing read.
-pub fn Story.opening(seed: Seed, own_figures: Figures?) -> Story {
-  Story { seed, own_figures, day: if own_figures is none { takeover_day } else { 0 } }
-}
-
-pub fn Story.as_it_opened(self) -> Story { Story.opening(@seed, @own_figures) }
-
-pub fn Story.figures(self) -> Figures { @own_figures else Figures {} }
-
-// A save can't be read if it names a volunteer or an entry that its project doesn't have by then,
-// takes on too many, or promotes somebody who couldn't be.
-pub fn Story.read(text: Str) -> Story? {
-  story = try json.try_decode<Story>(text)
-  figures = story.figures()
-  var readers: Int = figures.readers, experts: Int = figures.experts
-  var team_size = readers + experts, promotable = List.filled_by(readers, id => id)
-  for dated in story.decisions {
-    fits = match dated.decision {
-      :set_policy(_) => true
-      :plant_tests(volunteer) | :recall(volunteer) => volunteer < team_size
-      :refer(entry, _) => entry < figures.pages.entry_count()
-      :take_on(newcomers) => {
-        promotable += List.filled_by(newcomers.readers, at => team_size + at)
-        team_size += newcomers.count()
-        readers += newcomers.readers
-        experts += newcomers.experts
-        readers <= most_readers and experts <= most_experts
-      }
-      :promote(volunteer) => {
-        experts += 1
-        promotable.has(volunteer) and experts <= most_experts
-      }
-    }
-
-    if not fits { return none }
-    if dated.decision is :recall(named) | :promote(named) { promotable.retain(id => id != named) }
-  }
-
-  story
-}
-
-pub fn Story.before_todays_decisions(self) -> Story {
-  Story { ..self, decisions: @decisions.filter(dated => dated.day < @day) }
-}
-
-// Dragging a slider sets many policies in a row, and only the last has any effect. So the next
-// policy takes the place of such a one.
-fn Story.ends_with_todays_policy(self) -> Bool {
-  @decisions.last() is some(last) and last.day == @day and last.decision is :set_policy(_)
-}
-
-// Whether that story goes on from this one, by more days and decisions, or by one more move of a
-// slider. If not, the project has been started over.
-pub fn Story.leads_to(self, later: Story) -> Bool {
-  count = @decisions.size
-  if later.as_it_opened() != @as_it_opened() or later.day < @day or later.decisions.size < count {
-    return false
-  }
-
-  if later.day == @day
-      and later.decisions.size == count
-      and @ends_with_todays_policy()
-      and later.ends_with_todays_policy() {
-    return later.decisions[..count - 1] == @decisions[..count - 1]
-  }
-
-  later.decisions[..count] == @decisions and later.decisions[count..].all(it => it.day >= @day)
-}
 
 pub data Snapshot { published: Int, wrong: Int }
 

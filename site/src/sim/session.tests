@@ -1,7 +1,12 @@
-import ./calendar { day_text }
-import ./figures { ExpertCount, ReaderCount }
+import json
+
+import ./calendar { day_text, last_day }
+import ./figures { ExpertCount, Figures, ReaderCount }
 import ./parish { Pages }
+import ./policy { Policy }
 import ./samples { with_only }
+import ./story { Day, Seed, takeover_day }
+import ./volunteer { Newcomers }
 import ./workday { work_to_the_end }
 
 type Days = Int where 1 <= it <= 20
@@ -127,18 +132,6 @@ test "whatever is decided, a project with a few volunteers left gets finished" (
   var project = play(seed, steps).project
   work_to_the_end(edit project)
   expect project.outcome() == :finished and project.index.published_count() == 720
-}
-
-test "a save is read only if its project has the volunteers and the entries that it names" {
-  small = Story.opening(1, Figures { pages: Pages { births: 0, marriages: 25 }, readers: 5 })
-  (story, team_size, entry_count) = each((Story {}, 15, 720), (small, 8, 300))
-  for past in [0, 1] {
-    (volunteer, entry) = (team_size - 1 + past, entry_count - 1 + past)
-    for decision in [Decision.recall(volunteer), :plant_tests(volunteer), :refer(entry, :ruling)] {
-      saved = Story { ..story, decisions: [Dated { day: story.day, decision }] }
-      expect Story.read(json.encode(saved)) == if past == 0 { some(saved) } else { none }
-    }
-  }
 }
 
 test "a run of policies on one day is saved as its last" {

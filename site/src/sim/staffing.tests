@@ -2,7 +2,8 @@ import time
 
 import ./forecast { forecast_of }
 import ./samples { with_only }
-import ./session { Session, Story }
+import ./session { Session }
+import ./story { Story }
 
 fn offered(readers: Int, experts: Int) -> List<(Int, Int)> {
   choices_for(Project(1, figures: Figures { readers, experts }))

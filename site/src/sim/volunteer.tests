@@ -1,7 +1,7 @@
 import ./figures { Figures }
 import ./parish { Pages }
 import ./project { Project }
-import ./session { Seed }
+import ./story { Seed }
 
 fn starting_team(seed: Seed, readers: Int, experts: Int) -> List<Volunteer> {
   Project(seed, figures: Figures {

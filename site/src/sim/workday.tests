@@ -5,7 +5,7 @@ import ./misreading { Eye }
 import ./parish { Pages, entries_on }
 import ./policy { Policy }
 import ./project { Event, answer_count }
-import ./session { Seed }
+import ./story { Seed }
 import ./truth
 import ./volunteer { Newcomers }
 

@@ -2,7 +2,8 @@ import test_tabs { css }
 
 import ../script/pen { handwrite }
 import ../sim/parish { entries_on }
-import ../sim/session { Session, Story }
+import ../sim/session { Session }
+import ../sim/story { Story }
 import ../sim/truth
 import ../visit { open_story }
 

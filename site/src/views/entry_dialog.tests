@@ -4,8 +4,9 @@ import ../rules/spelling { modernized }
 import ../sim/figures { Figures }
 import ../sim/parish { Pages }
 import ../sim/samples { a_reader, decided_at_takeover, with_only }
-import ../sim/session { Session, Story }
+import ../sim/session { Session }
 import ../sim/stage { stages_of }
+import ../sim/story { Story }
 import ../visit { open_story, saved_story }
 
 with test_tabs

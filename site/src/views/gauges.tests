@@ -5,7 +5,8 @@ import ../sim/calendar { last_day }
 import ../sim/figures { Figures }
 import ../sim/parish { Pages }
 import ../sim/samples { decided_at_takeover, with_only }
-import ../sim/session { Session, Story }
+import ../sim/session { Session }
+import ../sim/story { Story }
 import ../visit { open_story, plan_project }
 
 with test_tabs

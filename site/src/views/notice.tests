@@ -5,7 +5,8 @@ import ../sim/figures { ErrorGoal }
 import ../sim/plan { Plan }
 import ../sim/policy { Policy }
 import ../sim/samples { decided_at_takeover }
-import ../sim/session { Decision, Session, Story }
+import ../sim/session { Session }
+import ../sim/story { Decision, Story }
 import ../visit { open_story, saved_story }
 
 with test_tabs

@@ -4,7 +4,7 @@ import time
 import ../sim/figures { Figures }
 import ../sim/parish { Pages }
 import ../sim/samples { decided_at_takeover, with_only }
-import ../sim/session { Story }
+import ../sim/story { Story }
 import ../visit { open_screen, show_screen }
 
 with test_tabs

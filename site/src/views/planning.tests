@@ -4,7 +4,7 @@ import test_tabs { BrowserTab, css, open_blank_tab, wait }
 import ../lens { Screen }
 import ../sim/figures { Figures }
 import ../sim/parish { Pages }
-import ../sim/session { Story }
+import ../sim/story { Story }
 import ../visit { open_story, plan_project, saved_story, show_screen }
 
 with test_tabs

@@ -3,7 +3,7 @@ import test_tabs { css, wait }
 import ../sim/figures { Figures }
 import ../sim/parish { Pages }
 import ../sim/samples { small, with_only }
-import ../sim/session { Story }
+import ../sim/story { Story }
 import ../visit { forecasts_on_plans, open_screen, open_story, show_screen }
 
 with test_tabs

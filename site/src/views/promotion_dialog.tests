@@ -4,7 +4,8 @@ import test_tabs { BrowserTab, css, open_tab, wait }
 import ../sim/figures { Figures }
 import ../sim/parish { Pages }
 import ../sim/samples { decided_at_takeover, late }
-import ../sim/session { Dated, Session, Story }
+import ../sim/session { Session }
+import ../sim/story { Dated, Story }
 import ../visit { make_expert, open_screen, plan_project, recall_work, saved_story, show_screen }
 
 with test_tabs

@@ -1,6 +1,7 @@
 import test_tabs { css, wait }
 
-import ../sim/session { Session, Story }
+import ../sim/session { Session }
+import ../sim/story { Story }
 import ../visit { open_screen, recall_work, show_screen }
 
 with test_tabs

@@ -1,16 +1,17 @@
 import test_tabs { css, wait }
 
 import ../sim/samples { with_only }
-import ../sim/session { Session, Story }
+import ../sim/session { Session }
+import ../sim/story { Story }
 import ../visit { open_screen, recall_work, show_screen }
 
 with test_tabs
 
-const story = Story { day: 45 }
+const mid_march = Story { day: 45 }
 
 test "a recall does what its dialog said that it would" {
   set_time_limit(120s)
-  index = Session(story).project.index
+  index = Session(mid_march).project.index
   touched = index.entries.filter(entry => entry.answers.any(it => it.author == 10))
 
   // So far every dispute has gone to an expert, so an agreement has just its two readings.
@@ -18,7 +19,7 @@ test "a recall does what its dialog said that it would" {
   kept = touched.count(entry => entry.verdict is :ruled(_))
   expect reopened > kept > 0
 
-  tab = open_screen(:volunteers, story: story)
+  tab = open_screen(:volunteers, story: mid_march)
   tab.click("Recall Kerstin Öberg")
   wait(100ms)
   expect tab.texts(css(".effects dd")) == ["{touched.size}", "{reopened}", "{kept}"]
@@ -35,7 +36,7 @@ test "a recall does what its dialog said that it would" {
 
 test "a recall outlasts a reload" {
   set_time_limit(120s)
-  tab = open_screen(:volunteers, story: story)
+  tab = open_screen(:volunteers, story: mid_march)
   recall_work(tab, "Kerstin Öberg")
   published = tab.texts(css("#finish .detail"))
   tab.reload()
@@ -46,7 +47,7 @@ test "a recall outlasts a reload" {
 
 test "backing out of a recall changes nothing, even while its forecast is on the way" {
   set_time_limit(120s)
-  tab = open_screen(:volunteers, story: story)
+  tab = open_screen(:volunteers, story: mid_march)
   before = tab.texts(css(".gauge p"))
   tab.click("Recall Kerstin Öberg")
   tab.click("Keep their work")
@@ -55,13 +56,13 @@ test "backing out of a recall changes nothing, even while its forecast is on the
 }
 
 test "the recall dialog shows what was typed for the latest missed test" {
-  project = Session(story).project
+  project = Session(mid_march).project
   reader = project.team.first_where(it => it.temperament == :unreliable) else panic("there are two")
   miss =
     project.desks[reader.id].tests.last_where(it => not it.is_passed) else panic("they miss most")
   field =
     disputed_fields([miss.typed, miss.line.truth], :known_variants).last() else panic("it's a miss")
-  tab = open_screen(:volunteers, story: story)
+  tab = open_screen(:volunteers, story: mid_march)
   tab.click("Recall {reader.name}")
   expect tab.texts(css(".slip")).last() == "Read {miss.typed[field]} for {miss.line.truth[field]}."
 }

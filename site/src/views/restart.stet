@@ -4,7 +4,7 @@ import widgets/dialog
 import ../console
 import ../lens
 import ../sim/figures { Figures }
-import ../sim/session { max_seed }
+import ../sim/story { max_seed }
 
 type Start = same_parish | new_parish | with_figures(Figures)
 

@@ -4,7 +4,7 @@ import test_tabs { css }
 import ../sim/figures { Figures }
 import ../sim/parish { Pages }
 import ../sim/samples { decided_at_takeover, small }
-import ../sim/session { Decision, Story }
+import ../sim/story { Decision, Story }
 import ../visit { open_story, saved_story }
 
 with test_tabs

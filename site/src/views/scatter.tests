@@ -2,7 +2,7 @@ import test_tabs { BrowserTab, css }
 import time
 
 import ../sim/parish { Pages }
-import ../sim/session { Story }
+import ../sim/story { Story }
 import ../visit { open_screen }
 
 test "a dot is placed by its date and its error rate" {

@@ -5,7 +5,8 @@ import ../sim/desk { Sheet }
 import ../sim/figures { Figures }
 import ../sim/parish { Pages }
 import ../sim/samples { with_only }
-import ../sim/session { Dated, Decision, Session, Story }
+import ../sim/session { Session }
+import ../sim/story { Dated, Decision, Story }
 import ../visit { open_screen, open_story, plan_project, recall_work, saved_story, show_screen }
 
 test "each row has that volunteer's own figures" with test_tabs {
