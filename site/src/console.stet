@@ -89,14 +89,15 @@ fn was_up_to_date() -> Bool {
 fn follow_another_tab() {
   story = @saved.found else return
   @is_running = false  // Two clocks would save over each other.
-  days = story.day - @session.story.day
-  if days >= 0 and story == Story { ..@session.story, day: story.day } {
+  if @session.story.change_to(story) is :waited(days) {
     // A replay for each tick of the other tab's clock would be too slow.
     @session.advance(days)
-  } else {
-    shown = copy @session.story
-    @session = Session(story)
-    if not shown.leads_to(@session.story) { @run_number += 1 }
-    lens.close()  // A dialog may be about a volunteer or a parish that has gone.
+    return
   }
+
+  // A replay may move an old save's dates, so the story on the screen is compared with its result.
+  shown = copy @session.story
+  @session = Session(story)
+  if shown.change_to(@session.story) == :started_over { @run_number += 1 }
+  lens.close()  // A dialog may be about a volunteer or a parish that has gone.
 }

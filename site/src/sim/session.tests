@@ -91,9 +91,9 @@ test "each step leads on from the last, and none leads back" (steps: [Step; 8]) 
   for step in steps {
     before = copy session.story
     take_step(edit session, step)
-    expect before.leads_to(session.story)
+    expect before.change_to(session.story) != :started_over
     if session.story.day > before.day or session.story.decisions.size > before.decisions.size {
-      expect not session.story.leads_to(before)
+      expect session.story.change_to(before) == :started_over
     }
   }
 }

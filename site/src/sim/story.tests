@@ -44,3 +44,23 @@ test "a save may promote only a reader who is there and isn't recalled, within t
     )
   )
 }
+
+test "another tab's story has only waited if nothing but its day has gone on" {
+  recall = decided_at_takeover([:recall(2)])
+  expect recall.change_to(recall) == :waited(0)
+  expect recall.change_to(Story { ..recall, day: takeover_day + 3 }) == :waited(3)
+  expect recall.change_to(decided_at_takeover([:recall(2), :recall(9)], until: 40)) == :decided
+  for other in [
+    Story { ..recall, day: takeover_day - 1 },
+    Story { ..recall, seed: 2, day: 40 },
+    decided_at_takeover([:recall(9)], until: 40),
+  ] {
+    expect recall.change_to(other) == :started_over
+  }
+}
+
+test "one more move of a slider on the same day isn't taken for starting over" {
+  [first, second] = [5, 6].map(patience => decided_at_takeover([:set_policy(Policy { patience })]))
+    else panic("there are two")
+  expect first.change_to(second) == :decided
+}
