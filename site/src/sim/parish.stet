@@ -43,7 +43,7 @@ pub table Condition | label: Str     | smudge_chance: F64 {
   damp              | "Damp-stained" | 0.7
 }
 
-pub data Page { book: Book, number: Int, year: Int, condition: Condition }
+pub data Page { book: Book, year: Int, condition: Condition }
 
 // A smudged field is hard to read. The quirk decides which misreading the handwriting invites, so
 // that two readers can make the same mistake without ever meeting.
@@ -102,7 +102,7 @@ pub fn invent_test(edit rng: Rng) -> Line {
 fn invent_page(book: Book, offset: Int, edit rng: Rng) -> Page {
   conditions: [Condition] = [:clear, :clear, :worn, :worn, :damp]
   condition = conditions[rng.below(conditions.size)]
-  Page { book, number: offset + 1, year: first_year + offset, condition }
+  Page { book, year: first_year + offset, condition }
 }
 
 fn invent_dates(edit rng: Rng) -> List<Text> {

@@ -36,7 +36,7 @@ pub data Note { day: Int, event: Event }
 // Other modules can change the index only through Project's methods, and can't replace it. The
 // claims below bind every method, whichever part it's in.
 pub type Project {
-  // The parish's lines of volunteers follow from this. A rehearsal has other luck, but keeps it.
+  // The parish's waiting lists follow from this. A rehearsal has other luck, but keeps it.
   pub readonly seed: Int,
   // A real coordinator couldn't know a line's `truth`, or a volunteer's `temperament` and `eye`.
   pub readonly parish: Frozen<Parish>,
@@ -52,11 +52,11 @@ pub type Project {
 }
   claim @index.strictness == @policy.strictness
   claim every position, member in @team { member.id == position }
-  // The team is the heads of the two lines, within their limits.
+  // The team is the heads of the two waiting lists, within their limits.
   claim every member in @team { 0 <= member.place < headcount(@team, member.joined_as) }
   claim headcount(@team, :reader) <= most_readers
   claim headcount(@team, :expert) <= @index.experts.size <= most_experts
-  // Someone's name and skill follow from their place in their line, whenever they joined.
+  // Someone's name and skill follow from their place on their waiting list, whenever they joined.
   claim every member in @team {
     identical(member, Volunteer(@seed, member.id, member.joined_as, member.place))
   }
@@ -75,12 +75,12 @@ pub type Project {
   claim every method { keeps_the_record(old @index, @index) }
   claim every method { keeps_everyone(old @team, @team) }
 
-// Nobody leaves the team, or gets another name, skill or place in the lines.
+// Nobody leaves the team, or gets another name, skill or place on the waiting lists.
 pub spec fn keeps_everyone(before: [Volunteer], after: [Volunteer]) -> Bool {
   before.size <= after.size and every id in 0..before.size { identical(after[id], before[id]) }
 }
 
-// How many have joined from this line. The recalled are counted too.
+// How many have joined from this waiting list. The recalled are counted too.
 pub fn headcount(team: [Volunteer], role: Role) -> Int {
   team.count(member => member.joined_as == role)
 }

@@ -127,7 +127,7 @@ test "it makes no difference in which order people join or are promoted on one d
   expect histories[0] == histories[1]
 }
 
-test "the promoted count toward both limits even when recalled, and take no place in a line" {
+test "the promoted count toward both limits even when recalled, and take no place on a waiting list" {
   var session = Session(Story.opening(1, Figures { readers: 29, experts: 4 }))
   session.decide(:promote(bengt))
   session.decide(:recall(bengt))

@@ -31,8 +31,8 @@ pub data Newcomers { readers: ReadersJoining = 0, experts: ExpertsJoining = 0 }
 
 pub fn Newcomers.count(self) -> Int { @readers + @experts }
 
-// A parish has one line of readers and one of experts. `place` is how many are ahead of this one.
-// Who is an expert today is for the project to say.
+// A parish has one waiting list of readers and one of experts. `place` is how many are ahead of
+// this one on theirs. Who is an expert today is for the project to say.
 pub data Volunteer {
   key id: VolunteerId,
   joined_as: Role,
@@ -55,13 +55,13 @@ const expert_names: [Str; most_experts] = [
   "Torsten Wide",
 ]
 
-// Each dozen readers in the line has this mix.
+// Each dozen readers on the waiting list has this mix.
 const reader_temperaments: List<Temperament> = [
   :careful, :careful, :careful, :steady, :steady, :steady, :steady, :flighty, :flighty, :shaky,
   :unreliable, :unreliable,
 ]
 
-// Whoever stands at this place in the parish's line. Their id has no part in their name or skill.
+// Whoever has this place on the waiting list. Their id has no part in their name or skill.
 pub fn Volunteer.new(seed: Int, id: VolunteerId, role: Role, place: Int) -> Volunteer {
   require 0 <= place < role.most
   claim result.id == id and result.joined_as == role and result.place == place
@@ -88,13 +88,24 @@ fn deal_readers(seed: Int) -> List<(Temperament, F64)> {
   dealt
 }
 
-// The stream of chance that this volunteer has for one turn, which is a day or an answer. Saved
-// projects rely on the first fifteen people's, which leave no gaps, so the rest are below zero.
+// These lay out everyone's streams of chance. They happen to equal the default figures and the
+// limits on a team, but must never follow those: a change to any of them gives people other luck,
+// so that saved projects would replay differently. If a limit is raised, find unused streams for
+// the new places, and `no_two_share_a_stream` in workday.stet will say whether they are.
+const first_reader_streams = 12
+const first_expert_streams = 3
+const later_reader_streams = 30
+const later_expert_streams = 6
+
+// The stream of chance that this volunteer has for one turn, which is a day or an answer. The first
+// people's streams leave no gaps, so the later ones' are below zero.
 pub fn Volunteer.stream(self, turn: Int) -> Int {
+  first = turn * (first_reader_streams + first_expert_streams)
+  later = turn * (later_reader_streams + later_expert_streams)
   match @joined_as {
-    :reader if @place < 12 => turn * 15 + @place
-    :expert if @place < 3 => turn * 15 + 12 + @place
-    :reader => -(turn * 36 + @place)
-    :expert => -(turn * 36 + most_readers + @place)
+    :reader if @place < first_reader_streams => first + @place
+    :expert if @place < first_expert_streams => first + first_reader_streams + @place
+    :reader => -(later + @place)
+    :expert => -(later + later_reader_streams + @place)
   }
 }

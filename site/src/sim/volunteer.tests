@@ -15,7 +15,7 @@ test "the largest team has thirty-six different names" {
   expect Set.of(starting_team(1, 30, 6).map(it => it.name)).size == 36
 }
 
-test "a small team is the heads of the two lines" {
+test "a small team is the heads of the two waiting lists" {
   expect starting_team(1, 5, 1).map(it => it.name) == [
     "Astrid Lind", "Bengt Åkesson", "Cecilia Holm", "David Nyberg", "Elsa Sjögren", "Margit Tegnér",
   ]
@@ -39,4 +39,10 @@ test "a volunteer is the same person in a team of any size" (seed: Seed) {
     same = whole.first_where(it => it.name == member.name) else panic("everyone is in the largest")
     expect Volunteer { ..same, id: member.id } == member
   }
+}
+
+test "each volunteer has the streams of chance that saved projects rely on" {
+  team = starting_team(1, 30, 6)
+  expect [0, 11, 30, 32].map(id => team[id].stream(10)) == [150, 161, 162, 164]
+  expect [12, 29, 33, 35].map(id => team[id].stream(10)) == [-372, -389, -393, -395]
 }

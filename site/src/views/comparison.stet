@@ -11,20 +11,18 @@ import ../sim/parish { page_of }
 import ../sim/project { Project }
 import ../sim/volunteer { most_experts, most_readers }
 
-type Role = reading | ruling | published_reading | withdrawn | truth
+table Caption       | text: Str {
+  reading           | "Reading"
+  ruling            | "Ruling, published"
+  published_reading | "Reading, published"
+  withdrawn         | "Recalled"
+  truth             | "Hidden from the project"
+}
 
 data Cell { text: Text, mark: Likeness = :same }
 
-data Row { author: Text, role: Role, cells: List<Cell> }
+data Row { author: Text, caption: Caption, cells: List<Cell> }
 Row is fields.Fields
-
-table caption(role: Role) -> Str {
-  :reading           => "Reading"
-  :published_reading => "Reading, published"
-  :ruling            => "Ruling, published"
-  :withdrawn         => "Recalled"
-  :truth             => "Hidden from the project"
-}
 
 fn rows_of(project: Project, id: EntryId, shows_truth: Bool) -> List<Row> {
   entry = project.index.entries[id]
@@ -35,18 +33,22 @@ fn rows_of(project: Project, id: EntryId, shows_truth: Bool) -> List<Row> {
       mark: mark_of(entry, at, field),
     })
 
-    rows.push(Row { author: project.team[answer.author].name, role: role_of(entry, at), cells })
+    rows.push(Row {
+      author: project.team[answer.author].name,
+      caption: caption_of(entry, at),
+      cells,
+    })
   }
 
   if shows_truth {
     cells = project.parish.lines[id].truth.map(text => Cell { text })
-    rows.push(Row { author: "The book itself", role: :truth, cells })
+    rows.push(Row { author: "The book itself", caption: :truth, cells })
   }
 
   rows
 }
 
-fn role_of(entry: Entry, at: Int) -> Role {
+fn caption_of(entry: Entry, at: Int) -> Caption {
   if entry.answers[at].is_withdrawn { return :withdrawn }
   match entry.verdict {
     :ruled(by) if by == at => :ruling
@@ -85,12 +87,12 @@ pub view Comparison(project: Project, id: EntryId, shows_truth: Bool) {
     view cell(row, field) {
       if @headings.find(field) is some(at) {
         cell = row.cells[at]
-        <span class="field {cell.mark.name} {row.role.name}">{cell.text}</span>
+        <span class="field {cell.mark.name} {row.caption.name}">{cell.text}</span>
         if cell.mark == :variant { <small class="note">"known variant"</small> }
         if cell.mark == :different { <small class="note differs">"differs"</small> }
       } else {
         <span class="author">{row.author}</span>
-        <small class="note role">{caption(row.role)}</small>
+        <small class="note role">{row.caption.text}</small>
       }
     }
   </data_table.Table>

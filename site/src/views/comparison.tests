@@ -12,5 +12,6 @@ test "a dispute marks every reading, and a ruling only those that it goes agains
   expect marks(rows_of(project, 0, false))
     == [[:same, :different], [:variant, :same], [:same, :same]]
   project.recall(0)
-  expect rows_of(project, 0, true).map(row => row.role) == [:withdrawn, :reading, :ruling, :truth]
+  expect rows_of(project, 0, true).map(row => row.caption)
+    == [:withdrawn, :reading, :ruling, :truth]
 }

@@ -46,7 +46,7 @@ pub view EntryDialog(id: EntryId) {
 
 fn explain(project: Project, id: EntryId, stage: Stage) -> List<Text> {
   entry = project.index.entries[id]
-  var sentences: List<Text> = [standing_of(project, id)]
+  var sentences: List<Text> = [verdict_text(project, id)]
   holders = project.team.filter(it => project.desks[it.id].holds(id)).map(it => it.id)
   if project.referrals.get(id) == :ruling and project.need_of(id) == :expert {
     sentences.push("It's at the front of the experts' queue.")
@@ -73,7 +73,7 @@ fn explain(project: Project, id: EntryId, stage: Stage) -> List<Text> {
   sentences
 }
 
-fn standing_of(project: Project, id: EntryId) -> Text {
+fn verdict_text(project: Project, id: EntryId) -> Text {
   entry = project.index.entries[id]
   match entry.verdict {
     :agreed(first, second) => {

@@ -12,7 +12,7 @@ with test_tabs
 
 const bengt = "Bengt Åkesson"
 const bengt_promoted = decided_at_takeover([:promote(1)])
-const line_experts: List<Text> = ["Margit Tegnér", "Ragnar Frisk", "Ulla Cederlund"]
+const starting_experts: List<Text> = ["Margit Tegnér", "Ragnar Frisk", "Ulla Cederlund"]
 
 fn experts_shown(tab: BrowserTab) -> List<Text> { tab.texts(css(".person:has(.badge.hue-1) b")) }
 
@@ -36,7 +36,7 @@ test "a promotion is asked about first, and then shows all over the page" {
 
   make_expert(tab, bengt)
   expect saved_story(tab) == bengt_promoted and tab.is_visible("{bengt} is now an expert.")
-  expect experts_shown(tab) == [Text(bengt)] + line_experts
+  expect experts_shown(tab) == [Text(bengt)] + starting_experts
   expect bengts_row(tab) == ["No page in hand", "0", "0", "1"]
   expect tab.texts(css(".joining small")) == ["12 of 30", "4 of 6"]
   expect tab.is_visible("7 of 196 published are wrong")
@@ -78,7 +78,7 @@ test "the promoted rule, are saved, are recalled like anyone, and are readers on
   tab.click("More")
   tab.click("Back to 1 March")
   tab.click("Start over")
-  expect experts_shown(tab) == line_experts and not tab.is_disabled("Make an expert of {bengt}")
+  expect experts_shown(tab) == starting_experts and not tab.is_disabled("Make an expert of {bengt}")
 }
 
 test "the promoted take one of the six places, even once recalled, and nobody's turn" {
@@ -100,7 +100,8 @@ test "the recalled and the experts have no button for a promotion, and at the fi
   set_time_limit(180s)
   tab = open_screen(:volunteers)
   recall_work(tab, "Cecilia Holm")
-  expect tab.texts(css("tbody tr:not(:has(.promote)) .person b")) == ["Cecilia Holm"] + line_experts
+  expect tab.texts(css("tbody tr:not(:has(.promote)) .person b"))
+    == ["Cecilia Holm"] + starting_experts
 
   ended = open_screen(:volunteers, story: Story { day: 172 })
   expect ended.texts(css(".today, #finish .detail")) == ["23 July", "720 of 720 entries published"]
@@ -186,5 +187,5 @@ test "a yes promotes nobody once another tab has finished the project, or begun 
   tab.store(:local, "story", json.encode(elsewhere), is_heard: is_heard)
   expect tab.is_disabled("Make an expert") == is_heard
   if not is_heard { tab.click("Make an expert") }
-  expect saved_story(tab) == elsewhere and experts_shown(tab) == line_experts
+  expect saved_story(tab) == elsewhere and experts_shown(tab) == starting_experts
 }

@@ -62,7 +62,7 @@ pub spec fn only_adds_people(before: Project, after: Project) -> Bool {
     and after.day == before.day
 }
 
-// Adds the next people in one of the lines. A volunteer's id is their position on the team.
+// Adds the next people on one of the waiting lists. A volunteer's id is their position on the team.
 fn Project.enlist(edit self, role: Role, count: Size) {
   require @places_taken(role) + count <= role.most
   claim only_adds_people(old self, self) and @team.size == old @team.size + count
@@ -114,7 +114,8 @@ pub fn Project.promote(edit self, reader: VolunteerId) {
 }
 
 // One reader becomes an expert, and gives up the page in hand. No answer changes, nor anything
-// that's published, nor anyone's name, skill, luck or record, nor who is next in either line.
+// that's published, nor anyone's name, skill, luck or record, nor who is next on either waiting
+// list.
 pub spec fn only_promotes(before: Project, after: Project, reader: VolunteerId) -> Bool {
   after.index.experts == before.index.experts + [reader]
     and identical(after.index.entries, before.index.entries)
